@@ -1,0 +1,103 @@
+// A position in one source file, with the pieces that all of the parsers share.
+import scan
+import ./source { FileId, Location, Problem }
+
+pub const word_chars = ascii_set_where(c => c is 'a'..='z' | 'A'..='Z' | '0'..='9' | '_')
+const blanks = ascii_set(" \t\r\n\u{b}\u{c}")
+
+pub type Input { file: FileId, scanner: scan.Scanner }
+
+pub fn Input.new(file: FileId, text: Str) -> Input { Input { file, scanner: scan.new(text) } }
+
+fn Input.location(self) -> Location { Location { file: @file, offset: @scanner.offset() } }
+
+// Skips blanks and comments, and returns where the next token starts.
+pub fn Input.next_token(edit self) -> Location {
+  loop {
+    @scanner.skip_while(blanks)
+    at = @location()
+    if @scanner.eat("//") {
+      _ = @scanner.eat_until('\n')
+    } else if @scanner.eat("/*") {
+      _ = @scanner.eat_until_text("*/")
+      if not @scanner.eat("*/") { fail Problem { at, message: "this comment is never closed" } }
+    } else {
+      return at
+    }
+  }
+}
+
+// Returns the first byte of the next token, or none at the end of the file.
+pub fn Input.peek(edit self) -> u8? {
+  _ = @next_token()
+  @scanner.peek_byte()
+}
+
+pub fn Input.eat(edit self, token: Str) -> Bool {
+  _ = @next_token()
+  @scanner.eat(token)
+}
+
+// Reads the longest run of these characters at the next token, which may be empty.
+pub fn Input.word(edit self, chars: AsciiSet) -> Text {
+  _ = @next_token()
+  @scanner.eat_while(chars)
+}
+
+pub fn Input.demand(edit self, token: Str) {
+  if not @eat(token) { fail @expected("'{token}'") }
+}
+
+pub fn Input.expected(edit self, what: Str) -> Problem {
+  at = @next_token()
+  found: Text = if @scanner.peek() is some(char) { "'{char}'" } else { "the end of the file" }
+  Problem { at, message: "expected {what}, but found {found}" }
+}
+
+// Reads a string or a character in these quotes, and returns its bytes with C's escapes decoded.
+pub fn Input.quoted(edit self, quote: Str) -> List<u8> {
+  at = @next_token()
+  @demand(quote)
+  var bytes = List<u8>()
+  while not @scanner.eat(quote) {
+    char_at = @location()
+    char = @scanner.next() else fail Problem { at, message: "this quote is never closed" }
+    if char == '\\' {
+      bytes.push(@escape() else fail Problem { at: char_at, message: "this escape isn't valid" })
+    } else {
+      bytes.extend("{char}")
+    }
+  }
+
+  bytes
+}
+
+// Reads what follows a backslash.
+fn Input.escape(edit self) -> u8? {
+  if @scanner.eat("x") { return @escaped_number(16, 2) }
+  if @scanner.peek_byte() is some('0'..='7') { return @escaped_number(8, 3) }
+
+  match try @scanner.next() {
+    'a' => 7
+    'b' => 8
+    't' => 9
+    'n' => 10
+    'v' => 11
+    'f' => 12
+    'r' => 13
+    '\\' => '\\'
+    '"' => '"'
+    '\'' => '\''
+    else => none
+  }
+}
+
+fn Input.escaped_number(edit self, radix: Int, max_digits: Int) -> u8? {
+  start = @scanner.offset()
+  for _ in 0..max_digits {
+    if @scanner.peek()?.to_digit(radix) is none { break }
+    _ = @scanner.next()
+  }
+
+  u8.of(try @scanner.text_since(start).parse_digits(radix))
+}

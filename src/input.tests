@@ -1,0 +1,33 @@
+import ./source { Sources }
+
+fn input_of(text: Str) -> Input {
+  var sources = Sources.new()
+  Input.new(sources.add("test.dts", text), text)
+}
+
+fn string(text: Str) -> List<u8> {
+  var input = input_of(text)
+  input.quoted("\"")
+}
+
+test "blanks and comments are skipped between tokens" {
+  var input = input_of(" // one\n a /* two\n * / */ ; // three")
+  expect input.word(word_chars) == "a"
+  expect input.eat(";")
+  expect input.peek() is none
+}
+
+test "strings have C's escapes" {
+  expect string(`"a\n\t\"\\\x41\x7z\101\0"`) == "a\n\t\"\\A\u{7}zA\0".bytes
+  expect string(`"\xff0é /* kept */"`) == concat([[0xff], "0é /* kept */"])
+  expect string(each(`"\q"`, `"\x"`, `"\400"`, `"\`)) fails Problem {
+    message: "this escape isn't valid",
+    ..,
+  }
+}
+
+test "what's left open is an error" {
+  expect string(`"abc`) fails Problem { message: "this quote is never closed", .. }
+  expect string(`/*/ "abc"`) fails Problem { message: "this comment is never closed", .. }
+  expect string("") fails Problem { message: `expected '"', but found the end of the file`, .. }
+}

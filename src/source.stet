@@ -1,0 +1,64 @@
+// The source files of one run, places in them, and messages about those places.
+
+pub type FileId = index of Sources.files
+pub data Location { file: FileId, offset: Size }
+
+// A mistake in the source, or something doubtful. A note points at another place that's involved.
+pub data Problem { at: Location, message: Text, notes: List<Note> = [] }
+pub data Note { at: Location, message: Text }
+
+pub type Severity = error | warning
+
+type SourceFile { name: Text, text: Text, line_starts: List<Size> }
+pub type Sources { files: List<SourceFile> }
+
+pub fn Sources.new() -> Sources { Sources { files: [] } }
+
+pub fn Sources.add(edit self, name: Str, text: Str) -> FileId {
+  body = text.trim_prefix("\u{feff}")
+  var line_starts: List<Size> = [0]
+  for offset, byte in body.bytes {
+    if byte == '\n' { line_starts.push(offset + 1) }
+  }
+
+  @files.push(SourceFile { name, text: body, line_starts })
+  FileId.at(@files, @files.size - 1)
+}
+
+pub fn Sources.name(self, file: FileId) -> Str { @files[file].name }
+pub fn Sources.text(self, file: FileId) -> Str { @files[file].text }
+
+fn Sources.line(self, at: Location) -> Int {
+  @files[at.file].line_starts.partition_point(start => start <= at.offset)
+}
+
+// Returns a place such as "board.dtsi:12".
+pub fn Sources.file_and_line(self, at: Location) -> Text { "{@name(at.file)}:{@line(at)}" }
+
+// Returns a place such as "board.dtsi:12:5". The column counts characters from 1.
+fn Sources.position(self, at: Location) -> Text {
+  file = @files[at.file]
+  before = file.text[file.line_starts[@line(at) - 1]..at.offset]
+  "{@file_and_line(at)}:{before.char_count() + 1}"
+}
+
+// Returns a line for the problem and one for each note, in the form that editors can jump from.
+pub fn Sources.describe(self, severity: Severity, problem: Problem) -> Text {
+  var lines: List<Text> = ["{@position(problem.at)}: {severity.name}: {problem.message}"]
+  for note in problem.notes { lines.push("{@position(note.at)}: note: {note.message}") }
+  lines.join("\n")
+}
+
+test "a problem and its notes name their files, lines and columns" {
+  var sources = Sources.new()
+  board = sources.add("board.dtsi", "\u{feff}one\r\né two\n")
+  product = sources.add("product.dts", "")
+  problem = Problem {
+    at: Location { file: board, offset: 8 },
+    message: "wrong",
+    notes: [Note { at: Location { file: product, offset: 0 }, message: "see here" }],
+  }
+
+  expect sources.describe(:error, problem)
+    == "board.dtsi:2:3: error: wrong\nproduct.dts:1:1: note: see here"
+}
