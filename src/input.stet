@@ -33,6 +33,12 @@ pub fn Input.peek(edit self) -> u8? {
   @scanner.peek_byte()
 }
 
+// Returns true if the unread text begins with this. It doesn't skip blanks.
+pub fn Input.is_at(self, text: Str) -> Bool {
+  var ahead = copy @scanner
+  ahead.eat(text)
+}
+
 pub fn Input.eat(edit self, token: Str) -> Bool {
   _ = @next_token()
   @scanner.eat(token)

@@ -1,9 +1,4 @@
-import ./source { Sources }
-
-fn input_of(text: Str) -> Input {
-  var sources = Sources.new()
-  Input.new(sources.add("test.dts", text), text)
-}
+import ./helpers { input_of }
 
 fn string(text: Str) -> List<u8> {
   var input = input_of(text)

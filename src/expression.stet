@@ -1,0 +1,155 @@
+// Reads integers: literals, and C's expressions in parentheses.
+//
+// The usual compiler, dtc, works these out in unsigned 64 bits, and wraps. Here an answer has the
+// same 64 bits as there, or else it's an error because it didn't fit.
+import ./input { Input, word_chars }
+import ./source { Location, Problem }
+
+const two_to_64: i128 = 0x1_0000_0000_0000_0000
+
+// The sign is kept so that -1, which fits in any cell, differs from 0xffffffffffffffff.
+pub type Integer = i128 where -two_to_64 <= it < two_to_64
+
+// An operator comes before any other whose symbol begins its own.
+table Operator | symbol: Str | precedence: Int {
+  either       | "||"        | 1
+  both         | "&&"        | 2
+  bit_or       | "|"         | 3
+  bit_xor      | "^"         | 4
+  bit_and      | "&"         | 5
+  equal        | "=="        | 6
+  unequal      | "!="        | 6
+  shift_left   | "<<"        | 8
+  shift_right  | ">>"        | 8
+  at_most      | "<="        | 7
+  at_least     | ">="        | 7
+  less         | "<"         | 7
+  greater      | ">"         | 7
+  plus         | "+"         | 9
+  minus        | "-"         | 9
+  times        | "*"         | 10
+  divide       | "/"         | 10
+  remainder    | "%"         | 10
+}
+
+// Returns the value's 64 bits, in two's complement.
+pub fn unsigned(value: Integer) -> u64 { u64(value.floor_mod(two_to_64)) }
+
+// Reads a number, a character, or an expression in parentheses.
+pub fn parse_integer(edit input: Input) -> Integer {
+  at = input.next_token()
+  match input.peek() {
+    some('0'..='9') => literal(input.word(word_chars), at)
+    some('\'') => {
+      [byte] = input.quoted("'") else fail Problem { at, message: "expected one character" }
+      i128(byte)
+    }
+    some('(') => {
+      input.demand("(")
+      value = parse_conditional(edit input)
+      input.demand(")")
+      value
+    }
+    some('a'..='z' | 'A'..='Z' | '_') => {
+      name = input.word(word_chars)
+      fail Problem { at, message: "expected a number, but found '{name}' (macros aren't expanded)" }
+    }
+    else => fail input.expected("a number")
+  }
+}
+
+fn literal(word: Str, at: Location) -> Integer {
+  lower = word.lower_ascii()
+  number = lower.trim_suffix("l").trim_suffix("l").trim_suffix("u")
+  (digits, radix) = if number.strip_prefix("0x") is some(hex) {
+    (hex, 16)
+  } else {
+    (number, if number.starts_with("0") { 8 } else { 10 })
+  }
+
+  invalid = Problem { at, message: "'{word}' isn't a valid number" }
+  if digits.is_empty() { fail invalid }
+
+  var value: Integer = 0
+  for char in digits.bytes {
+    digit = char.to_digit(radix) else fail invalid
+    value = Integer.of(value * radix + digit) else fail too_large(at)
+  }
+
+  value
+}
+
+fn too_large(at: Location) -> Problem { Problem { at, message: "this doesn't fit in 64 bits" } }
+
+fn parse_conditional(edit input: Input) -> Integer {
+  max_depth 500
+
+  condition = parse_binary(edit input, 1)
+  if not input.eat("?") { return condition }
+
+  if_true = parse_conditional(edit input)
+  input.demand(":")
+  if_false = parse_conditional(edit input)
+  if unsigned(condition) != 0 { if_true } else { if_false }
+}
+
+fn parse_binary(edit input: Input, min_precedence: Int) -> Integer {
+  var left = parse_unary(edit input)
+  loop {
+    at = input.next_token()
+    operator = Operator.all.first_where(each => input.is_at(each.symbol)) else return left
+    if operator.precedence < min_precedence { return left }
+
+    input.demand(operator.symbol)
+    right = parse_binary(edit input, operator.precedence + 1)
+    if operator is :divide | :remainder and unsigned(right) == 0 {
+      fail Problem { at, message: "division by zero" }
+    }
+
+    left = apply(operator, left, right) else fail too_large(at)
+  }
+}
+
+fn parse_unary(edit input: Input) -> Integer {
+  max_depth 500
+
+  at = input.next_token()
+  if input.eat("-") {
+    return Integer.of(-parse_unary(edit input)) else fail too_large(at)
+  }
+
+  if input.eat("~") { return -1 - parse_unary(edit input) }
+  if input.eat("!") { return truth(unsigned(parse_unary(edit input)) == 0) }
+  parse_integer(edit input)
+}
+
+fn truth(holds: Bool) -> Integer {
+  if holds { 1 } else { 0 }
+}
+
+// Returns none if the answer doesn't fit.
+fn apply(operator: Operator, left: Integer, right: Integer) -> Integer? {
+  (a, b) = (unsigned(left), unsigned(right))
+  exact: i128 = match operator {
+    :either => truth(a != 0 or b != 0)
+    :both => truth(a != 0 and b != 0)
+    :bit_or => left | right
+    :bit_xor => left ^ right
+    :bit_and => left & right
+    :equal => truth(a == b)
+    :unequal => truth(a != b)
+    :shift_left => if b < 64 { left << Int(b) } else if left == 0 { 0 } else { return none }
+    :shift_right => if b < 64 { i128(a >> Int(b)) } else { 0 }
+    :at_most => truth(a <= b)
+    :at_least => truth(a >= b)
+    :less => truth(a < b)
+    :greater => truth(a > b)
+    :plus => left + right
+    :minus => left - right
+    :times => try left.checked_mul(right)
+    :divide => i128(a / b)
+    :remainder => i128(a % b)
+  }
+
+  Integer.of(exact)
+}

@@ -1,0 +1,66 @@
+import ./helpers { input_of }
+
+fn value_of(text: Str) -> i128 {
+  var input = input_of(text)
+  parse_integer(edit input)
+}
+
+test "literals are decimal, hex, octal or characters" {
+  expect value_of(each("42", "0x2a", "0X2AULL", "052", "42U", "42L", "'*'", `'\x2a'`)) == 42
+  expect value_of("0") == 0
+  expect value_of("0xffffffffffffffff") == two_to_64 - 1
+}
+
+test "a bad literal is an error" {
+  expect value_of(
+    each("08", "0x", "12ab", "0xg", "''", "'ab'", "GPIO_LOW", "-1", "(1", "(1 +)")
+  ) fails Problem { .. }
+}
+
+test "operators have C's precedence, and group to the left" {
+  expect value_of("(1 + 2 * 3)") == 7
+  expect value_of("(10 - 3 - 2)") == 5
+  expect value_of("(100 / 10 / 5 % 3)") == 2
+  expect value_of("(1 << 2 + 1)") == 8
+  expect value_of("(1 < 1 << 1)") == 1
+  expect value_of("(2 == 2 >= 1)") == 0
+  expect value_of("(1 & 2 != 0)") == 1
+  expect value_of("(1 | 6 ^ 3 & 5)") == 7
+  expect value_of("(1 || 0 && 0)") == 1
+  expect value_of("(2 <= 2 && 3 > 2 && !0)") == 1
+  expect value_of("(0 ? 1 : 0 ? 2 : 3 /* c */)") == 3
+  expect value_of("(-1 + 2)") == 1
+  expect value_of("(~0 << 4)") == -16
+}
+
+test "division, right shifts and comparisons are unsigned" {
+  expect value_of("(~0 >> 40)") == 0xff_ffff
+  expect value_of("(-1 < 0)") == 0
+  expect value_of("(-2 / 2)") == 0x7fff_ffff_ffff_ffff
+  expect value_of("(5 >> 64)") == 0
+}
+
+test "nothing wraps" {
+  expect value_of(
+    each(
+      "0x10000000000000000",
+      "(0xffffffffffffffff + 1)",
+      "(1 << 64)",
+      "(2 << 63)",
+      "(0xffffffffffffffff * 0xffffffffffffffff)",
+      "(-~0xffffffffffffffff)",
+    )
+  ) fails Problem { message: "this doesn't fit in 64 bits", .. }
+}
+
+test "division by zero is an error" {
+  expect value_of(each("(1 / 0)", "(1 % 0)")) fails Problem { message: "division by zero", .. }
+}
+
+test "an expression that's too deep doesn't overflow the stack" {
+  expect value_of("(" + each("(", "-", "1?").repeat(100_000)) fails TooDeep {}
+}
+
+test "any operator takes any operands" (operator: Operator, left: Integer, right: Integer) {
+  if unsigned(right) != 0 { _ = apply(operator, left, right) }
+}
