@@ -1,0 +1,144 @@
+// A property's value: reading it, and writing it back.
+import codec
+import ./expression
+import ./input { Input, word_chars }
+import ./source { Location, Problem }
+
+// A value is a list of these, with commas between them in the source.
+pub type Part = string(List<u8>) | array(Width, List<Cell>) | bytes(List<u8>) | path_of(Reference)
+pub type Cell = number(u64) | phandle_of(Reference)
+
+pub table Width | bits: Int {
+  bits8         | 8
+  bits16        | 16
+  bits32        | 32
+  bits64        | 64
+}
+
+pub data Reference { target: Target, at: Location }
+pub type Target = label(Text) | path(Text)
+
+const path_chars = ascii_set_where(c => c > ' ' and c < 127 and c != '}')
+const hex_digits = ascii_set("0123456789abcdefABCDEF")
+
+pub fn parse(edit input: Input) -> List<Part> {
+  var parts = List<Part>()
+  loop {
+    parts.push(parse_part(edit input))
+    if not input.eat(",") { return parts }
+  }
+}
+
+fn parse_part(edit input: Input) -> Part {
+  at = input.next_token()
+  if input.is_at("\"") { return :string(input.quoted("\"")) }
+  if input.is_at("&") { return :path_of(parse_reference(edit input)) }
+  if input.is_at("<") { return parse_array(edit input, :bits32) }
+  if input.eat("[") { return parse_bytes(edit input) }
+  if input.eat("/incbin/") { fail Problem { at, message: "/incbin/ isn't supported" } }
+  if not input.eat("/bits/") { fail input.expected("a value") }
+
+  bits = expression.parse_integer(edit input)
+  width = Width.all.first_where(each => each.bits == bits)
+    else fail Problem { at, message: "/bits/ must be 8, 16, 32 or 64" }
+  parse_array(edit input, width)
+}
+
+pub fn parse_reference(edit input: Input) -> Reference {
+  at = input.next_token()
+  input.demand("&")
+  if input.eat("\{") {
+    path = input.word(path_chars)
+    if not path.starts_with("/") { fail Problem { at, message: "a path must begin with '/'" } }
+    input.demand("}")
+    return Reference { target: :path(path), at }
+  }
+
+  label = input.word(word_chars)
+  if label.is_empty() { fail input.expected("a label") }
+  Reference { target: :label(label), at }
+}
+
+fn parse_array(edit input: Input, width: Width) -> Part {
+  input.demand("<")
+  var cells = List<Cell>()
+  while not input.eat(">") {
+    at = input.next_token()
+    if input.is_at("&") {
+      if width != :bits32 {
+        fail Problem { at, message: "a reference needs a 32-bit cell" }
+      }
+
+      cells.push(:phandle_of(parse_reference(edit input)))
+    } else {
+      number = expression.parse_integer(edit input)
+      limit = i128(1) << width.bits
+      if not -limit <= number < limit {
+        fail Problem { at, message: "this doesn't fit in {width.bits} bits" }
+      }
+
+      cells.push(:number(u64(number.floor_mod(limit))))
+    }
+  }
+
+  :array(width, cells)
+}
+
+fn parse_bytes(edit input: Input) -> Part {
+  var bytes = List<u8>()
+  while not input.eat("]") {
+    at = input.next_token()
+    digits = input.word(hex_digits)
+    if digits.is_empty() { fail input.expected("hex digits or ']'") }
+    bytes.append(codec.from_hex(digits) else fail Problem { at, message: "a byte has two digits" })
+  }
+
+  :bytes(bytes)
+}
+
+// Returns the value as source text, which `parse` reads back.
+pub fn source_text(parts: [Part]) -> Text { parts.map(part => part_text(part)).join(", ") }
+
+fn part_text(part: Part) -> Text {
+  match part {
+    :string(bytes) => quote(bytes)
+    :bytes(bytes) => "[{bytes.map(byte => byte.hex(2)).join(" ")}]"
+    :path_of(reference) => reference.source_text()
+    :array(width, cells) => {
+      array = "<{cells.map(cell => cell_text(cell)).join(" ")}>"
+      if width == :bits32 { array } else { "/bits/ {width.bits} {array}" }
+    }
+  }
+}
+
+fn cell_text(cell: Cell) -> Text {
+  match cell {
+    :number(number) => if number < 10 { "{number}" } else { "0x{number.hex(1)}" }
+    :phandle_of(reference) => reference.source_text()
+  }
+}
+
+pub fn Reference.source_text(self) -> Text {
+  match @target {
+    :label(label) => "&{label}"
+    :path(path) => "&\{{path}}"
+  }
+}
+
+fn quote(bytes: [u8]) -> Text {
+  var text = "\"", at = 0
+  while at < bytes.size {
+    if bytes.decode_char(at) is some((char, size))
+        and char >= ' '
+        and not char.is_unsafe_to_print() {
+      if char is '"' | '\\' { text.push('\\') }
+      text.push_char(char)
+      at += size
+    } else {
+      text.add("\\x{bytes[at].hex(2)}")
+      at += 1
+    }
+  }
+
+  text + "\""
+}
