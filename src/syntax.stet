@@ -1,0 +1,168 @@
+// Parses one file into statements. What they do to the tree is up to merge.stet.
+import ./expression
+import ./input { Input, word_chars }
+import ./source { Location, Note, Problem }
+import ./value { Part, Reference }
+
+// What may stand outside all nodes. `/ { … };` opens the node at the path "/".
+pub type Statement = open(Reference, Block) | delete(Reference, Location) | reserve(Reservation)
+
+// What may stand inside a node's braces.
+pub type Item =
+  | property(Name, List<Part>)
+  | child(Name, Block)
+  | delete_property(Name)
+  | delete_child(Name)
+
+pub data Block { labels: List<Name>, items: List<Item> }
+pub data Name { text: Text, at: Location }
+pub data Reservation { address: u64, size: u64 }
+
+const name_chars = ascii_set_where(c => word_chars.has(c) or ",.+*#?@-".has(c))
+const unsupported: List<Text> = ["/plugin/", "/omit-if-no-ref/"]
+const preprocessor_words: List<Text> = ["#define", "#undef", "#if", "#ifdef", "#ifndef", "#pragma"]
+
+pub fn parse_statements(edit input: Input) -> List<Statement> {
+  var statements = List<Statement>()
+  while input.peek() is not none {
+    if input.eat("/dts-v1/") {
+      input.demand(";")
+    } else {
+      statements.push(parse_statement(edit input))
+    }
+  }
+
+  statements
+}
+
+fn parse_statement(edit input: Input) -> Statement {
+  at = input.next_token()
+  if input.eat("/delete-node/") {
+    reference = value.parse_reference(edit input)
+    input.demand(";")
+    return :delete(reference, at)
+  }
+
+  if input.eat("/memreserve/") {
+    address = expression.unsigned(expression.parse_integer(edit input))
+    size = expression.unsigned(expression.parse_integer(edit input))
+    input.demand(";")
+    return :reserve(Reservation { address, size })
+  }
+
+  labels = parse_labels(edit input)
+  refuse_unsupported(edit input)
+  target_at = input.next_token()
+  reference = if input.is_at("&") {
+    value.parse_reference(edit input)
+  } else if input.eat("/") {
+    Reference { target: :path("/"), at: target_at }
+  } else {
+    fail input.expected("'/ \{', '&label \{' or a directive")
+  }
+
+  :open(reference, parse_block(edit input, labels))
+}
+
+fn parse_block(edit input: Input, take labels: List<Name>) -> Block {
+  max_depth 500
+
+  input.demand("\{")
+  items = parse_items(edit input)
+  input.demand("}")
+  input.demand(";")
+  Block { labels, items }
+}
+
+// Reads items up to a closing brace or the end of the file.
+fn parse_items(edit input: Input) -> List<Item> {
+  var items = List<Item>()
+  while input.peek() is some(byte) and byte != '}' { items.push(parse_item(edit input)) }
+  refuse_repeats(items)
+  items
+}
+
+fn parse_item(edit input: Input) -> Item {
+  at = input.next_token()
+  if input.eat("/delete-node/") { return :delete_child(parse_deleted_name(edit input, at)) }
+  if input.eat("/delete-property/") { return :delete_property(parse_deleted_name(edit input, at)) }
+
+  labels = parse_labels(edit input)
+  refuse_unsupported(edit input)
+  name = parse_name(edit input, "a property, a node or '}'")
+  if input.peek() is some('{') { return :child(name, parse_block(edit input, labels)) }
+
+  parts = if input.eat("=") { value.parse(edit input) } else { List<Part>() }
+  input.demand(";")
+  if not labels.is_empty() { fail Problem { at, message: "only a node can have a label" } }
+  :property(name, parts)
+}
+
+// The name's location is that of its directive, since that's what messages point to.
+fn parse_deleted_name(edit input: Input, directive_at: Location) -> Name {
+  name = parse_name(edit input, "a name")
+  input.demand(";")
+  Name { text: name.text, at: directive_at }
+}
+
+fn parse_name(edit input: Input, expected: Str) -> Name {
+  at = input.next_token()
+  text = input.word(name_chars)
+  if text.is_empty() { fail input.expected(expected) }
+  Name { text, at }
+}
+
+fn parse_labels(edit input: Input) -> List<Name> {
+  var labels = List<Name>()
+  loop {
+    var ahead = copy input
+    at = ahead.next_token()
+    text = ahead.word(name_chars)
+    if text.is_empty() or not ahead.eat(":") { return labels }
+    if text[0].is_digit() or not text.bytes.all(byte => word_chars.has(byte)) {
+      fail Problem { at, message: "'{text}' isn't a valid label" }
+    }
+
+    labels.push(Name { text, at })
+    input = ahead
+  }
+}
+
+fn refuse_unsupported(edit input: Input) {
+  at = input.next_token()
+  if unsupported.first_where(each => input.is_at(each)) is some(directive) {
+    fail Problem { at, message: "{directive} isn't supported" }
+  }
+
+  var ahead = copy input
+  word = ahead.word(name_chars)
+  if preprocessor_words.has(word) {
+    fail Problem { at, message: "{word} isn't supported, so run a C preprocessor first" }
+  }
+}
+
+// A name that's given twice in one pair of braces is a slip, and not a layer. Merging the two could
+// turn two devices at one address into one device, and hide their overlap.
+fn refuse_repeats(items: [Item]) {
+  var properties = Map<Text, Location>(), children = Map<Text, Location>()
+  for item in items {
+    match item {
+      :property(name, _) => add_unique(edit properties, name)
+      :child(name, _) => add_unique(edit children, name)
+      :delete_property(name) => _ = properties.swap_remove(name.text)
+      :delete_child(name) => _ = children.swap_remove(name.text)
+    }
+  }
+}
+
+fn add_unique(edit seen: Map<Text, Location>, name: Name) {
+  if seen.get(name.text) is some(first) {
+    fail Problem {
+      at: name.at,
+      message: "'{name.text}' is defined twice in one block",
+      notes: [Note { at: first, message: "it was first defined here" }],
+    }
+  }
+
+  seen[name.text] = name.at
+}

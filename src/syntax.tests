@@ -1,0 +1,55 @@
+import ./helpers { input_of }
+
+fn parse(text: Str) -> List<Statement> {
+  var input = input_of(text)
+  parse_statements(edit input)
+}
+
+fn error_in(text: Str) -> Text {
+  _ = parse(text) catch Problem(problem) { return problem.message }
+  "no error"
+}
+
+test "each kind of statement" {
+  statements = parse(`/dts-v1/; /memreserve/ 1 (2 + 3); / {}; b: &a {}; /delete-node/ &{/x};`)
+  [:reserve(reserved), :open(root, _), :open(a, block), :delete(deleted, _)] =
+    statements else panic("other statements")
+  expect reserved == Reservation { address: 1, size: 5 }
+  expect root.target == :path("/") and a.target == :label("a") and deleted.target == :path("/x")
+  expect block.labels.map(label => label.text) == ["b"]
+}
+
+test "each kind of item" {
+  text = `/ { #size-cells = <1>; x,y; a: b:uart@1,0 {}; /delete-property/ p; /delete-node/ n@1; };`
+  [:open(_, root)] = parse(text) else panic("other statements")
+  [
+    :property(cells, [_]),
+    :property(flag, []),
+    :child(uart, block),
+    :delete_property(property),
+    :delete_child(child),
+  ] = root.items else panic("other items")
+  expect [cells, flag, uart, property, child].map(name => name.text)
+    == ["#size-cells", "x,y", "uart@1,0", "p", "n@1"]
+  expect block.labels.map(label => label.text) == ["a", "b"]
+}
+
+test "mistakes are explained" {
+  expect error_in(`/ { a = <1> };`) == "expected ';', but found '}'"
+  expect error_in(`/ { a {}; `) == "expected '}', but found the end of the file"
+  expect error_in(`/ { &a {}; };`) == "expected a property, a node or '}', but found '&'"
+  expect error_in(`a {};`) == `expected '/ {', '&label {' or a directive, but found 'a'`
+  expect error_in(`/ { my-uart: a {}; };`) == "'my-uart' isn't a valid label"
+  expect error_in(`/ { a: b; };`) == "only a node can have a label"
+  expect error_in(`/plugin/;`) == "/plugin/ isn't supported"
+  expect error_in(`#define A 1`) == "#define isn't supported, so run a C preprocessor first"
+}
+
+test "a name can't be defined twice in one block, unless it's deleted in between" {
+  expect error_in(each(`/ { a {}; a {}; };`, `/ { a; a; };`)) == "'a' is defined twice in one block"
+  expect error_in(`/ { a; /delete-property/ a; a; a {}; /delete-node/ a; a {}; };`) == "no error"
+}
+
+test "nodes that are too deep don't overflow the stack" {
+  expect parse(`/ {` + `a {`.repeat(100_000)) fails TooDeep {}
+}
