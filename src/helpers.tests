@@ -1,8 +1,13 @@
 // Helpers that several modules' tests share.
 import ./input { Input }
-import ./source { Sources }
+import ./source { Location, Sources }
 
 pub fn input_of(text: Str) -> Input {
   var sources = Sources.new()
   Input.new(sources.add("test.dts", text), text)
+}
+
+pub fn place(offset: Size) -> Location {
+  var sources = Sources.new()
+  Location { file: sources.add("test.dts", ""), offset }
 }
