@@ -1,0 +1,66 @@
+import ./helpers { merged }
+import ./print_tree
+
+// Returns the merged tree's source on one line, without its header.
+fn flat(text: Str) -> Text {
+  print_tree.source_text(merged(text).tree).words().list()[1..].join(" ")
+}
+
+test "the tree is printed as indented source" {
+  merger = merged(`/memreserve/ 16 32; / { a { x: y: b { p = <1>, "s"; }; c {}; }; flag; };`)
+  expect print_tree.source_text(merger.tree) == """
+    /dts-v1/;
+    /memreserve/ 0x10 0x20;
+
+    / \{
+    \tflag;
+
+    \ta \{
+    \t\tx: y: b \{
+    \t\t\tp = <1>, "s";
+    \t\t};
+
+    \t\tc \{
+    \t\t};
+    \t};
+    };
+
+    """
+}
+
+test "a node is reopened by label, by path or by nesting, and the last value wins" {
+  layer = each(`&x { p = <3>; r; };`, `&{/a} { p = <3>; r; };`, `/ { a { p = <3>; r; }; };`)
+  expect flat(`/ { x: a { p = <1>; q = <2>; }; b { p; }; };` + layer)
+    == `/ { x: a { p = <3>; q = <2>; r; }; b { p; }; };`
+}
+
+test "a layer can add a label, and use it" {
+  expect flat(`/ { x: a {}; }; y: x: &x {}; &y { p; };`) == `/ { x: y: a { p; }; };`
+}
+
+test "nodes and properties are deleted" {
+  base = `/ { p; q; x: a { c {}; }; b {}; };`
+  layer = each(`/delete-node/ &x;`, `/delete-node/ &{/a};`, `/ { /delete-node/ a; };`)
+  expect flat(base + layer + `/ { /delete-property/ p; };`) == `/ { q; b { }; };`
+}
+
+test "a node that's deleted and defined again starts empty" {
+  expect flat(`/ { x: a { p; c {}; }; }; / { /delete-node/ a; a { q; }; };`) == `/ { a { q; }; };`
+}
+
+test "deleting a name that isn't there is only a warning" {
+  merger = merged(`/ { a@1 {}; /delete-node/ a; /delete-property/ p; };`)
+  expect merger.warnings.map(warning => warning.message)
+    == ["/ has no child 'a' to delete", "/ has no property 'p' to delete"]
+}
+
+test "a node can't be reopened before it's defined, or after it's deleted" {
+  expect merged(`&x {}; / { x: a {}; };`) fails Problem {
+    message: "&x doesn't refer to any node",
+    ..,
+  }
+
+  expect merged(
+    `/ { x: a {}; }; /delete-node/ &x;` + each(`&x {};`, `/delete-node/ &x;`)
+  ) fails Problem { message: "&x refers to a deleted node", notes: [_], .. }
+}
