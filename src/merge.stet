@@ -13,7 +13,7 @@ pub data Merger {
 // Fails at the first mistake, since the statements after it may depend on it.
 pub fn Merger.apply_file(edit self, file: FileId) {
   var input = Input.new(file, @sources.text(file))
-  statements = syntax.parse_statements(edit input)
+  statements = syntax.parse_statements(edit input) catch TooDeep(_) { fail too_deep(edit input) }
   for statement in statements { @apply_statement(statement) }
 }
 
@@ -50,4 +50,8 @@ fn Merger.apply_item(edit self, node: NodeId, item: Item) {
 fn Merger.warn_missing(edit self, node: NodeId, kind: Str, name: Name) {
   message = "{@tree.path(node)} has no {kind} '{name.text}' to delete"
   @warnings.push(Problem { at: name.at, message })
+}
+
+fn too_deep(edit input: Input) -> Problem {
+  Problem { at: input.next_token(), message: "this is nested too deeply" }
 }
