@@ -1,4 +1,5 @@
 // Helpers that several modules' tests share.
+import ./files { File, Identity }
 import ./input { Input }
 import ./merge { Merger }
 import ./source { Location, Sources }
@@ -15,7 +16,6 @@ pub fn place(offset: Size) -> Location {
 
 pub fn merged(text: Str) -> Merger {
   var merger = Merger {}
-  file = merger.sources.add("test.dts", text)
-  merger.apply_file(file)
+  merger.apply_file(File { name: "test.dts", text, identity: Identity { device: 0, inode: 0 } })
   merger
 }

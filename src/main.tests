@@ -47,3 +47,62 @@ test "bad input and bad arguments exit with 2" with scenarios {
     expect run_command("").exit_code == 2
   })
 }
+
+// Returns the printed tree on one line, without its header.
+fn flat_tree(arguments: Str) -> Text {
+  outcome = run_command(arguments)
+  expect outcome.stderr == ""
+  outcome.stdout.words().list()[1..].join(" ")
+}
+
+test "an include is found beside its includer, at the top or inside a node" with scenarios {
+  with_tool(() => {
+    write_file(
+      "common/board.dtsi",
+      `/dts-v1/; / { a: a { p = <1>; /include/ "pins.dtsi" r = <1>; }; };`,
+    )
+    write_file("common/pins.dtsi", `p = <2>; q = <2>; r = <2>;`)
+    write_file("products/hub.dts", "#include \"../common/board.dtsi\"\n&a \{ q = <3>; };")
+    expect flat_tree("products/hub.dts") == `/ { a: a { p = <2>; q = <3>; r = <1>; }; };`
+  })
+}
+
+test "include folders are searched in order, after the includer's own" with scenarios {
+  with_tool(() => {
+    for folder in ["own", "one", "two"] { write_file("{folder}/x.dtsi", "/ \{ {folder}; };") }
+    write_file("two/y.dtsi", `/ { y; };`)
+    write_file("own/quoted.dts", `/include/ "x.dtsi" /include/ "y.dtsi"`)
+    write_file("own/angled.dts", `#include <x.dtsi>`)
+    expect flat_tree("-I one -I two/ own/quoted.dts") == `/ { own; y; };`
+    expect flat_tree("-I one -I two own/angled.dts") == `/ { one; };`
+  })
+}
+
+test "a file may be included twice, but not by itself" with scenarios {
+  with_tool(() => {
+    write_file("flag.dtsi", "flag;")
+    write_file("twice.dts", `/ { a { /include/ "flag.dtsi" }; /include/ "flag.dtsi" };`)
+    expect flat_tree("twice.dts") == `/ { flag; a { flag; }; };`
+
+    write_file("a.dts", `/include/ "sub/b.dtsi"`)
+    write_file("sub/b.dtsi", `/include/ "../a.dts"`)
+    expect run_command("a.dts")
+      == failure(`sub/b.dtsi:1:1: error: "sub/../a.dts" ends up including itself`)
+  })
+}
+
+test "a bad include is an error at its place" with scenarios {
+  with_tool(() => {
+    write_file("missing.dts", ` /include/ "x"`)
+    expect run_command("missing.dts") == failure(`missing.dts:1:2: error: can't find "x"`)
+
+    write_file("sub/brace.dtsi", "p; };")
+    write_file("folder.dts", `/include/ "sub"`)
+    expect run_command("folder.dts").stderr
+      .starts_with(`folder.dts:1:1: error: can't include "sub"`)
+
+    write_file("brace.dts", `/ { /include/ "sub/brace.dtsi" };`)
+    expect run_command("brace.dts")
+      == failure("sub/brace.dtsi:1:4: error: expected a property or a node, but found '}'")
+  })
+}

@@ -1,20 +1,44 @@
 // Applies source files to a tree, one statement after another.
+import ./files { File, Identity }
 import ./input { Input }
-import ./source { FileId, Problem, Sources }
-import ./syntax { Block, Item, Name, Statement }
+import ./source { Problem, Sources }
+import ./syntax { Block, Include, Item, Name, Statement }
 import ./tree { NodeId, Tree }
 
 pub data Merger {
+  include_folders: List<Text> = [],
+  open_files: List<Identity> = [],  // the file that's being applied, and those that included it
   sources: Sources = Sources.new(),
   tree: Tree = Tree.new(),
   warnings: List<Problem> = [],
 }
 
+// Where an included file goes: outside all nodes, or inside one.
+type Scope = top_level | inside(NodeId)
+
 // Fails at the first mistake, since the statements after it may depend on it.
-pub fn Merger.apply_file(edit self, file: FileId) {
-  var input = Input.new(file, @sources.text(file))
-  statements = syntax.parse_statements(edit input) catch TooDeep(_) { fail too_deep(edit input) }
-  for statement in statements { @apply_statement(statement) }
+pub fn Merger.apply_file(edit self, file: File) { @apply_in(:top_level, file) }
+
+fn Merger.apply_in(edit self, scope: Scope, file: File) {
+  var input = Input.new(@sources.add(file.name, file.text), file.text)
+  @open_files.push(file.identity)
+  match scope {
+    :top_level => for statement in syntax.parse_statements(edit input) {
+      @apply_statement(statement)
+    }
+    :inside(node) => for item in syntax.parse_fragment(edit input) { @apply_item(node, item) }
+  }
+
+  _ = @open_files.pop()
+}
+
+fn Merger.include(edit self, scope: Scope, include: Include) {
+  file = files.read_include(include, @sources.name(include.at.file), @include_folders)
+  if @open_files.has(file.identity) {
+    fail Problem { at: include.at, message: "\"{file.name}\" ends up including itself" }
+  }
+
+  @apply_in(scope, file)
 }
 
 fn Merger.apply_statement(edit self, statement: Statement) {
@@ -22,6 +46,7 @@ fn Merger.apply_statement(edit self, statement: Statement) {
     :open(reference, block) => @apply_block(@tree.resolve(reference), block)
     :delete(reference, at) => @tree.delete(@tree.resolve(reference), at)
     :reserve(reservation) => @tree.reservations.push_unique(reservation)
+    :include(include) => @include(:top_level, include)
   }
 }
 
@@ -44,14 +69,11 @@ fn Merger.apply_item(edit self, node: NodeId, item: Item) {
       some(child) => @tree.delete(child, name.at)
       none => @warn_missing(node, "child", name)
     }
+    :include(include) => @include(:inside(node), include)
   }
 }
 
 fn Merger.warn_missing(edit self, node: NodeId, kind: Str, name: Name) {
   message = "{@tree.path(node)} has no {kind} '{name.text}' to delete"
   @warnings.push(Problem { at: name.at, message })
-}
-
-fn too_deep(edit input: Input) -> Problem {
-  Problem { at: input.next_token(), message: "this is nested too deeply" }
 }

@@ -5,7 +5,11 @@ import ./source { Location, Note, Problem }
 import ./value { Part, Reference }
 
 // What may stand outside all nodes. `/ { … };` opens the node at the path "/".
-pub type Statement = open(Reference, Block) | delete(Reference, Location) | reserve(Reservation)
+pub type Statement =
+  | open(Reference, Block)
+  | delete(Reference, Location)
+  | reserve(Reservation)
+  | include(Include)
 
 // What may stand inside a node's braces.
 pub type Item =
@@ -13,12 +17,15 @@ pub type Item =
   | child(Name, Block)
   | delete_property(Name)
   | delete_child(Name)
+  | include(Include)
 
 pub data Block { labels: List<Name>, items: List<Item> }
 pub data Name { text: Text, at: Location }
+pub data Include { name: Text, is_in_angle_brackets: Bool, at: Location }
 pub data Reservation { address: u64, size: u64 }
 
 const name_chars = ascii_set_where(c => word_chars.has(c) or ",.+*#?@-".has(c))
+const bracketed_chars = ascii_set_where(c => c > ' ' and c < 127 and c != '>')
 const unsupported: List<Text> = ["/plugin/", "/omit-if-no-ref/"]
 const preprocessor_words: List<Text> = ["#define", "#undef", "#if", "#ifdef", "#ifndef", "#pragma"]
 
@@ -28,14 +35,27 @@ pub fn parse_statements(edit input: Input) -> List<Statement> {
     if input.eat("/dts-v1/") {
       input.demand(";")
     } else {
-      statements.push(parse_statement(edit input))
+      statements.push(parse_statement(edit input) catch TooDeep(_) { fail too_deep(edit input) })
     }
   }
 
   statements
 }
 
+// Parses a file that's included inside a node.
+pub fn parse_fragment(edit input: Input) -> List<Item> {
+  items = parse_items(edit input) catch TooDeep(_) { fail too_deep(edit input) }
+  if input.peek() is not none { fail input.expected("a property or a node") }
+  items
+}
+
+fn too_deep(edit input: Input) -> Problem {
+  Problem { at: input.next_token(), message: "this is nested too deeply" }
+}
+
 fn parse_statement(edit input: Input) -> Statement {
+  if parse_include(edit input) is some(include) { return :include(include) }
+
   at = input.next_token()
   if input.eat("/delete-node/") {
     reference = value.parse_reference(edit input)
@@ -83,6 +103,8 @@ fn parse_items(edit input: Input) -> List<Item> {
 }
 
 fn parse_item(edit input: Input) -> Item {
+  if parse_include(edit input) is some(include) { return :include(include) }
+
   at = input.next_token()
   if input.eat("/delete-node/") { return :delete_child(parse_deleted_name(edit input, at)) }
   if input.eat("/delete-property/") { return :delete_property(parse_deleted_name(edit input, at)) }
@@ -96,6 +118,29 @@ fn parse_item(edit input: Input) -> Item {
   input.demand(";")
   if not labels.is_empty() { fail Problem { at, message: "only a node can have a label" } }
   :property(name, parts)
+}
+
+// Returns none if the next token doesn't begin an include.
+fn parse_include(edit input: Input) -> Include? {
+  at = input.next_token()
+  if not input.eat("/include/") {
+    if peek_name(input) != "#include" { return none }
+    input.demand("#include")
+  }
+
+  if input.eat("<") {
+    name = input.word(bracketed_chars)
+    input.demand(">")
+    return Include { name, is_in_angle_brackets: true, at }
+  }
+
+  name = input.quoted("\"").into_text() else fail Problem { at, message: "this name isn't UTF-8" }
+  Include { name, is_in_angle_brackets: false, at }
+}
+
+fn peek_name(input: Input) -> Text {
+  var ahead = copy input
+  ahead.word(name_chars)
 }
 
 // The name's location is that of its directive, since that's what messages point to.
@@ -134,8 +179,7 @@ fn refuse_unsupported(edit input: Input) {
     fail Problem { at, message: "{directive} isn't supported" }
   }
 
-  var ahead = copy input
-  word = ahead.word(name_chars)
+  word = peek_name(input)
   if preprocessor_words.has(word) {
     fail Problem { at, message: "{word} isn't supported, so run a C preprocessor first" }
   }
@@ -151,6 +195,11 @@ fn refuse_repeats(items: [Item]) {
       :child(name, _) => add_unique(edit children, name)
       :delete_property(name) => _ = properties.swap_remove(name.text)
       :delete_child(name) => _ = children.swap_remove(name.text)
+      :include(_) => {
+        // The included file may delete any of them.
+        properties.clear()
+        children.clear()
+      }
     }
   }
 }

@@ -51,5 +51,5 @@ test "a name can't be defined twice in one block, unless it's deleted in between
 }
 
 test "nodes that are too deep don't overflow the stack" {
-  expect parse(`/ {` + `a {`.repeat(100_000)) fails TooDeep {}
+  expect error_in(`/ {` + `a {`.repeat(100_000)) == "this is nested too deeply"
 }
