@@ -5,9 +5,14 @@ import big { Nat }
 // The addresses from `start` up to, but not including, `end`. There's always at least one.
 pub data Span { start: Nat, end: Nat } where start.compare(end) < 0
 
-pub spec fn Span.has(self, address: Int) -> Bool { @start.value() <= address < @end.value() }
+// A claim about every Int would only cover 64 bits. One about every Address has no limit.
+pub spec data Address { value: Int }
 
-pub spec fn covers(spans: [Span], address: Int) -> Bool {
+pub spec fn Span.has(self, address: Address) -> Bool {
+  @start.value() <= address.value < @end.value()
+}
+
+pub spec fn covers(spans: [Span], address: Address) -> Bool {
   any span in spans { span.has(address) }
 }
 
@@ -47,7 +52,7 @@ fn higher(a: Nat, b: Nat) -> Nat {
 }
 
 pub fn Span.intersection(self, other: Span) -> Span? {
-  claim every address: Int {
+  claim every address: Address {
     (result is some(common) and common.has(address)) == (@has(address) and other.has(address))
   }
 
@@ -67,13 +72,13 @@ pub fn hex(address: Nat) -> Text { "0x{address.to_radix(16).pad_start(8, '0')}" 
 
 // Returns the addresses in `spans` that aren't in `hole`.
 pub fn without(spans: [Span], hole: Span) -> List<Span> {
-  claim every address: Int {
+  claim every address: Address {
     covers(result, address) == (covers(spans, address) and not hole.has(address))
   }
 
   var rest = List<Span>()
   for at, span in spans {
-    invariant every address: Int {
+    invariant every address: Address {
       covers(rest, address) == (covers(spans[..at], address) and not hole.has(address))
     }
 
@@ -86,12 +91,12 @@ pub fn without(spans: [Span], hole: Span) -> List<Span> {
 
 // Returns the same addresses in order, with spans that touch or overlap made into one.
 pub fn joined(take spans: List<Span>) -> List<Span> {
-  claim every address: Int { covers(result, address) == covers(old spans, address) }
+  claim every address: Address { covers(result, address) == covers(old spans, address) }
 
   spans.sort_with((a, b) => a.start.compare(b.start) < 0)
   var runs = List<Span>()
   for at, span in spans {
-    invariant every address: Int { covers(runs, address) == covers(spans[..at], address) }
+    invariant every address: Address { covers(runs, address) == covers(spans[..at], address) }
 
     if runs.last() is some(run) and run.touches(span) {
       runs[runs.size - 1] = Span {

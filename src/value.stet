@@ -1,4 +1,4 @@
-// A property's value: reading it, and writing it back.
+// A property's value: reading it, writing it back, and taking it as 32-bit cells.
 import codec
 import ./expression
 import ./input { Input, word_chars }
@@ -94,6 +94,26 @@ fn parse_bytes(edit input: Input) -> Part {
   }
 
   :bytes(bytes)
+}
+
+// Returns the cells that the value's bytes make, however its numbers were written. Returns none if
+// it has a string or a reference, or ends partway through a cell.
+pub fn to_cells(parts: [Part]) -> List<u32>? {
+  var bytes = List<u8>()
+  for part in parts {
+    match part {
+      :bytes(more) => bytes.extend(more)
+      :array(width, items) => for item in items {
+        :number(number) = item else return none
+        bytes.extend(number.be_bytes().last_items(width.bits / 8))
+      }
+      :string(_) | :path_of(_) => return none
+    }
+  }
+
+  var whole = List<u32>()
+  for at in 0..bytes.size by 4 { whole.push(try bytes.be32(at)) }
+  whole
 }
 
 // Returns the value as source text, which `parse` reads back.
