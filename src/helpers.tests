@@ -6,6 +6,8 @@ import ./merge { Merger }
 import ./source { Location, Sources }
 import ./span { Span }
 
+pub const one_cell = "#address-cells = <1>; #size-cells = <1>;"
+
 pub fn input_of(text: Str) -> Input {
   var sources = Sources.new()
   Input.new(sources.add("test.dts", text), text)
