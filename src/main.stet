@@ -1,26 +1,37 @@
 // The command: reads the arguments and files, prints the results and chooses the exit code.
 import cli
 import io
+import ./address_map
 import ./files
 import ./merge { Merger }
+import ./overlap
 import ./print_tree
 import ./references
-import ./source { Problem, Severity, Sources }
+import ./report
+import ./source { Problem, Sources }
 
+const exit_overlap: u8 = 1
 const exit_trouble: u8 = 2
 
-// Merges devicetree source files, and prints the final tree.
+// Merges devicetree source files, and prints the final tree, an address map and any overlaps
+// between enabled devices. Exits with 1 if there's an overlap, and with 2 after an error.
 data Options {
   files: Files,             // a product's source, and any more layers to apply on top of it
   include: List<cli.File>,  // also look for included files in this folder
+  only: Section?,           // print just this part
 }
+
+type Section = tree | map | overlaps
 
 type Files = List<cli.File> where it.size > 0
 
-Options is cli.Cli { files as "FILE", include as "-I --include DIR" }
+Options is cli.Cli {
+  files as "FILE", include as "-I --include DIR", only as "--only"
+}
 
-fn print_problems(sources: Sources, severity: Severity, problems: [Problem]) {
-  for problem in problems { io.print_error(sources.describe(severity, problem)) }
+fn print_problems(sources: Sources, warnings: [Problem], errors: [Problem]) {
+  for warning in warnings { io.print_error(sources.describe(:warning, warning)) }
+  for error in errors { io.print_error(sources.describe(:error, error)) }
 }
 
 // Returns the errors in the source, if there are any.
@@ -35,12 +46,24 @@ fn merge_files(edit merger: Merger, paths: [cli.File]) -> List<Problem> {
 fn run(options: Options) -> u8 {
   var merger = Merger { include_folders: options.include.map(folder => folder.path().display()) }
   errors = merge_files(edit merger, options.files)
-  print_problems(merger.sources, :warning, merger.warnings)
-  print_problems(merger.sources, :error, errors)
+  (board, sources) = (merger.tree, merger.sources)
+  print_problems(sources, merger.warnings, errors)
   if not errors.is_empty() { return exit_trouble }
 
-  io.write_stdout(print_tree.source_text(merger.tree))
-  0
+  map = address_map.build(board)
+  print_problems(sources, map.warnings, map.errors)
+  if not map.errors.is_empty() { return exit_trouble }
+
+  overlaps = overlap.find(map.regions)
+  shown = Section.all.filter(section => options.only is none or options.only == section)
+  texts = shown.map(section => match section {
+    :tree => print_tree.source_text(board)
+    :map => report.address_map(board, sources, map.regions)
+    :overlaps => report.overlaps(board, sources, map.regions, overlaps)
+  })
+
+  io.with_stdout(add => add(texts.join("\n")))
+  if overlaps.is_empty() { 0 } else { exit_overlap }
 }
 
 fn main() -> u8 {

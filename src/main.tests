@@ -1,5 +1,6 @@
 // These tests run the real main on a simulated machine.
 import server/scenarios { CommandResult, run_command, write_file }
+import ./helpers { one_cell }
 
 fn with_tool(scene: fn()) { scenarios.run(main, autostart: false, scene) }
 
@@ -9,7 +10,7 @@ test "files are applied in the order that they're given" with scenarios {
   with_tool(() => {
     write_file("base.dts", `/ { model = "base"; };`)
     write_file("plus.dts", `/ { model = "plus"; };`)
-    expect run_command("base.dts plus.dts")
+    expect run_command("--only tree base.dts plus.dts")
       == CommandResult { stdout: "/dts-v1/;\n\n/ \{\n\tmodel = \"plus\";\n};\n" }
   })
 }
@@ -50,7 +51,7 @@ test "bad input and bad arguments exit with 2" with scenarios {
 
 // Returns the printed tree on one line, without its header.
 fn flat_tree(arguments: Str) -> Text {
-  outcome = run_command(arguments)
+  outcome = run_command("--only tree {arguments}")
   expect outcome.stderr == ""
   outcome.stdout.words().list()[1..].join(" ")
 }
@@ -104,5 +105,60 @@ test "a bad include is an error at its place" with scenarios {
     write_file("brace.dts", `/ { /include/ "sub/brace.dtsi" };`)
     expect run_command("brace.dts")
       == failure("sub/brace.dtsi:1:4: error: expected a property or a node, but found '}'")
+  })
+}
+
+const crowded_board = """
+  / \{ {one_cell}
+    rom \{ reg = <0 0x1000>; };
+    ram: ram \{ reg = <0xf00 0x1000>; };
+    i2c \{ #address-cells = <1>; #size-cells = <0>; rtc \{ reg = <0x68>; status = "disabled"; }; };
+  };
+  """
+
+test "the tree, the map and the overlaps are printed in turn" with scenarios {
+  map = """
+    Address map of the processor
+      0x00000000-0x00000fff  /rom  a.dts:2
+      0x00000f00-0x00001eff  /ram  a.dts:3
+
+    Address map of bus /i2c
+      0x00000068-0x00000068  /i2c/rtc  a.dts:4  disabled
+
+    """
+  overlaps = """
+    Overlaps: 1
+
+    Overlap at 0x00000f00-0x00000fff of the processor
+      0x00000000-0x00000fff  /rom  a.dts:2
+      0x00000f00-0x00001eff  /ram  a.dts:3
+
+    """
+
+  with_tool(() => {
+    write_file("a.dts", crowded_board)
+    source = run_command("a.dts --only tree")
+    expect source.exit_code == 1 and source.stdout.starts_with("/dts-v1/;")
+    expect run_command("a.dts --only map") == CommandResult { exit_code: 1, stdout: map }
+    expect run_command("a.dts --only overlaps") == CommandResult { exit_code: 1, stdout: overlaps }
+    expect run_command("a.dts")
+      == CommandResult { exit_code: 1, stdout: "{source.stdout}\n{map}\n{overlaps}" }
+  })
+}
+
+test "a layer that moves, disables or deletes a device ends its overlap" with scenarios {
+  layer =
+    each(`&ram { reg = <0x1000 1>; };`, `&ram { status = "disabled"; };`, "/delete-node/ &ram;")
+  with_tool(() => {
+    write_file("a.dts", crowded_board + layer)
+    expect run_command("a.dts --only overlaps") == CommandResult { stdout: "Overlaps: none\n" }
+  })
+}
+
+test "an address that can't be read is an error, and not a clean map" with scenarios {
+  with_tool(() => {
+    write_file("a.dts", crowded_board + "\n&ram \{ reg = <0 0 4>; };")
+    expect run_command("a.dts")
+      == failure("a.dts:6:8: error: /ram: 'reg' has 3 cells, but each entry takes 1 + 1")
   })
 }
