@@ -3,6 +3,7 @@ import cli
 import io
 import ./address_map
 import ./files
+import ./intended
 import ./merge { Merger }
 import ./overlap
 import ./print_tree
@@ -19,6 +20,7 @@ data Options {
   files: Files,             // a product's source, and any more layers to apply on top of it
   include: List<cli.File>,  // also look for included files in this folder
   only: Section?,           // print just this part
+  allow_nested: Bool,       // let a device lie inside the reg of a node above it
 }
 
 type Section = tree | map | overlaps
@@ -54,7 +56,11 @@ fn run(options: Options) -> u8 {
   print_problems(sources, map.warnings, map.errors)
   if not map.errors.is_empty() { return exit_trouble }
 
-  overlaps = overlap.find(map.regions)
+  overlaps = overlap.find(map.regions).filter(found => {
+    (first, second) = (map.regions[found.first], map.regions[found.second])
+    not intended.is_intended(board, first, second, options.allow_nested)
+  })
+
   shown = Section.all.filter(section => options.only is none or options.only == section)
   texts = shown.map(section => match section {
     :tree => print_tree.source_text(board)

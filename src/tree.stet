@@ -53,6 +53,16 @@ pub fn Tree.subtree(self, top: NodeId) -> List<NodeId> {
   found
 }
 
+pub fn Tree.is_below(self, id: NodeId, ancestor: NodeId) -> Bool {
+  var current = id
+  while @nodes[current].parent is some(parent) {
+    if parent == ancestor { return true }
+    current = parent
+  }
+
+  false
+}
+
 pub fn Tree.path(self, id: NodeId) -> Text {
   var names = List<Str>(), current = id
   while @nodes[current].parent is some(parent) {
