@@ -1,0 +1,158 @@
+// Compares merging with a plain model, which keeps a flat map from paths to nodes.
+import ./helpers { merged }
+import ./merge { Merger }
+import ./print_tree
+import ./references
+import ./source { Problem }
+import ./value
+
+// With so few names, steps often meet.
+table Place | names: List<Text> {
+  a         | ["a"]
+  b         | ["b"]
+  aa        | ["a", "a"]
+  ab        | ["a", "b"]
+  aba       | ["a", "b", "a"]
+}
+
+type Label = x | y
+type Field = p | q
+type Target = by_label(Label) | by_path(Place)
+
+type Step =
+  | define(Place, Label?)
+  | set(Target, Field, Target?)
+  | unset(Target, Field)
+  | delete(Target)
+
+fn path_of(names: [Text]) -> Text { "/" + names.join("/") }
+
+fn Target.text(self) -> Text {
+  match self {
+    :by_label(label) => "&{label.name}"
+    :by_path(place) => "&\{{path_of(place.names)}}"
+  }
+}
+
+fn cell_text(target: Target?) -> Text {
+  if target is some(to) { "<{to.text()}>" } else { "<0>" }
+}
+
+fn Step.text(self) -> Text {
+  match self {
+    :define(place, label) => {
+      var blocks = place.names.map(name => "{name} \{ ")
+      if label is some(given) { blocks[blocks.size - 1].insert(0, "{given.name}: ") }
+      "/ \{ {blocks.join("")}{"}; ".repeat(blocks.size + 1)}"
+    }
+    :set(target, field, to) => "{target.text()} \{ {field.name} = {cell_text(to)}; };"
+    :unset(target, field) => "{target.text()} \{ /delete-property/ {field.name}; };"
+    :delete(target) => "/delete-node/ {target.text()};"
+  }
+}
+
+// Each field has the line that set it. `deleted_on` has the last line that deleted each name.
+type ModelNode { names: Set<Text> = Set(), fields: Map<Field, (Target?, Int)> = Map() }
+type Model { nodes: Map<Text, ModelNode> = Map(), deleted_on: Map<Text, Int> = Map() }
+
+fn Model.named(self, name: Str) -> List<Text> {
+  @nodes.keys().filter(path => @nodes[path].names.has(name))
+}
+
+// Returns false, and changes nothing, if the step's target isn't exactly one node.
+fn Model.apply(edit self, step: Step, line: Int) -> Bool {
+  match step {
+    :define(place, label) => {
+      for depth in 1..=place.names.size {
+        path = path_of(place.names[..depth])
+        @nodes.get_or_insert(path, ModelNode {}).names.add("&\{{path}}")
+      }
+
+      if label is some(given) { @nodes[path_of(place.names)].names.add("&{given.name}") }
+    }
+    :set(target, field, to) => {
+      [path] = @named(target.text()) else return false
+      @nodes[path].fields[field] = (to, line)
+    }
+    :unset(target, field) => {
+      [path] = @named(target.text()) else return false
+      _ = @nodes[path].fields.swap_remove(field)
+    }
+    :delete(target) => {
+      [top] = @named(target.text()) else return false
+      for path in @nodes.keys().filter(each => "{each}/".starts_with("{top}/")) {
+        node = @nodes.swap_remove(path) else panic("it was just listed")
+        for name in node.names { @deleted_on[name] = line }
+      }
+    }
+  }
+
+  true
+}
+
+fn Model.facts(self) -> List<Text> {
+  var facts = List<Text>()
+  for path, node in @nodes {
+    for name in node.names { facts.push("{path} is {name}") }
+    for field, (to, _) in node.fields { facts.push("{path} {field.name} = {cell_text(to)}") }
+  }
+
+  facts.sorted()
+}
+
+// Returns the lines of each reference to a deleted node, and of its deletion.
+fn Model.dangling(self) -> List<Text> {
+  var pairs = List<Text>()
+  for _, node in @nodes {
+    for _, (to, line) in node.fields {
+      target = to else continue
+      if @named(target.text()).is_empty() and @deleted_on.get(target.text()) is some(deletion) {
+        pairs.push("test.dts:{line} test.dts:{deletion}")
+      }
+    }
+  }
+
+  pairs.sorted()
+}
+
+fn facts_of(merger: Merger) -> List<Text> {
+  var facts = List<Text>()
+  for id in merger.tree.subtree(merger.tree.root())[1..] {
+    (node, path) = (merger.tree.node(id), merger.tree.path(id))
+    facts.push("{path} is &\{{path}}")
+    for label in node.labels { facts.push("{path} is &{label.text}") }
+    for name, property in node.properties {
+      facts.push("{path} {name} = {value.source_text(property.parts)}")
+    }
+  }
+
+  facts.sorted()
+}
+
+fn dangling_in(merger: Merger) -> List<Text> {
+  references.check(merger.tree)
+    .filter(error => error.message.contains("deleted"))
+    .map(error => {
+      places = [error.at] + error.notes.map(note => note.at)
+      places.map(at => merger.sources.file_and_line(at)).join(" ")
+    })
+    .sorted()
+}
+
+test "any layers merge as the model says, and the printed tree reads back" (steps: List<Step>) {
+  // Starting from a board makes most steps valid.
+  board: List<Step> = [:define(:aba, :x), :define(:b, :y), :set(:by_label(:y), :p, :by_label(:x))]
+  var model = Model {}, lines = List<Text>()
+  for step in board + steps {
+    if model.apply(step, lines.size + 1) {
+      lines.push(step.text())
+    } else {
+      expect merged(lines.join("\n") + step.text()) fails Problem { .. }
+    }
+  }
+
+  merger = merged(lines.join("\n"))
+  expect facts_of(merger) == model.facts()
+  expect dangling_in(merger) == model.dangling()
+  expect facts_of(merged(print_tree.source_text(merger.tree))) == model.facts()
+}
