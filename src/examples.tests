@@ -1,0 +1,82 @@
+// Runs the products in examples/, as README.md does, and damaged copies of their board.
+import server/scenarios { CommandResult, run_command, write_file }
+import ./main
+
+const board: [u8] = embed "../examples/board.dtsi"
+const thermostat: [u8] = embed "../examples/thermostat.dts"
+const lamp: [u8] = embed "../examples/lamp.dts"
+const doorbell: [u8] = embed "../examples/doorbell.dts"
+
+fn with_examples(scene: fn()) {
+  scenarios.run(main.main, autostart: false, () => {
+    write_file("board.dtsi", board)
+    write_file("thermostat.dts", thermostat)
+    write_file("lamp.dts", lamp)
+    write_file("doorbell.dts", doorbell)
+    scene()
+  })
+}
+
+test "the thermostat has no overlap" with scenarios {
+  stdout = """
+    Address map of the processor
+      0x20000000-0x2003ffff  /memory@20000000          board.dtsi:11
+      0x40001000-0x400010ff  /soc/gpio@1000            board.dtsi:20
+      0x40002000-0x400020ff  /soc/i2c@2000             board.dtsi:26
+      0x40080800-0x400817ff  /soc/expansion/radio@1,0  board.dtsi:40
+
+    Address map of bus /soc/i2c@2000
+      0x00000048-0x00000048  /soc/i2c@2000/thermometer@48  thermostat.dts:11
+
+    """
+  with_examples(() => {
+    expect run_command("--only map thermostat.dts") == CommandResult { stdout }
+  })
+}
+
+test "the lamp's radio overlaps its dimmer, two buses down" with scenarios {
+  stdout = """
+    Overlaps: 1
+
+    Overlap at 0x40080800-0x40080fff of the processor
+      0x40080000-0x40080fff  /soc/pwm@80000            board.dtsi:30
+      0x40080800-0x400817ff  /soc/expansion/radio@1,0  board.dtsi:40
+
+    """
+  with_examples(() => {
+    expect run_command("--only overlaps lamp.dts") == CommandResult { exit_code: 1, stdout }
+  })
+}
+
+test "the doorbell refers to a node that it deleted" with scenarios {
+  stderr = """
+    board.dtsi:41:20: error: &gpio refers to a deleted node, in 'reset-gpios' of /soc/expansion/radio@1,0
+    doorbell.dts:4:1: note: /soc/gpio@1000 was deleted here
+
+    """
+  with_examples(() => {
+    expect run_command("doorbell.dts") == CommandResult { exit_code: 2, stderr }
+  })
+}
+
+test "a damaged board is explained, or else gives a tree that reads back" (
+  position: u16,
+  new_byte: u8?,
+) with scenarios {
+  var damaged = copy board
+  at = Int(position) % damaged.size
+  if new_byte is some(byte) { damaged[at] = byte } else { damaged.truncate(at) }
+
+  with_examples(() => {
+    write_file("board.dtsi", damaged)
+    first = run_command("--only tree thermostat.dts")
+    if first.exit_code == 2 {
+      expect first.stdout == "" and first.stderr.contains(": error: ")
+    } else {
+      expect first.exit_code <= 1
+      write_file("merged.dts", first.stdout)
+      second = run_command("--only tree merged.dts")
+      expect (second.exit_code, second.stdout) == (first.exit_code, first.stdout)
+    }
+  })
+}
