@@ -1,5 +1,5 @@
 #!/bin/sh
-# Tests the output and exit codes of the built program, $PROGRAM. It runs in an empty folder.
+# Tests the built program, $PROGRAM, on a real disk and on a large board. It runs in an empty folder.
 set -eu
 
 # Runs a command, saves what it prints in the files out and err, and checks its exit code.
@@ -15,15 +15,48 @@ expect_exit() {
 }
 
 expect_text() {
-  grep -qF -- "$2" "$1" || { echo "expected '$2' in $1, but got: $(cat "$1")"; exit 1; }
+  grep -qF -- "$2" "$1" || { echo "expected '$2' in $1, but got: $(head "$1")"; exit 1; }
 }
 
-echo '/ { led: led {}; }; &led { color = "red"; };' > in.dts
-expect_exit 0 "$PROGRAM" in.dts
+# An include may leave its folder.
+mkdir common products
+echo '/ { led: led {}; };' > common/board.dtsi
+echo '/include/ "../common/board.dtsi" &led { color = "red"; };' > products/lamp.dts
+expect_exit 0 "$PROGRAM" products/lamp.dts
 expect_text out 'color = "red";'
+
+# A link doesn't hide a cycle, and an included pipe doesn't hang the program.
+echo '/include/ "link.dts"' > loop.dts
+ln -s loop.dts link.dts
+expect_exit 2 "$PROGRAM" loop.dts
+expect_text err 'ends up including itself'
+
+mkfifo pipe
+echo '/include/ "pipe"' > piped.dts
+expect_exit 2 "$PROGRAM" piped.dts
+expect_text err "can't include"
 
 expect_exit 2 "$PROGRAM" missing
 expect_text err 'no such file or folder'
 
 expect_exit 0 "$PROGRAM" --help
 expect_text out usage
+
+# 100,000 devices that touch, on 100 buses above 4 GiB. One layer makes the last two buses collide.
+awk 'BEGIN {
+  print "/ { #address-cells = <2>; #size-cells = <1>;"
+  for (bus = 0; bus < 100; bus++) {
+    print "bus" bus " { #address-cells = <1>; #size-cells = <1>;"
+    print "ranges = <0 1 " bus * 16000 " 16000>;"
+    for (at = 0; at < 1000; at++) print "d" bus "_" at ": d" at " { reg = <" at * 16 " 16>; };"
+    print "};"
+  }
+  print "};"
+}' > large.dts
+expect_exit 0 "$PROGRAM" large.dts
+expect_text out 'Overlaps: none'
+
+echo '&{/bus99} { ranges = <0 1 (99 * 16000 - 1) 16000>; };' > moved.dts
+expect_exit 1 "$PROGRAM" large.dts moved.dts --only overlaps
+expect_text out 'Overlaps: 1'
+expect_text out 'Overlap at 0x100182b7f-0x100182b7f of the processor'
