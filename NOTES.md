@@ -18,3 +18,44 @@
    the deletion.
 5. The last layer to set or delete something wins, and it changes nothing that it doesn't name.
 6. The printed tree is the merged tree: reading it back gives the same tree.
+
+## Other rules
+Source:
+- Files must be UTF-8. `/dts-v1/;` is optional. Nodes and expressions nest up to about 500 deep.
+- A quoted include is looked for beside its includer and then in the `-I` folders, and a `<name>`
+  only in those folders. It may name any regular file, which holds whole statements. A file that's
+  included twice is applied twice, and a cycle is an error.
+- Expressions give dtc's answers, but one that overflows 64 bits or its cell is an error. A negative
+  value is stored in two's complement.
+- Defining a name twice in one pair of braces is an error, unless a deletion of it or an include
+  comes between.
+
+Merging:
+- A node must exist when it's reopened or deleted by reference. Deleting a missing child or property
+  by name is only a warning.
+- References in values are checked after the last layer, even in disabled nodes, and all the bad
+  ones are listed. They're printed as written, and no phandle numbers are assigned.
+- A string in `/aliases` that's a node's full path counts as a reference. Other strings, and bare
+  phandle numbers, don't.
+- A deleted node that's defined again starts empty and unlabeled, in its old position.
+- A label may move to another node. It's an error if it's on two at the end, or when it's used to
+  reopen or delete.
+
+Addresses:
+- Cell counts aren't inherited. A missing one is 2 for addresses and 1 for sizes, with a warning at
+  each `reg` that relies on it. The root's own `reg` and `ranges` are ignored.
+- With `#size-cells = <0>`, an entry is one address. Otherwise one of size 0 is left out of the map,
+  with a warning.
+- An address is one plain number. PCI's flag bits get no special meaning.
+- A device that's in two windows appears at both. A part that's in none is listed on that bus, with
+  a warning, and can overlap other such parts there.
+- An address that's too high for its bus's cells is kept as it is, with a warning.
+- A malformed `reg`, `ranges` or cell count is an error in an enabled node. In a disabled one it's a
+  warning, and the addresses that depend on it are left out of the map.
+- Disabled devices are in the map, and marked. An unknown `status` disables, with a warning.
+- A device doesn't overlap itself, a child of `/reserved-memory` doesn't overlap a node whose
+  `device_type` is `"memory"`, and `/memreserve/` entries aren't in the map.
+
+Output:
+- After an error in the source, nothing goes to standard output. Neither warnings nor `--only`
+  change the exit code.
