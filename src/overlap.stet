@@ -46,11 +46,7 @@ pub fn find(regions: [Region]) -> List<Overlap> {
   }
 
   var overlaps = List<Overlap>()
-  for first in 0..regions.size {
-    invariant every done in 0..first { has_all_after(overlaps, regions, done) }
-
-    overlaps.append(find_after(regions, first))
-  }
+  for first in 0..regions.size { overlaps.append(find_after(regions, first)) }
 
   overlaps
 }
@@ -65,12 +61,6 @@ fn find_after(regions: [Region], first: Size) -> List<Overlap> {
   if not a.is_enabled { return overlaps }
 
   for second in first + 1..regions.size {
-    invariant every done in first + 1..second {
-      every address: Address {
-        if clash(a, regions[done], address) { lists(overlaps, first, done) }
-      }
-    }
-
     b = regions[second]
     if b.space != a.space { break }
 

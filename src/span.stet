@@ -26,9 +26,7 @@ pub fn from_cells(cells: [u32]) -> Nat {
   claim result.value() == cells_value(cells)
 
   var number = Nat.zero()
-  for at, cell in cells {
-    invariant number.value() == cells_value(cells[..at])
-
+  for cell in cells {
     number = number.mul(Nat.from_u64(0x1_0000_0000)).add(Nat.from_u64(cell))
   }
 

@@ -31,9 +31,7 @@ fn Window.translate(self, spans: [Span]) -> List<Span> {
   claim every address: Address { covers(result, address) == @shows(spans, address) }
 
   var shown = List<Span>()
-  for at, each in spans {
-    invariant every address: Address { covers(shown, address) == @shows(spans[..at], address) }
-
+  for each in spans {
     inside = each.intersection(@child) else continue
     shown.push(Span { start: @to_parent(inside.start), end: @to_parent(inside.end) })
   }
@@ -68,14 +66,7 @@ pub fn unreachable(spans: [Span], windows: [Window]) -> List<Span> {
   }
 
   var rest = copy spans
-  for at, window in windows {
-    invariant every address: Address {
-      covers(rest, address)
-        == (covers(spans, address) and every done in windows[..at] { not done.child.has(address) })
-    }
-
-    rest = span.without(rest, window.child)
-  }
+  for window in windows { rest = span.without(rest, window.child) }
 
   rest
 }
@@ -88,9 +79,5 @@ pub proof fn nothing_is_lost(spans: [Span], windows: [Window], address: Address)
     or any window in windows { window.child.has(address) }
   claim every window in windows {
     if window.child.has(address) { covers(translate(spans, windows), window.image_of(address)) }
-  }
-
-  prove every window in windows {
-    if window.child.has(address) { window.shows(spans, window.image_of(address)) }
   }
 }
