@@ -40,9 +40,13 @@ fn references_in(tree: Tree, node: NodeId, property: Property) -> List<Reference
       :array(_, cells) => for cell in cells {
         if cell is :phandle_of(reference) { references.push(reference) }
       }
-      // An alias is a path, even if it's written as a string.
-      :string(bytes) => if tree.child(tree.root(), "aliases") == node and bytes.starts_with("/") {
-        references.push(Reference { target: :path(bytes.utf8_lossy()), at: property.at })
+      // An alias is a reference even as a string. But a string may shorten a node's name, so one
+      // that matches nothing isn't an error.
+      :string(bytes) => if tree.child(tree.root(), "aliases") == node {
+        path = bytes.utf8_lossy()
+        if path.starts_with("/") and tree.ever_at(path) is not none {
+          references.push(Reference { target: :path(path), at: property.at })
+        }
       }
       :bytes(_) => {}
     }

@@ -45,6 +45,10 @@ test "an alias that's written as a string is a reference" {
   ]
 }
 
+test "an alias may leave out a unit address" {
+  expect errors_in([`/ { uart@100 {}; aliases { serial0 = "/uart"; }; };`]).is_empty()
+}
+
 test "a label that's left on two nodes is reported once" {
   expect errors_in([`/ { led: lamp {}; };`]) == [
     "test.dts:1:34: error: &led refers to more than one node\n"

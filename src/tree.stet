@@ -145,14 +145,18 @@ fn Tree.resolve_label(self, name: Str, reference: Reference) -> NodeId {
 }
 
 fn Tree.resolve_path(self, path: Str, reference: Reference) -> NodeId {
+  id = @ever_at(path) else fail unknown(reference)
+  if @nodes[id].deleted_at is some(deleted_at) { fail @deleted(reference, id, deleted_at) }
+  id
+}
+
+// Returns the node at a path, even if it has been deleted.
+pub fn Tree.ever_at(self, path: Str) -> NodeId? {
   var id = @root()
   for name in path.split('/') {
-    if not name.is_empty() {
-      id = @nodes[id].children.get(name) else fail unknown(reference)
-    }
+    if not name.is_empty() { id = try @nodes[id].children.get(name) }
   }
 
-  if @nodes[id].deleted_at is some(deleted_at) { fail @deleted(reference, id, deleted_at) }
   id
 }
 
