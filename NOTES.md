@@ -21,7 +21,8 @@
 
 ## Other rules
 Source:
-- Files must be UTF-8. `/dts-v1/;` is optional. Nodes and expressions nest up to about 500 deep.
+- Files must be UTF-8, and may begin with a byte order mark. `/dts-v1/;` is optional.
+- Nodes and expressions nest up to about 500 deep.
 - A quoted include is looked for beside its includer and then in the `-I` folders, and a `<name>`
   only in those folders. It may name any regular file, which holds whole statements. A file that's
   included twice is applied twice, and a cycle is an error.

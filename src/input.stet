@@ -56,7 +56,13 @@ pub fn Input.demand(edit self, token: Str) {
 
 pub fn Input.expected(edit self, what: Str) -> Problem {
   at = @next_token()
-  found: Text = if @scanner.peek() is some(char) { "'{char}'" } else { "the end of the file" }
+  found: Text = match @scanner.peek() {
+    some(char) if char is '!'..='~' => "'{char}'"
+    // Any other may be invisible, or look like the one that was expected.
+    some(char) => "U+{Int(char).hex(4).upper_ascii()}"
+    none => "the end of the file"
+  }
+
   Problem { at, message: "expected {what}, but found {found}" }
 }
 

@@ -108,6 +108,26 @@ test "a bad include is an error at its place" with scenarios {
   })
 }
 
+test "a byte order mark is skipped, and doesn't move the places in messages" with scenarios {
+  with_tool(() => {
+    write_file("top.dts", "\u{feff}/ \{ /include/ \"part.dtsi\" };")
+    write_file("part.dtsi", "\u{feff}flag;")
+    expect flat_tree("top.dts") == `/ { flag; };`
+
+    write_file("part.dtsi", "\u{feff}p = <1>\n};")
+    expect run_command("top.dts") == failure("part.dtsi:2:1: error: expected ';', but found '}'")
+  })
+}
+
+test "a character that can't be seen is named by its number" with scenarios {
+  with_tool(() => {
+    write_file("joined.dts", "/ \{};\n\u{feff}/ \{};")
+    expect run_command("joined.dts") == failure(
+      `joined.dts:2:1: error: expected '/ {', '&label {' or a directive, but found U+FEFF`
+    )
+  })
+}
+
 const crowded_board = """
   / \{ {one_cell}
     rom \{ reg = <0 0x1000>; };

@@ -20,7 +20,8 @@ type Scope = top_level | inside(NodeId)
 pub fn Merger.apply_file(edit self, file: File) { @apply_in(:top_level, file) }
 
 fn Merger.apply_in(edit self, scope: Scope, file: File) {
-  var input = Input.new(@sources.add(file.name, file.text), file.text)
+  id = @sources.add(file.name, file.text)
+  var input = Input.new(id, @sources.text(id))
   @open_files.push(file.identity)
   match scope {
     :top_level => for statement in syntax.parse_statements(edit input) {

@@ -26,6 +26,8 @@ pub fn Sources.add(edit self, name: Str, text: Str) -> FileId {
 }
 
 pub fn Sources.name(self, file: FileId) -> Str { @files[file].name }
+
+// Returns the text to parse. It has no byte order mark, and a Location is an offset into it.
 pub fn Sources.text(self, file: FileId) -> Str { @files[file].text }
 
 fn Sources.line(self, at: Location) -> Int {

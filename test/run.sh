@@ -36,6 +36,10 @@ echo '/include/ "pipe"' > piped.dts
 expect_exit 2 "$PROGRAM" piped.dts
 expect_text err "can't include"
 
+printf '\357\273\277/ { marked; };' > marked.dts
+expect_exit 0 "$PROGRAM" marked.dts
+expect_text out 'marked;'
+
 expect_exit 2 "$PROGRAM" missing
 expect_text err 'no such file or folder'
 
