@@ -36,8 +36,10 @@ Merging:
   by name is only a warning.
 - References in values are checked after the last layer, even in disabled nodes, and all the bad
   ones are listed. They're printed as written, and no phandle numbers are assigned.
-- A string in `/aliases` that's a node's full path counts as a reference. Other strings, and bare
-  phandle numbers, don't.
+- A string in `/aliases`, or in `/chosen` but for `bootargs`, counts as a reference if it's a node's
+  path, up to any `:`. If it's no node's full path, it may leave out unit addresses, and is an error
+  when all the nodes that match have been deleted. Other strings, and bare phandle numbers, aren't
+  references.
 - A deleted node that's defined again starts empty and unlabeled, in its old position.
 - A label may move to another node. It's an error if it's on two at the end, or when it's used to
   reopen or delete.

@@ -1,5 +1,6 @@
 // Checks the references and labels that remain once every layer has been applied.
 import ./source { Problem }
+import ./string_path
 import ./tree { NodeId, Property, Tree }
 import ./value { Reference }
 
@@ -17,8 +18,7 @@ pub fn check(tree: Tree) -> List<Problem> {
     }
 
     for name, property in tree.node(id).properties {
-      for reference in references_in(tree, id, property) {
-        error = problem_with(tree, reference) else continue
+      for error in problems_in(tree, id, name, property) {
         errors.push(Problem { ..error, message: "{error.message}, in '{name}' of {tree.path(id)}" })
       }
     }
@@ -32,25 +32,25 @@ fn problem_with(tree: Tree, reference: Reference) -> Problem? {
   none
 }
 
-fn references_in(tree: Tree, node: NodeId, property: Property) -> List<Reference> {
-  var references = List<Reference>()
+fn problems_in(tree: Tree, holder: NodeId, name: Str, property: Property) -> List<Problem> {
+  var problems = List<Problem>()
   for part in property.parts {
     match part {
-      :path_of(reference) => references.push(reference)
-      :array(_, cells) => for cell in cells {
-        if cell is :phandle_of(reference) { references.push(reference) }
+      :path_of(reference) => if problem_with(tree, reference) is some(problem) {
+        problems.push(problem)
       }
-      // An alias is a reference even as a string. But a string may shorten a node's name, so one
-      // that matches nothing isn't an error.
-      :string(bytes) => if tree.child(tree.root(), "aliases") == node {
-        path = bytes.utf8_lossy()
-        if path.starts_with("/") and tree.ever_at(path) is not none {
-          references.push(Reference { target: :path(path), at: property.at })
-        }
+      :array(_, cells) => for cell in cells {
+        :phandle_of(reference) = cell else continue
+        if problem_with(tree, reference) is some(problem) { problems.push(problem) }
+      }
+      :string(bytes) => {
+        problems.push(
+          string_path.problem_with(tree, holder, name, bytes, property.at) else continue
+        )
       }
       :bytes(_) => {}
     }
   }
 
-  references
+  problems
 }

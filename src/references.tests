@@ -49,6 +49,45 @@ test "an alias may leave out a unit address" {
   expect errors_in([`/ { uart@100 {}; aliases { serial0 = "/uart"; }; };`]).is_empty()
 }
 
+const uarts = `/ { soc@1 { u0: u@0 {}; }; };`
+
+test "a shortened path, or one with options, doesn't outlive its node" {
+  (holder, name) = each(("aliases", "s0"), ("chosen", "stdout-path"), ("chosen", "zephyr,uart"))
+  path = each("/soc@1/u@0", "/soc@1/u", "/soc/u@0", "/soc/u", "/soc/u/")
+  layer = "/ \{ {holder} \{\n{name} = \"{path}{each("", ":115200", ":a/b")}\"; }; };"
+  expect errors_in([uarts, layer]).is_empty()
+  expect errors_in([uarts, layer, each("/delete-node/ &u0;", `/delete-node/ &{/soc@1};`)]) == [
+    "test.dts:4:1: error: &\{{path}} refers to a deleted node, in '{name}' of /{holder}\n"
+      + "test.dts:5:1: note: /soc@1/u@0 was deleted here",
+  ]
+}
+
+test "a shortened path is good while any node matches it" {
+  layers: List<Str> = [uarts, `/ { soc@1 { u1: u@1 {}; }; aliases { s0 = "/soc/u"; }; };`]
+  expect errors_in(layers + [each("/delete-node/ &u0;", "/delete-node/ &u1;")]).is_empty()
+  expect errors_in(layers + ["/delete-node/ &u0;", "/delete-node/ &u1;"]) == [
+    "test.dts:3:38: error: &\{/soc/u} refers to a deleted node, in 's0' of /aliases\n"
+      + "test.dts:4:1: note: /soc@1/u@0 was deleted here\n"
+      + "test.dts:5:1: note: /soc@1/u@1 was deleted here",
+  ]
+}
+
+test "a full path means just that node, even if it's short for another" {
+  layer = `/ { led@1 {}; aliases { lamp = "/led"; }; };`
+  expect errors_in([layer, "/delete-node/ &led;"]).size == 1
+}
+
+test "other strings aren't references" {
+  property = each(
+    `model = "/soc/u";`,
+    `chosen { bootargs = "/soc/u"; };`,
+    `chosen { p = "soc/u"; };`,
+    `bus { aliases { s0 = "/soc/u"; }; };`,
+    `aliases { s0 = "/so/u", "/soc/u@", "/soc/u@1", "/u", ""; };`,
+  )
+  expect errors_in([uarts, "/ \{ {property} };", "/delete-node/ &u0;"]).is_empty()
+}
+
 test "a label that's left on two nodes is reported once" {
   expect errors_in([`/ { led: lamp {}; };`]) == [
     "test.dts:1:34: error: &led refers to more than one node\n"

@@ -14,8 +14,8 @@ pub type Node {
   pub readonly parent: NodeId?,
   pub readonly labels: List<Name> = [],
   pub readonly properties: Map<Text, Property> = Map(),
-  children: Map<Text, NodeId> = Map(),
-  deleted_at: Location? = none,
+  pub readonly children: Map<Text, NodeId> = Map(),  // including those that have been deleted
+  pub readonly deleted_at: Location? = none,
 }
 
 // A label may be on two nodes for a while, since a layer can add a replacement before it deletes
@@ -134,7 +134,7 @@ fn Tree.resolve_label(self, name: Str, reference: Reference) -> NodeId {
     [id] => id
     [] => {
       (id, deleted_at) = label.last_deleted else panic("a label only loses a node by a deletion")
-      fail @deleted(reference, id, deleted_at)
+      fail deleted(reference, [@deletion_note(id, deleted_at)])
     }
     else => fail Problem {
       at: reference.at,
@@ -146,7 +146,7 @@ fn Tree.resolve_label(self, name: Str, reference: Reference) -> NodeId {
 
 fn Tree.resolve_path(self, path: Str, reference: Reference) -> NodeId {
   id = @ever_at(path) else fail unknown(reference)
-  if @nodes[id].deleted_at is some(deleted_at) { fail @deleted(reference, id, deleted_at) }
+  if @nodes[id].deleted_at is some(at) { fail deleted(reference, [@deletion_note(id, at)]) }
   id
 }
 
@@ -164,12 +164,12 @@ fn unknown(reference: Reference) -> Problem {
   Problem { at: reference.at, message: "{reference.source_text()} doesn't refer to any node" }
 }
 
-fn Tree.deleted(self, reference: Reference, id: NodeId, deleted_at: Location) -> Problem {
-  Problem {
-    at: reference.at,
-    message: "{reference.source_text()} refers to a deleted node",
-    notes: [Note { at: deleted_at, message: "{@path(id)} was deleted here" }],
-  }
+pub fn deleted(reference: Reference, take notes: List<Note>) -> Problem {
+  Problem { at: reference.at, message: "{reference.source_text()} refers to a deleted node", notes }
+}
+
+pub fn Tree.deletion_note(self, id: NodeId, at: Location) -> Note {
+  Note { at, message: "{@path(id)} was deleted here" }
 }
 
 fn Tree.label_note(self, id: NodeId, name: Str) -> Note {
