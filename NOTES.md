@@ -8,6 +8,8 @@
   status at all is enabled.
 - **Do devices on a bus with no `ranges`, such as I2C, overlap?** Taken as yes, but only with
   others on that same bus.
+- **Is `stdout-path = "serial0"` a reference to a deleted node, once that alias has been deleted
+  too?** Taken as no, since it no longer leads to any node. A missing alias there is a warning.
 
 ## Rules that must always hold
 1. A device's address is read with its parent's cell counts and translated through every bus above
@@ -40,6 +42,7 @@ Merging:
   path, up to any `:`. If it's no node's full path, it may leave out unit addresses, and is an error
   when all the nodes that match have been deleted. Other strings, and bare phandle numbers, aren't
   references.
+- `stdout-path`, `stdin-path` and `linux,stdout-path` in `/chosen` may begin with an alias.
 - A deleted node that's defined again starts empty and unlabeled, in its old position.
 - A label may move to another node. It's an error if it's on two at the end, or when it's used to
   reopen or delete.

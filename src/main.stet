@@ -10,6 +10,7 @@ import ./print_tree
 import ./references
 import ./report
 import ./source { Problem, Sources }
+import ./string_path
 
 const exit_overlap: u8 = 1
 const exit_trouble: u8 = 2
@@ -53,7 +54,7 @@ fn run(options: Options) -> u8 {
   if not errors.is_empty() { return exit_trouble }
 
   map = address_map.build(board)
-  print_problems(sources, map.warnings, map.errors)
+  print_problems(sources, string_path.missing_aliases(board) + map.warnings, map.errors)
   if not map.errors.is_empty() { return exit_trouble }
 
   overlaps = overlap.find(map.regions).filter(found => {

@@ -35,6 +35,21 @@ test "a warning doesn't change the exit code" with scenarios {
   })
 }
 
+test "a console that outlives its alias gets a warning" with scenarios {
+  console = each("stdout-path", "stdin-path", "linux,stdout-path")
+  with_tool(() => {
+    write_file("base.dts", `/ { u: u@0 {}; aliases { serial0 = &u; }; };`)
+    write_file("console.dts", "/ \{ chosen \{ {console} = \"serial0:115200\"; }; };")
+    write_file("lite.dts", `/delete-node/ &u; / { aliases { /delete-property/ serial0; }; };`)
+    stdout = "Overlaps: none\n"
+    expect run_command("--only overlaps base.dts console.dts") == CommandResult { stdout }
+    expect run_command("--only overlaps base.dts console.dts lite.dts") == CommandResult {
+      stdout,
+      stderr: "console.dts:1:14: warning: there's no alias 'serial0', for '{console}' of /chosen\n",
+    }
+  })
+}
+
 test "bad input and bad arguments exit with 2" with scenarios {
   with_tool(() => {
     write_file("short.dts", `/ {`)

@@ -77,6 +77,16 @@ test "a full path means just that node, even if it's short for another" {
   expect errors_in([layer, "/delete-node/ &led;"]).size == 1
 }
 
+test "a console's path may begin with an alias" {
+  alias = each(`bus = "/soc@1";`, `bus = &{/soc@1};`)
+  layer = "/ \{ aliases \{ {alias} }; chosen \{\nstdout-path = \"bus/u:9600\"; }; };"
+  expect errors_in([uarts, layer]).is_empty()
+  expect errors_in([uarts, layer, "/delete-node/ &u0;"]) == [
+    "test.dts:4:1: error: &\{/soc@1/u} refers to a deleted node, in 'stdout-path' of /chosen\n"
+      + "test.dts:5:1: note: /soc@1/u@0 was deleted here",
+  ]
+}
+
 test "other strings aren't references" {
   property = each(
     `model = "/soc/u";`,
