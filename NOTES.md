@@ -63,5 +63,7 @@ Addresses:
   `device_type` is `"memory"`, and `/memreserve/` entries aren't in the map.
 
 Output:
+- Reopening labels can build a tree that's deeper than braces may nest. The rest of it is printed
+  in blocks that begin with `&{/path}`.
 - After an error in the source, nothing goes to standard output. Neither warnings nor `--only`
   change the exit code.

@@ -64,3 +64,16 @@ test "a node can't be reopened before it's defined, or after it's deleted" {
     `/ { x: a {}; }; /delete-node/ &x;` + each(`&x {};`, `/delete-node/ &x;`)
   ) fails Problem { message: "&x refers to a deleted node", notes: [_], .. }
 }
+
+test "a tree that's deeper than braces may nest still reads back" {
+  depth = each(499, 500, 501, 1100)
+  var text = `n0: / {};`
+  for at in 0..depth {
+    text.add("&n{at} \{ p = <{at}>; n{at + 1}: a \{}; b \{}; };")
+  }
+
+  printed = print_tree.source_text(merged(text).tree)
+  again = merged(printed).tree
+  expect again.subtree(again.root()).size == 2 * depth + 1
+  expect print_tree.source_text(again) == printed
+}
