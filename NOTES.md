@@ -24,7 +24,8 @@
 ## Other rules
 Source:
 - Files must be UTF-8, and may begin with a byte order mark. `/dts-v1/;` is optional.
-- Nodes and expressions nest up to about 500 deep.
+- Includes, expressions and braces each nest up to about 500 deep. Braces are counted across
+  includes.
 - A quoted include is looked for beside its includer and then in the `-I` folders, and a `<name>`
   only in those folders. It may name any regular file, which holds whole statements. A file that's
   included twice is applied twice, and a cycle is an error.

@@ -107,6 +107,21 @@ test "a file may be included twice, but not by itself" with scenarios {
   })
 }
 
+test "includes that nest too deeply are an error, and don't overflow the stack" with scenarios {
+  with_tool(() => {
+    write_file("a.dts", `/ { /include/ "0" };`)
+    for at in 0..400 {
+      write_file("{at}", `a {`.repeat(490) + "/include/ \"{at + 1}\"" + "};".repeat(490))
+    }
+
+    expect run_command("a.dts")
+      == failure("0:1:1471: error: what this includes is nested too deeply")
+
+    for at in 0..600 { write_file("{at}", "/include/ \"{at + 1}\"") }
+    expect run_command("0") == failure("499:1:1: error: what this includes is nested too deeply")
+  })
+}
+
 test "a bad include is an error at its place" with scenarios {
   with_tool(() => {
     write_file("missing.dts", ` /include/ "x"`)

@@ -20,6 +20,8 @@ type Scope = top_level | inside(NodeId)
 pub fn Merger.apply_file(edit self, file: File) { @apply_in(:top_level, file) }
 
 fn Merger.apply_in(edit self, scope: Scope, file: File) {
+  max_depth 500
+
   id = @sources.add(file.name, file.text)
   var input = Input.new(id, @sources.text(id))
   @open_files.push(file.identity)
@@ -39,7 +41,9 @@ fn Merger.include(edit self, scope: Scope, include: Include) {
     fail Problem { at: include.at, message: "\"{file.name}\" ends up including itself" }
   }
 
-  @apply_in(scope, file)
+  @apply_in(scope, file) catch TooDeep(_) {
+    fail Problem { at: include.at, message: "what this includes is nested too deeply" }
+  }
 }
 
 fn Merger.apply_statement(edit self, statement: Statement) {
@@ -52,6 +56,9 @@ fn Merger.apply_statement(edit self, statement: Statement) {
 }
 
 fn Merger.apply_block(edit self, node: NodeId, block: Block) {
+  // The parser's limit is for one file, and includes can add up many of those.
+  max_depth 500
+
   for label in block.labels { @tree.add_label(node, label) }
   for item in block.items { @apply_item(node, item) }
 }
