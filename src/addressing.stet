@@ -1,5 +1,8 @@
 // Reads the properties that say where a device is: the cell counts, `reg` and `ranges`.
 import big { Nat }
+import ./address_rules {
+  Mapping, Run, address_cells, cells_in, divides_into, number_at, size_cells,
+}
 import ./source { Problem }
 import ./span { Span }
 import ./tree { Node, Property }
@@ -13,7 +16,38 @@ pub data CellCounts { address: u32 = 2, size: u32 = 1 }
 // How a bus's addresses appear on its parent: not at all, unchanged, or through windows.
 pub type Ranges = closed | identity | windows(List<Window>)
 
+pub spec fn is_count_or_missing(node: Node, name: Str) -> Bool {
+  not node.properties.has(name) or cells_in(node, name) is some([_])
+}
+
+// Whether these are the run's addresses. None stands for no addresses.
+pub spec fn is_run(span: Span?, run: Run) -> Bool {
+  some(found) = span else return run.size == 0
+  found.start.value() == run.start and found.end.value() == run.start + run.size
+}
+
+spec fn is_mapping(window: Window, mapping: Mapping) -> Bool {
+  is_run(window.child, mapping.child) and window.parent_start.value() == mapping.parent_start
+}
+
+// Whether the windows are those of the mappings that aren't empty.
+pub spec fn are_mappings(windows: [Window], mappings: [Mapping]) -> Bool {
+  (every window in windows {
+    any mapping in mappings { is_mapping(window, mapping) }
+  })
+    and every mapping in mappings {
+      mapping.child.size == 0 or any window in windows { is_mapping(window, mapping) }
+    }
+}
+
 pub fn cell_counts(node: Node) -> CellCounts {
+  claim if succeeds {
+    result.address == address_cells(node) and result.size == size_cells(node)
+  }
+
+  claim succeeds
+    == (is_count_or_missing(node, "#address-cells") and is_count_or_missing(node, "#size-cells"))
+
   var counts = CellCounts {}
   if cell_count(node, "#address-cells") is some(count) { counts.address = count }
   if cell_count(node, "#size-cells") is some(count) { counts.size = count }
@@ -29,21 +63,62 @@ fn cell_count(node: Node, name: Str) -> u32? {
 
 // Returns the addresses of each entry, or none for one whose size is 0.
 pub fn reg(property: Property, parent: CellCounts) -> List<Span?> {
+  claim succeeds
+    == (value.to_cells(property.parts) is some(cells)
+      and divides_into(cells, parent.address + parent.size))
+  claim if succeeds and value.to_cells(property.parts) is some(cells) {
+    runs = address_rules.reg_entries(cells, parent.address, parent.size)
+    result.size == runs.size and every at, run in runs { is_run(result[at], run) }
+  }
+
   entries("reg", property, [parent.address, parent.size])
     .map(fields => sized(fields[0], fields[1], parent))
 }
 
 // An entry has an address on the node's own bus, one on its parent's, and a size on its own.
 pub fn ranges(node: Node, own: CellCounts, parent: CellCounts) -> Ranges {
+  claim succeeds
+    == (not node.properties.has("ranges")
+      or (cells_in(node, "ranges") is some(cells)
+        and (cells.is_empty() or divides_into(cells, own.address + parent.address + own.size))))
+  claim if succeeds {
+    match result {
+      :closed => not node.properties.has("ranges")
+      :identity => cells_in(node, "ranges") is some([])
+      :windows(windows) => cells_in(node, "ranges") is some(cells)
+        and not cells.is_empty()
+        and are_mappings(
+          windows,
+          address_rules.ranges_entries(cells, own.address, parent.address, own.size),
+        )
+    }
+  }
+
   property = node.properties.get("ranges") else return :closed
   if cells_of("ranges", property).is_empty() { return :identity }
 
-  windows = entries("ranges", property, [own.address, parent.address, own.size])
-    .filter_map(fields => {
-      Window { child: try sized(fields[0], fields[2], own), parent_start: fields[1] }
-    })
+  :windows(windows_in(property, own, parent))
+}
 
-  :windows(windows)
+fn windows_in(property: Property, own: CellCounts, parent: CellCounts) -> List<Window> {
+  claim if succeeds and value.to_cells(property.parts) is some(cells) {
+    are_mappings(result, address_rules.ranges_entries(cells, own.address, parent.address, own.size))
+  }
+
+  spec cells = value.to_cells(property.parts) else []
+  spec mappings = address_rules.ranges_entries(cells, own.address, parent.address, own.size)
+  var windows = List<Window>()
+  for at, fields in entries("ranges", property, [own.address, parent.address, own.size]) {
+    invariant at <= mappings.size and are_mappings(windows, mappings[..at])
+
+    prove fields[0].value() == mappings[at].child.start
+    prove fields[1].value() == mappings[at].parent_start
+    child = sized(fields[0], fields[2], own) else continue
+    prove is_run(child, mappings[at].child)
+    windows.push(Window { child, parent_start: fields[1] })
+  }
+
+  windows
 }
 
 // On a bus with no size cells, such as I2C, each entry is a single address.
@@ -53,6 +128,17 @@ fn sized(start: Nat, size: Nat, counts: CellCounts) -> Span? {
 
 // Splits a property into entries, each of which has a number for each of the widths, in cells.
 fn entries(name: Str, property: Property, widths: [u32]) -> List<List<Nat>> {
+  claim succeeds
+    == (value.to_cells(property.parts) is some(cells) and divides_into(cells, widths.sum()))
+  claim if succeeds and value.to_cells(property.parts) is some(cells) {
+    result.size == cells.size / widths.sum() and every entry, fields in result {
+      fields.size == widths.size and every field, width in widths {
+        fields[field].value()
+          == number_at(cells, entry * widths.sum() + widths[..field].sum(), width)
+      }
+    }
+  }
+
   cells = cells_of(name, property)
   entry_width = widths.sum(width => Int(width))
   if entry_width == 0 or cells.is_empty() or cells.size % entry_width != 0 {
@@ -61,13 +147,18 @@ fn entries(name: Str, property: Property, widths: [u32]) -> List<List<Nat>> {
     fail Problem { at: property.at, message }
   }
 
-  cells.chunks(entry_width).map(entry => fields_of(entry, widths))
+  List.filled_by(cells.size / entry_width, entry => fields_at(cells, entry * entry_width, widths))
 }
 
-fn fields_of(entry: [u32], widths: [u32]) -> List<Nat> {
-  var fields = List<Nat>(), at = 0
+fn fields_at(cells: [u32], start: Int, widths: [u32]) -> List<Nat> {
+  claim result.size == widths.size
+  claim every field, width in widths {
+    result[field].value() == number_at(cells, start + widths[..field].sum(), width)
+  }
+
+  var fields = List<Nat>(), at = start
   for width in widths {
-    fields.push(span.from_cells(entry[at..at + width]))
+    fields.push(span.from_cells(cells[at..at + width]))
     at += width
   }
 

@@ -16,7 +16,9 @@ pub spec fn covers(spans: [Span], address: Address) -> Bool {
   any span in spans { span.has(address) }
 }
 
-spec fn cells_value(cells: [u32]) -> Int {
+pub spec fn cells_value(cells: [u32]) -> Int {
+  claim result >= 0
+
   last = cells.last() else return 0
   cells_value(cells[..cells.size - 1]) * 0x1_0000_0000 + last
 }
