@@ -96,14 +96,48 @@ fn parse_bytes(edit input: Input) -> Part {
   :bytes(bytes)
 }
 
+spec fn is_numeric(part: Part) -> Bool {
+  match part {
+    :bytes(_) => true
+    :array(_, cells) => every cell in cells { cell is :number(_) }
+    :string(_) | :path_of(_) => false
+  }
+}
+
+spec fn cell_bytes(cell: Cell, width: Width) -> [u8] {
+  if cell is :number(number) { big_endian_bytes(number, 8)[8 - width.bits / 8..] } else { [] }
+}
+
+spec fn part_bytes(part: Part) -> [u8] {
+  match part {
+    :bytes(bytes) => bytes
+    :array(width, cells) => cells.flat_map(cell => cell_bytes(cell, width))
+    :string(_) | :path_of(_) => []
+  }
+}
+
+spec fn value_bytes(parts: [Part]) -> [u8] { parts.flat_map(part => part_bytes(part)) }
+
 // Returns the cells that the value's bytes make, however its numbers were written. Returns none if
 // it has a string or a reference, or ends partway through a cell.
 pub fn to_cells(parts: [Part]) -> List<u32>? {
+  claim (result is not none)
+    == ((every part in parts { is_numeric(part) }) and value_bytes(parts).size % 4 == 0)
+  claim if result is some(cells) {
+    value_bytes(parts).size == 4 * cells.size
+      and every at, cell in cells { cell == big_endian(value_bytes(parts)[4 * at..4 * at + 4]) }
+  }
+
   var bytes = List<u8>()
-  for part in parts {
+  for done, part in parts {
+    invariant bytes == value_bytes(parts[..done])
+
     match part {
       :bytes(more) => bytes.extend(more)
-      :array(width, items) => for item in items {
+      :array(width, items) => for at, item in items {
+        invariant bytes
+          == value_bytes(parts[..done]) + items[..at].flat_map(cell => cell_bytes(cell, width))
+
         :number(number) = item else return none
         bytes.extend(number.be_bytes().last_items(width.bits / 8))
       }
