@@ -16,10 +16,24 @@ pub data Merger {
 // Where an included file goes: outside all nodes, or inside one.
 type Scope = top_level | inside(NodeId)
 
+spec fn is_open(tree: Tree, scope: Scope) -> Bool {
+  if scope is :inside(node) { tree.is_live(node) } else { true }
+}
+
+// Whether nothing was deleted that's as old as the node, so that it can go on being changed.
+spec fn spares(before: Tree, after: Tree, scope: Scope) -> Bool {
+  :inside(node) = scope else return true
+  every id: NodeId {
+    if id <= node and before.is_live(id) { after.is_live(id) }
+  }
+}
+
 // Fails at the first mistake, since the statements after it may depend on it.
 pub fn Merger.apply_file(edit self, file: File) { @apply_in(:top_level, file) }
 
 fn Merger.apply_in(edit self, scope: Scope, file: File) {
+  proved require is_open(@tree, scope)
+  claim spares(old @tree, @tree, scope)
   max_depth 500
 
   id = @sources.add(file.name, file.text)
@@ -36,6 +50,9 @@ fn Merger.apply_in(edit self, scope: Scope, file: File) {
 }
 
 fn Merger.include(edit self, scope: Scope, include: Include) {
+  proved require is_open(@tree, scope)
+  claim spares(old @tree, @tree, scope)
+
   file = files.read_include(include, @sources.name(include.at.file), @include_folders)
   if @open_files.has(file.identity) {
     fail Problem { at: include.at, message: "\"{file.name}\" ends up including itself" }
@@ -56,6 +73,9 @@ fn Merger.apply_statement(edit self, statement: Statement) {
 }
 
 fn Merger.apply_block(edit self, node: NodeId, block: Block) {
+  proved require @tree.is_live(node)
+  claim spares(old @tree, @tree, :inside(node))
+
   // The parser's limit is for one file, and includes can add up many of those.
   max_depth 500
 
@@ -64,6 +84,9 @@ fn Merger.apply_block(edit self, node: NodeId, block: Block) {
 }
 
 fn Merger.apply_item(edit self, node: NodeId, item: Item) {
+  proved require @tree.is_live(node)
+  claim spares(old @tree, @tree, :inside(node))
+
   match item {
     :property(name, parts) => @tree.set_property(node, name, parts)
     :child(name, block) => {

@@ -27,6 +27,55 @@ pub type Tree {
   labels: Map<Text, Label> = Map(),
   pub reservations: List<Reservation> = [],
 }
+  claim @nodes.size > 0 and @nodes[0].parent is none and @nodes[0].deleted_at is none
+  // Every other node comes after its parent, which lists it, and it doesn't outlive that parent.
+  claim every at in 1..@nodes.size {
+    @nodes[at].parent is some(parent)
+      and Int(parent) < at
+      and (@nodes[parent].children.get(@nodes[at].name) is some(child) and Int(child) == at)
+      and (@nodes[parent].deleted_at is none or @nodes[at].deleted_at is not none)
+  }
+  claim every at, node in @nodes {
+    every name, child in node.children {
+      Int(child) < @nodes.size
+        and @nodes[child].name == name
+        and (@nodes[child].parent is some(parent) and Int(parent) == at)
+    }
+  }
+  claim are_holders(@labels, @nodes)
+
+// Whether each label's holders are just the nodes that have it, none of which has been deleted.
+spec fn are_holders(labels: Map<Text, Label>, nodes: [Node]) -> Bool {
+  (every name, label in labels {
+    (label.holders.size > 0 or label.last_deleted is not none) and every id in label.holders {
+      label.holders.count_of(id) == 1 and Int(id) < nodes.size and nodes[Int(id)].has_label(name)
+    }
+  })
+    and every at, node in nodes {
+      every name in node.labels {
+        node.deleted_at is none
+          and labels.get(name.text) is some(label)
+          and any id in label.holders { Int(id) == at }
+      }
+    }
+}
+
+pub spec fn Node.has_label(self, name: Str) -> Bool {
+  any label in @labels { label.text == name }
+}
+
+pub spec fn Tree.has(self, id: NodeId) -> Bool { Int(id) < @nodes.size }
+
+// Whether the node is in the merged tree. If it is, so are all those above it.
+pub spec fn Tree.is_live(self, id: NodeId) -> Bool { @has(id) and @nodes[id].deleted_at is none }
+
+// Whether the node is `top`, or is anywhere below it.
+pub spec fn Tree.is_within(self, id: NodeId, top: NodeId) -> Bool {
+  decreases Int(id)
+  claim if result { top <= id }
+
+  id == top or (@has(id) and @nodes[id].parent is some(parent) and @is_within(parent, top))
+}
 
 pub fn Tree.new() -> Tree { Tree { nodes: [Node { name: "/", parent: none }] } }
 pub fn Tree.root(self) -> NodeId { NodeId.at(@nodes, 0) }
@@ -34,28 +83,87 @@ pub fn Tree.node(self, id: NodeId) -> read Node { @nodes[id] }
 
 // Returns the children that haven't been deleted, in the order that they were first defined.
 pub fn Tree.children(self, id: NodeId) -> List<NodeId> {
+  claim every child: NodeId {
+    result.has(child) == (@is_live(child) and @nodes[child].parent == id)
+  }
+
   @nodes[id].children.values().filter(child => @nodes[child].deleted_at is none)
 }
 
 pub fn Tree.child(self, id: NodeId, name: Str) -> NodeId? {
+  claim every child: NodeId {
+    (result == child)
+      == (@is_live(child) and @nodes[child].parent == id and @nodes[child].name == name)
+  }
+
   child = try @nodes[id].children.get(name)
   if @nodes[child].deleted_at is none { child } else { none }
 }
 
 // Returns `top` and all that's below it, with each node before its children.
 pub fn Tree.subtree(self, top: NodeId) -> List<NodeId> {
+  proved require @is_live(top)
+  claim every id: NodeId { result.has(id) == (@is_live(id) and @is_within(id, top)) }
+  claim every at, id in result {
+    id == top or (@nodes[id].parent is some(parent) and result[..at].has(parent))
+  }
+
   var found = List<NodeId>(), pending: List<NodeId> = [top]
   while pending.pop() is some(id) {
+    invariant every each in found { @is_live(each) and @is_within(each, top) }
+    invariant every each in pending { @is_live(each) and @is_within(each, top) }
+    invariant every each in pending {
+      each == top or (@nodes[each].parent is some(parent) and found.has(parent))
+    }
+
+    invariant every at, each in found {
+      each == top or (@nodes[each].parent is some(parent) and found[..at].has(parent))
+    }
+
+    invariant every each: NodeId {
+      if each == top
+          or (@is_live(each) and @nodes[each].parent is some(parent) and found.has(parent)) {
+        found.has(each) or pending.has(each)
+      }
+    }
+
     found.push(id)
     pending.append(@children(id).reversed())
+  }
+
+  prove every id: NodeId {
+    if @is_live(id) and @is_within(id, top) { found.has(id) }
+  } by {
+    reaches_all(self, found, top, id)
   }
 
   found
 }
 
+// A list that has `top`, and every child of a node that it has, has all that's below `top`.
+proof fn reaches_all(tree: Tree, found: [NodeId], top: NodeId, id: NodeId) {
+  require found.has(top), tree.is_live(id), tree.is_within(id, top)
+  require every each: NodeId {
+    if tree.is_live(each) and tree.nodes[each].parent is some(parent) and found.has(parent) {
+      found.has(each)
+    }
+  }
+
+  decreases Int(id)
+  claim found.has(id)
+
+  if id != top and tree.nodes[id].parent is some(parent) { reaches_all(tree, found, top, parent) }
+}
+
 pub fn Tree.is_below(self, id: NodeId, ancestor: NodeId) -> Bool {
+  claim result == (id != ancestor and @is_within(id, ancestor))
+
   var current = id
   while @nodes[current].parent is some(parent) {
+    invariant current <= id
+    invariant (id != ancestor and @is_within(id, ancestor))
+      == (current != ancestor and @is_within(current, ancestor))
+
     if parent == ancestor { return true }
     current = parent
   }
@@ -75,6 +183,12 @@ pub fn Tree.path(self, id: NodeId) -> Text {
 
 // Returns the child with this name, which is added if it isn't there.
 pub fn Tree.open_child(edit self, parent: NodeId, name: Str) -> NodeId {
+  proved require @is_live(parent)
+  claim @is_live(result) and @nodes[result].parent == parent and @nodes[result].name == name
+  claim every id: NodeId {
+    if (old self).is_live(id) { @is_live(id) }
+  }
+
   if @nodes[parent].children.get(name) is some(child) {
     @nodes[child].deleted_at = none
     return child
@@ -87,6 +201,9 @@ pub fn Tree.open_child(edit self, parent: NodeId, name: Str) -> NodeId {
 }
 
 pub fn Tree.add_label(edit self, id: NodeId, label: Name) {
+  proved require @is_live(id)
+  claim @nodes[id].has_label(label.text)
+
   if @nodes[id].labels.any(each => each.text == label.text) { return }
   @nodes[id].labels.push(label)
   @labels.get_or_insert(label.text, Label {}).holders.push(id)
@@ -103,25 +220,101 @@ pub fn Tree.delete_property(edit self, id: NodeId, name: Str) -> Bool {
   had_it
 }
 
+// Returns the last deletion that took a node with this label.
+pub spec fn Tree.label_deleted_at(self, name: Str) -> Location? {
+  (_, at) = try (try @labels.get(name)).last_deleted
+  at
+}
+
 // Deletes a node and all that's below it.
 pub fn Tree.delete(edit self, top: NodeId, at: Location) {
+  proved require @is_live(top)
+  claim fails == (top == @root())
+  claim @nodes.size == old @nodes.size
+  claim every id: NodeId, node in @nodes {
+    before = (old self).nodes[id]
+    if succeeds and (old self).is_live(id) and (old self).is_within(id, top) {
+      node.is_deleted_from(before, at)
+        and every label in before.labels { @label_deleted_at(label.text) == at }
+    } else {
+      identical(node, before)
+    }
+  }
+
   if top == @root() {
     fail Problem { at, message: "the root node can't be deleted" }
   }
 
-  for id in @subtree(top) {
+  doomed = @subtree(top)
+  for done, id in doomed {
+    invariant @nodes.size == old @nodes.size
+    invariant every each: NodeId, node in @nodes {
+      before = (old self).nodes[each]
+      if doomed[..done].has(each) {
+        node.is_deleted_from(before, at)
+          and every label in before.labels { was_taken(@labels, label.text, at) }
+      } else {
+        identical(node, before)
+      }
+    }
+
+    invariant are_holders(@labels, @nodes)
+
     @nodes[id].deleted_at = at
     @nodes[id].properties.clear()
-    for name in replace(edit @nodes[id].labels, []) {
-      edit label = @labels.get(name.text) else panic("add_label lists every label")
-      label.holders.retain(holder => holder != id)
-      label.last_deleted = (id, at)
+    names = replace(edit @nodes[id].labels, [])
+    take_labels(edit @labels, names, id, at)
+  }
+}
+
+// Whether this is what a deletion leaves of `before`.
+pub spec fn Node.is_deleted_from(self, before: Node, at: Location) -> Bool {
+  @deleted_at == at
+    and @labels.is_empty()
+    and @properties.is_empty()
+    and @name == before.name
+    and @parent == before.parent
+    and identical(@children, before.children)
+}
+
+spec fn was_taken(labels: Map<Text, Label>, name: Str, at: Location) -> Bool {
+  labels.get(name) is some(label) and label.last_deleted is some((_, place)) and place == at
+}
+
+fn take_labels(edit labels: Map<Text, Label>, names: [Name], id: NodeId, at: Location) {
+  claim every name: Text { labels.has(name) == (old labels).has(name) }
+  claim every name, label in labels {
+    (old labels).get(name) is some(before)
+      and if names.any(each => each.text == name) {
+        label.holders == before.holders.filter(holder => holder != id)
+          and label.last_deleted == (id, at)
+      } else {
+        label == before
+      }
+  }
+
+  for done, name in names {
+    invariant every each: Text { labels.has(each) == (old labels).has(each) }
+    invariant every text, label in labels {
+      (old labels).get(text) is some(before)
+        and if names[..done].any(each => each.text == text) {
+          label.holders == before.holders.filter(holder => holder != id)
+            and label.last_deleted == (id, at)
+        } else {
+          label == before
+        }
     }
+
+    edit label = labels.get(name.text) else panic("add_label lists every label")
+    label.holders.retain(holder => holder != id)
+    label.last_deleted = (id, at)
   }
 }
 
 // Returns the node that a reference names now, or fails with the reason that there isn't one.
 pub fn Tree.resolve(self, reference: Reference) -> NodeId {
+  claim if succeeds { @is_live(result) }
+
   match reference.target {
     :label(name) => @resolve_label(name, reference)
     :path(path) => @resolve_path(path, reference)
