@@ -42,6 +42,7 @@ pub type Tree {
         and (@nodes[child].parent is some(parent) and Int(parent) == at)
     }
   }
+  claim every node in @nodes { node.deleted_at is none or node.properties.is_empty() }
   claim are_holders(@labels, @nodes)
 
 // Whether each label's holders are just the nodes that have it, none of which has been deleted.
@@ -181,12 +182,45 @@ pub fn Tree.path(self, id: NodeId) -> Text {
   "/" + names.reversed().join("/")
 }
 
+// Whether every node but these is as it was in `before`, and no record of a deletion has changed.
+pub spec fn Tree.has_kept_others(self, before: Tree, changed: [NodeId]) -> Bool {
+  @nodes.size >= before.nodes.size
+    and (every id: NodeId, node in @nodes {
+      changed.has(id) or (before.has(id) and identical(node, before.nodes[id]))
+    })
+    and every name: Text { @label_deleted_at(name) == before.label_deleted_at(name) }
+}
+
+// Whether one node's property of this name is all that differs from `before`.
+pub spec fn Tree.has_only_changed(self, before: Tree, id: NodeId, name: Str) -> Bool {
+  @has(id)
+    and before.has(id)
+    and @has_kept_others(before, [id])
+    and identical(@nodes[id], Node { ..before.nodes[id], properties: @nodes[id].properties })
+    and every other: Text {
+      other == name or @nodes[id].properties.get(other) == before.nodes[id].properties.get(other)
+    }
+}
+
 // Returns the child with this name, which is added if it isn't there.
 pub fn Tree.open_child(edit self, parent: NodeId, name: Str) -> NodeId {
   proved require @is_live(parent)
   claim @is_live(result) and @nodes[result].parent == parent and @nodes[result].name == name
-  claim every id: NodeId {
-    if (old self).is_live(id) { @is_live(id) }
+  claim @has_kept_others(old self, [parent, result])
+  claim identical(@nodes[parent], Node {
+    ..(old self).nodes[parent],
+    children: @nodes[parent].children,
+  })
+
+  // A child that was there is left as it was, and any other starts empty.
+  claim if (old self).is_live(result) {
+    identical(@nodes[result], (old self).nodes[result])
+  } else {
+    @nodes[result].properties.is_empty()
+      and @nodes[result].labels.is_empty()
+      and every id: NodeId, node in @nodes {
+        if node.parent == result { not @is_live(id) }
+      }
   }
 
   if @nodes[parent].children.get(name) is some(child) {
@@ -202,7 +236,12 @@ pub fn Tree.open_child(edit self, parent: NodeId, name: Str) -> NodeId {
 
 pub fn Tree.add_label(edit self, id: NodeId, label: Name) {
   proved require @is_live(id)
-  claim @nodes[id].has_label(label.text)
+  claim every name: Text {
+    @nodes[id].has_label(name) == (name == label.text or (old self).nodes[id].has_label(name))
+  }
+
+  claim @has_kept_others(old self, [id])
+  claim identical(@nodes[id], Node { ..(old self).nodes[id], labels: @nodes[id].labels })
 
   if @nodes[id].labels.any(each => each.text == label.text) { return }
   @nodes[id].labels.push(label)
@@ -210,11 +249,19 @@ pub fn Tree.add_label(edit self, id: NodeId, label: Name) {
 }
 
 pub fn Tree.set_property(edit self, id: NodeId, name: Name, take parts: List<Part>) {
+  proved require @is_live(id)
+  claim @nodes[id].properties.get(name.text) == Property { parts: old parts, at: name.at }
+  claim @has_only_changed(old self, id, name.text)
+
   @nodes[id].properties[name.text] = Property { parts, at: name.at }
 }
 
 // Returns false if the node has no such property.
 pub fn Tree.delete_property(edit self, id: NodeId, name: Str) -> Bool {
+  claim result == (old self).nodes[id].properties.has(name)
+  claim not @nodes[id].properties.has(name)
+  claim @has_only_changed(old self, id, name)
+
   had_it = @nodes[id].properties.has(name)
   @nodes[id].properties.retain((key, _) => key != name)
   had_it
