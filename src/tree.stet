@@ -4,7 +4,7 @@
 // explained. Defining it again revives it, with no labels, properties or children.
 import ./source { Location, Note, Problem }
 import ./syntax { Name, Reservation }
-import ./value { Part, Reference }
+import ./value { Part, Reference, Target }
 
 pub type NodeId = index of Tree.nodes
 pub data Property { parts: List<Part>, at: Location }
@@ -358,9 +358,56 @@ fn take_labels(edit labels: Map<Text, Label>, names: [Name], id: NodeId, at: Loc
   }
 }
 
+// Whether these are the names from the root down to the node. An empty name is skipped.
+pub spec fn Tree.has_path(self, id: NodeId, names: [List<u8>]) -> Bool {
+  name = names.last() else return Int(id) == 0
+  above = names[..names.size - 1]
+  if name.is_empty() { return @has_path(id, above) }
+  @has(id)
+    and @nodes[id].name == name
+    and @nodes[id].parent is some(parent)
+    and @has_path(parent, above)
+}
+
+// Whether the target stands for this node of the merged tree.
+pub spec fn Tree.is_named(self, id: NodeId, target: Target) -> Bool {
+  @is_live(id) and match target {
+    :label(name) => @nodes[id].has_label(name)
+    :path(path) => @has_path(id, path.parts('/'))
+  }
+}
+
+// Whether the target stands for no node now, and the last that it stood for was deleted at `place`.
+pub spec fn Tree.was_deleted_at(self, target: Target, place: Location) -> Bool {
+  match target {
+    :label(name) => @label_deleted_at(name) == place
+      and every id: NodeId { not @is_named(id, target) }
+    :path(path) => any id: NodeId, node in @nodes {
+      @has_path(id, path.parts('/')) and node.deleted_at == place
+    }
+  }
+}
+
+pub spec fn Tree.is_only_named(self, id: NodeId, target: Target) -> Bool {
+  @is_named(id, target) and every other: NodeId { other == id or not @is_named(other, target) }
+}
+
+pub spec fn shows_both(problem: Problem, reference_at: Location, deleted_at: Location) -> Bool {
+  problem.at == reference_at and any note in problem.notes { note.at == deleted_at }
+}
+
 // Returns the node that a reference names now, or fails with the reason that there isn't one.
 pub fn Tree.resolve(self, reference: Reference) -> NodeId {
-  claim if succeeds { @is_live(result) }
+  claim if succeeds { @is_only_named(result, reference.target) }
+  claim every id: NodeId {
+    if @is_only_named(id, reference.target) { succeeds }
+  }
+
+  claim every place: Location {
+    if @was_deleted_at(reference.target, place) {
+      fails Problem(problem) and shows_both(problem, reference.at, place)
+    }
+  }
 
   match reference.target {
     :label(name) => @resolve_label(name, reference)
@@ -376,10 +423,16 @@ fn Tree.resolve_label(self, name: Str, reference: Reference) -> NodeId {
       (id, deleted_at) = label.last_deleted else panic("a label only loses a node by a deletion")
       fail deleted(reference, [@deletion_note(id, deleted_at)])
     }
-    else => fail Problem {
-      at: reference.at,
-      message: "{reference.source_text()} refers to more than one node",
-      notes: label.holders.map(id => @label_note(id, name)),
+    else => {
+      prove @is_named(label.holders[0], :label(name)) and @is_named(label.holders[1], :label(name))
+      prove label.holders == [label.holders[0], label.holders[1]] + label.holders[2..]
+      prove label.holders[..2].count_of(label.holders[0]) <= 1
+      prove label.holders[0] != label.holders[1]
+      fail Problem {
+        at: reference.at,
+        message: "{reference.source_text()} refers to more than one node",
+        notes: label.holders.map(id => @label_note(id, name)),
+      }
     }
   }
 }
@@ -392,12 +445,18 @@ fn Tree.resolve_path(self, path: Str, reference: Reference) -> NodeId {
 
 // Returns the node at a path, even if it has been deleted.
 pub fn Tree.ever_at(self, path: Str) -> NodeId? {
-  var id = @root()
-  for name in path.split('/') {
-    if not name.is_empty() { id = try @nodes[id].children.get(name) }
+  claim if result is some(id) { @has(id) }
+  claim every id: NodeId { (result == id) == @has_path(id, path.parts('/')) }
+
+  var found: NodeId? = @root()
+  for at, name in path.split('/').list() {
+    invariant if found is some(id) { @has(id) }
+    invariant every id: NodeId { (found == id) == @has_path(id, path.parts('/')[..at]) }
+
+    if found is some(id) and not name.is_empty() { found = @nodes[id].children.get(name) }
   }
 
-  id
+  found
 }
 
 fn unknown(reference: Reference) -> Problem {
