@@ -1,56 +1,233 @@
 // Checks the references and labels that remain once every layer has been applied.
-import ./source { Problem }
+import ./source { Location, Problem }
 import ./string_path
-import ./tree { NodeId, Property, Tree }
-import ./value { Reference }
+import ./tree { Node, NodeId, Property, Tree, shows_both }
+import ./value { Part, Reference, Target }
+
+// Whether the target stands for one node of the merged tree, and no more.
+spec fn is_clear(tree: Tree, target: Target) -> Bool {
+  any id: NodeId { tree.is_only_named(id, target) }
+}
+
+// Whether nothing in this part of a value refers to a node that's missing, deleted or ambiguous.
+// `holder` and `name` say which property it's in.
+spec fn is_sound_part(tree: Tree, holder: NodeId, name: Str, part: Part) -> Bool {
+  match part {
+    :path_of(reference) => is_clear(tree, reference.target)
+    :array(_, cells) => every cell in cells {
+      if cell is :phandle_of(reference) { is_clear(tree, reference.target) }
+    }
+    :string(bytes) => every place: Location {
+      not string_path.was_deleted_at(tree, holder, name, bytes, place)
+    }
+    :bytes(_) => true
+  }
+}
+
+spec fn has_sound_values(tree: Tree, id: NodeId) -> Bool {
+  every name, property in tree.node(id).properties {
+    every part in property.parts { is_sound_part(tree, id, name, part) }
+  }
+}
+
+spec fn has_own_labels(tree: Tree, id: NodeId) -> Bool {
+  every label in tree.node(id).labels { is_clear(tree, :label(label.text)) }
+}
+
+pub spec fn is_sound(tree: Tree) -> Bool {
+  every id: NodeId {
+    if tree.is_live(id) { has_sound_values(tree, id) and has_own_labels(tree, id) }
+  }
+}
+
+// Whether this part of a value has a reference at `at` to a node that was deleted at `deleted_at`.
+spec fn dangles_in_part(
+  tree: Tree,
+  holder: NodeId,
+  name: Str,
+  set_at: Location,
+  part: Part,
+  at: Location,
+  deleted_at: Location,
+) -> Bool {
+  match part {
+    :path_of(reference) => reference.at == at and tree.was_deleted_at(reference.target, deleted_at)
+    :array(_, cells) => any cell in cells {
+      cell is :phandle_of(reference)
+        and reference.at == at
+        and tree.was_deleted_at(reference.target, deleted_at)
+    }
+    :string(bytes) =>
+      set_at == at and string_path.was_deleted_at(tree, holder, name, bytes, deleted_at)
+    :bytes(_) => false
+  }
+}
+
+spec fn dangles_in(tree: Tree, id: NodeId, at: Location, deleted_at: Location) -> Bool {
+  any name, property in tree.node(id).properties {
+    any part in property.parts {
+      dangles_in_part(tree, id, name, property.at, part, at, deleted_at)
+    }
+  }
+}
+
+spec fn reports(errors: [Problem], at: Location, deleted_at: Location) -> Bool {
+  any error in errors { shows_both(error, at, deleted_at) }
+}
+
+spec fn reports_all(
+  errors: [Problem],
+  tree: Tree,
+  id: NodeId,
+  name: Str,
+  property: Property,
+) -> Bool {
+  every part in property.parts {
+    every at: Location, deleted_at: Location {
+      if dangles_in_part(tree, id, name, property.at, part, at, deleted_at) {
+        reports(errors, at, deleted_at)
+      }
+    }
+  }
+}
 
 // Returns an error for each reference that doesn't name exactly one node, and for each label that's
 // on more than one.
 pub fn check(tree: Tree) -> List<Problem> {
+  claim result.is_empty() == is_sound(tree)
+  claim every id: NodeId, at: Location, deleted_at: Location {
+    if tree.is_live(id) and dangles_in(tree, id, at, deleted_at) { reports(result, at, deleted_at) }
+  }
+
   var errors = List<Problem>(), checked_labels = Set<Text>()
-  for id in tree.subtree(tree.root()) {
-    for label in tree.node(id).labels {
-      if checked_labels.has(label.text) { continue }
-      checked_labels.add(label.text)
-      if problem_with(tree, Reference { target: :label(label.text), at: label.at }) is some(error) {
-        errors.push(error)
+  ids = tree.live_nodes()
+  for done, id in ids {
+    invariant errors.is_empty()
+      == every each in ids[..done] { has_sound_values(tree, each) and has_own_labels(tree, each) }
+    invariant if errors.is_empty() {
+      every name in checked_labels { is_clear(tree, :label(name)) }
+    }
+
+    invariant every each in ids[..done] {
+      every at: Location, deleted_at: Location {
+        if dangles_in(tree, each, at, deleted_at) { reports(errors, at, deleted_at) }
       }
     }
 
-    for name, property in tree.node(id).properties {
-      for error in problems_in(tree, id, name, property) {
-        errors.push(Problem { ..error, message: "{error.message}, in '{name}' of {tree.path(id)}" })
-      }
+    errors.append(label_errors(tree, id, edit checked_labels))
+    errors.append(value_errors(tree, id))
+  }
+
+  errors
+}
+
+// Skips the labels in `checked`, so that each is reported once.
+fn label_errors(tree: Tree, id: NodeId, edit checked: Set<Text>) -> List<Problem> {
+  claim result.is_empty() == every label in tree.node(id).labels {
+    (old checked).has(label.text) or is_clear(tree, :label(label.text))
+  }
+
+  claim every name in checked { (old checked).has(name) or tree.node(id).has_label(name) }
+
+  var errors = List<Problem>()
+  labels = tree.node(id).labels
+  for done, label in labels {
+    invariant errors.is_empty() == every each in labels[..done] {
+      (old checked).has(each.text) or is_clear(tree, :label(each.text))
+    }
+
+    invariant every name: Text {
+      checked.has(name)
+        == ((old checked).has(name) or any each in labels[..done] { each.text == name })
+    }
+
+    if checked.has(label.text) { continue }
+    checked.add(label.text)
+    if problem_with(tree, Reference { target: :label(label.text), at: label.at }) is some(error) {
+      errors.push(error)
     }
   }
 
   errors
 }
 
-fn problem_with(tree: Tree, reference: Reference) -> Problem? {
-  _ = tree.resolve(reference) catch problem { return problem }
-  none
+fn value_errors(tree: Tree, id: NodeId) -> List<Problem> {
+  claim result.is_empty() == has_sound_values(tree, id)
+  claim every name, property in tree.node(id).properties {
+    reports_all(result, tree, id, name, property)
+  }
+
+  var errors = List<Problem>()
+  for name, property in tree.node(id).properties {
+    errors.append(property_errors(tree, id, name, property))
+  }
+
+  errors
 }
 
-fn problems_in(tree: Tree, holder: NodeId, name: Str, property: Property) -> List<Problem> {
-  var problems = List<Problem>()
+fn property_errors(tree: Tree, id: NodeId, name: Str, property: Property) -> List<Problem> {
+  claim result.is_empty() == every part in property.parts { is_sound_part(tree, id, name, part) }
+  claim reports_all(result, tree, id, name, property)
+
+  var errors = List<Problem>()
   for part in property.parts {
-    match part {
-      :path_of(reference) => if problem_with(tree, reference) is some(problem) {
-        problems.push(problem)
-      }
-      :array(_, cells) => for cell in cells {
-        :phandle_of(reference) = cell else continue
-        if problem_with(tree, reference) is some(problem) { problems.push(problem) }
-      }
-      :string(bytes) => {
-        problems.push(
-          string_path.problem_with(tree, holder, name, bytes, property.at) else continue
-        )
-      }
-      :bytes(_) => {}
+    errors.append(problems_in(tree, id, name, property.at, part))
+  }
+
+  errors.map(error => Problem {
+    ..error,
+    message: "{error.message}, in '{name}' of {tree.path(id)}",
+  })
+}
+
+fn problems_in(
+  tree: Tree,
+  holder: NodeId,
+  name: Str,
+  set_at: Location,
+  part: Part,
+) -> List<Problem> {
+  claim result.is_empty() == is_sound_part(tree, holder, name, part)
+  claim every at: Location, deleted_at: Location {
+    if dangles_in_part(tree, holder, name, set_at, part, at, deleted_at) {
+      reports(result, at, deleted_at)
     }
   }
 
-  problems
+  match part {
+    :path_of(reference) => [problem_with(tree, reference) else return []]
+    :array(_, cells) => {
+      var problems = List<Problem>()
+      for done, cell in cells {
+        invariant every each in cells[..done] {
+          if each is :phandle_of(reference) {
+            every place: Location {
+              if tree.was_deleted_at(reference.target, place) {
+                reports(problems, reference.at, place)
+              }
+            }
+          }
+        }
+
+        :phandle_of(reference) = cell else continue
+        if problem_with(tree, reference) is some(problem) { problems.push(problem) }
+      }
+
+      problems
+    }
+    :string(bytes) => [string_path.problem_with(tree, holder, name, bytes, set_at) else return []]
+    :bytes(_) => []
+  }
+}
+
+fn problem_with(tree: Tree, reference: Reference) -> Problem? {
+  claim (result is none) == is_clear(tree, reference.target)
+  claim every place: Location {
+    if tree.was_deleted_at(reference.target, place) {
+      result is some(problem) and shows_both(problem, reference.at, place)
+    }
+  }
+
+  _ = tree.resolve(reference) catch problem { return problem }
+  none
 }

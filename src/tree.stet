@@ -156,6 +156,30 @@ proof fn reaches_all(tree: Tree, found: [NodeId], top: NodeId, id: NodeId) {
   if id != top and tree.nodes[id].parent is some(parent) { reaches_all(tree, found, top, parent) }
 }
 
+// Returns the nodes of the merged tree, each before its children.
+pub fn Tree.live_nodes(self) -> List<NodeId> {
+  claim every id: NodeId { result.has(id) == @is_live(id) }
+  claim every at, id in result {
+    if @nodes[id].parent is some(parent) { result[..at].has(parent) }
+  }
+
+  prove every id: NodeId {
+    if @has(id) { @is_within(id, @root()) }
+  } by {
+    is_within_root(self, id)
+  }
+
+  @subtree(@root())
+}
+
+proof fn is_within_root(tree: Tree, id: NodeId) {
+  require tree.has(id)
+  decreases Int(id)
+  claim tree.is_within(id, tree.root())
+
+  if tree.nodes[id].parent is some(parent) { is_within_root(tree, parent) }
+}
+
 pub fn Tree.is_below(self, id: NodeId, ancestor: NodeId) -> Bool {
   claim result == (id != ancestor and @is_within(id, ancestor))
 
