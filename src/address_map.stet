@@ -1,4 +1,5 @@
 // Works out where every device is, by following its `reg` up through the buses above it.
+import ./address_rules
 import ./addressing { CellCounts, Ranges }
 import ./source { Location, Problem }
 import ./span { Span }
@@ -19,6 +20,15 @@ pub data AddressMap {
 data Bus { counts: CellCounts, ranges: Ranges, is_enabled: Bool }
 
 type Mapper { tree: read Tree, buses: Map<NodeId, Bus> = Map(), map: AddressMap = AddressMap {} }
+  claim every id, bus in @buses {
+    @tree.is_live(id) and bus.is_enabled == address_rules.is_enabled(@tree, id)
+  }
+  claim every region in @map.regions { is_marked(@tree, region) }
+
+// Whether the region is of a device in the tree, and rightly says whether that's enabled.
+pub spec fn is_marked(tree: Tree, region: Region) -> Bool {
+  tree.is_live(region.device) and region.is_enabled == address_rules.is_enabled(tree, region.device)
+}
 
 // Whether the regions are in order of their space, and then of their first address.
 pub spec fn is_in_order(regions: [Region]) -> Bool {
@@ -29,9 +39,10 @@ pub spec fn is_in_order(regions: [Region]) -> Bool {
 
 pub fn build(tree: Tree) -> AddressMap {
   claim is_in_order(result.regions)
+  claim every region in result.regions { is_marked(tree, region) }
 
   var mapper = Mapper { tree }
-  for id in tree.subtree(tree.root()) { mapper.visit(id) }
+  for id in tree.live_nodes() { mapper.visit(id) }
   mapper.map.regions.sort_with(is_before)
   mapper.map
 }
@@ -41,6 +52,8 @@ fn is_before(a: Region, b: Region) -> Bool {
 }
 
 fn Mapper.visit(edit self, id: NodeId) {
+  proved require @tree.is_live(id)
+
   node = @tree.node(id)
   parent = node.parent else return @visit_root(id)
   above = @buses.get(parent) else return  // It couldn't be read, which has been reported.
@@ -59,6 +72,8 @@ fn Mapper.visit(edit self, id: NodeId) {
 }
 
 fn Mapper.visit_root(edit self, root: NodeId) {
+  proved require root == @tree.root()
+
   is_enabled = @has_okay_status(root)
   node = @tree.node(root)
   counts = addressing.cell_counts(node) catch problem { return @reject(root, problem, is_enabled) }
@@ -66,6 +81,8 @@ fn Mapper.visit_root(edit self, root: NodeId) {
 }
 
 fn Mapper.has_okay_status(edit self, id: NodeId) -> Bool {
+  claim result == address_rules.is_okay(@tree.node(id))
+
   status = @tree.node(id).properties.get("status") else return true
   if status.parts is [:string(word)] {
     if word == "okay".bytes or word == "ok".bytes { return true }
@@ -78,6 +95,8 @@ fn Mapper.has_okay_status(edit self, id: NodeId) -> Bool {
 }
 
 fn Mapper.add_device(edit self, device: NodeId, parent: NodeId, reg: Property, is_enabled: Bool) {
+  proved require @tree.is_live(device) and is_enabled == address_rules.is_enabled(@tree, device)
+
   for name in ["#address-cells", "#size-cells"] {
     if not @tree.node(parent).properties.has(name) {
       @warn(device, reg.at, "its parent has no '{name}', so the default is used")
@@ -95,6 +114,8 @@ fn Mapper.add_device(edit self, device: NodeId, parent: NodeId, reg: Property, i
 
 // Carries a region up from its own bus. Each part of it stays on the last bus that it can reach.
 fn Mapper.place(edit self, region: Region) {
+  proved require is_marked(@tree, region)
+
   var bus = region.space, spans: List<Span> = [region.span]
   loop {
     @warn_if_too_high(region, bus, spans)

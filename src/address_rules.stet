@@ -1,7 +1,19 @@
 // Says where a device is, in the terms of the Devicetree Specification, for claims to use.
 import ./span { Address }
-import ./tree { Node }
+import ./tree { Node, NodeId, Tree }
 import ./value
+
+pub spec fn is_okay(node: Node) -> Bool {
+  status = node.properties.get("status") else return true
+  status.parts is [:string(word)] and (word == "okay".bytes or word == "ok".bytes)
+}
+
+// Whether the node is in the tree, and neither it nor any node above it has been turned off.
+pub spec fn is_enabled(tree: Tree, id: NodeId) -> Bool {
+  tree.is_live(id) and every above: NodeId {
+    if tree.has(above) and tree.is_within(id, above) { is_okay(tree.node(above)) }
+  }
+}
 
 // Returns none if the property is missing, or isn't made of cells.
 pub spec fn cells_in(node: Node, name: Str) -> List<u32>? {
