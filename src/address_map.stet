@@ -1,10 +1,12 @@
 // Works out where every device is, by following its `reg` up through the buses above it.
-import ./address_rules
+part proofs/address_map
+
+import ./address_rules { Place, comes_to, occupies }
 import ./addressing { CellCounts, Ranges }
 import ./source { Location, Problem }
-import ./span { Span }
+import ./span { Address, Span, covers }
 import ./tree { NodeId, Property, Tree }
-import ./window
+import ./window { Window }
 
 // Addresses that a device occupies. `space` is the highest bus that they reach, which is the root
 // for those that the processor sees. `at` is where the device's `reg` was last set.
@@ -20,10 +22,22 @@ pub data AddressMap {
 data Bus { counts: CellCounts, ranges: Ranges, is_enabled: Bool }
 
 type Mapper { tree: read Tree, buses: Map<NodeId, Bus> = Map(), map: AddressMap = AddressMap {} }
-  claim every id, bus in @buses {
-    @tree.is_live(id) and bus.is_enabled == address_rules.is_enabled(@tree, id)
+  claim every id, bus in @buses { is_bus_of(@tree, id, bus) }
+  claim every id, _ in @buses {
+    if @tree.node(id).parent is some(parent) { @buses.has(parent) }
   }
-  claim every region in @map.regions { is_marked(@tree, region) }
+  claim every region in @map.regions { is_marked(@tree, region) and is_placed(@tree, region) }
+
+pub spec fn Region.has(self, place: Place) -> Bool {
+  @space == place.bus and @span.has(place.address)
+}
+
+// Whether the region's device really is at all of its addresses.
+pub spec fn is_placed(tree: Tree, region: Region) -> Bool {
+  every place: Place {
+    if region.has(place) { occupies(tree, region.device, place) }
+  }
+}
 
 // Whether the region is of a device in the tree, and rightly says whether that's enabled.
 pub spec fn is_marked(tree: Tree, region: Region) -> Bool {
@@ -39,7 +53,7 @@ pub spec fn is_in_order(regions: [Region]) -> Bool {
 
 pub fn build(tree: Tree) -> AddressMap {
   claim is_in_order(result.regions)
-  claim every region in result.regions { is_marked(tree, region) }
+  claim every region in result.regions { is_marked(tree, region) and is_placed(tree, region) }
 
   var mapper = Mapper { tree }
   for id in tree.live_nodes() { mapper.visit(id) }
@@ -59,7 +73,12 @@ fn Mapper.visit(edit self, id: NodeId) {
   above = @buses.get(parent) else return  // It couldn't be read, which has been reported.
   is_enabled = above.is_enabled and @has_okay_status(id)
   if node.properties.get("reg") is some(reg) {
-    @add_device(id, parent, reg, is_enabled) catch problem { @reject(id, problem, is_enabled) }
+    {
+      regions = @regions_of(id, parent, reg, is_enabled)
+      @map.regions.append(regions)
+    } catch problem {
+      @reject(id, problem, is_enabled)
+    }
   }
 
   {
@@ -94,8 +113,19 @@ fn Mapper.has_okay_status(edit self, id: NodeId) -> Bool {
   false
 }
 
-fn Mapper.add_device(edit self, device: NodeId, parent: NodeId, reg: Property, is_enabled: Bool) {
-  proved require @tree.is_live(device) and is_enabled == address_rules.is_enabled(@tree, device)
+fn Mapper.regions_of(
+  edit self,
+  device: NodeId,
+  parent: NodeId,
+  reg: Property,
+  is_enabled: Bool,
+) -> List<Region> {
+  proved require @tree.has(device) and @tree.node(device).parent == parent and @buses.has(parent)
+  proved require @tree.node(device).properties.get("reg") == reg
+  claim if succeeds {
+    (every region in result { region.device == device and region.is_enabled == is_enabled })
+      and every place: Place { any_has(result, place) == occupies(@tree, device, place) }
+  }
 
   for name in ["#address-cells", "#size-cells"] {
     if not @tree.node(parent).properties.has(name) {
@@ -103,43 +133,91 @@ fn Mapper.add_device(edit self, device: NodeId, parent: NodeId, reg: Property, i
     }
   }
 
-  for entry in addressing.reg(reg, @buses[parent].counts) {
+  var regions = List<Region>()
+  entries = addressing.reg(reg, @buses[parent].counts)
+  for done, entry in entries {
+    invariant every region in regions {
+      region.device == device and region.is_enabled == is_enabled
+    }
+
+    invariant every place: Place {
+      any_has(regions, place) == any each in entries[..done] {
+        each is some(span) and any_comes_to(@tree, parent, [span], place)
+      }
+    }
+
     if entry is some(span) {
-      @place(Region { device, space: parent, span, is_enabled, at: reg.at })
+      regions.append(@place(Region { device, space: parent, span, is_enabled, at: reg.at }))
     } else {
       @warn(device, reg.at, "an entry of size 0 is left out of the map")
     }
   }
+
+  prove every place: Place { any_has(regions, place) == occupies(@tree, device, place) } by {
+    entries_are_reg(@tree, device, parent, entries, place)
+  }
+
+  regions
 }
 
 // Carries a region up from its own bus. Each part of it stays on the last bus that it can reach.
-fn Mapper.place(edit self, region: Region) {
-  proved require is_marked(@tree, region)
+fn Mapper.place(edit self, region: Region) -> List<Region> {
+  proved require @buses.has(region.space)
+  claim every part in result {
+    part.device == region.device and part.is_enabled == region.is_enabled
+  }
 
-  var bus = region.space, spans: List<Span> = [region.span]
+  claim every place: Place {
+    any_has(result, place) == any_comes_to(@tree, region.space, [region.span], place)
+  }
+
+  var bus = region.space, spans: List<Span> = [region.span], parts = List<Region>()
   loop {
+    invariant @buses.has(bus)
+    invariant every part in parts {
+      part.device == region.device and part.is_enabled == region.is_enabled
+    }
+
+    invariant every place: Place {
+      any_comes_to(@tree, region.space, [region.span], place)
+        == (any_has(parts, place) or any_comes_to(@tree, bus, spans, place))
+    }
+
     @warn_if_too_high(region, bus, spans)
     match @buses[bus].ranges {
       :closed => break
       :identity => {}
       :windows(windows) => {
         left_behind = window.unreachable(spans, windows)
-        spans = window.translate(spans, windows)
+        shown = window.translate(spans, windows)
+        proof crosses_windows(@tree, bus, windows, spans, left_behind, shown)
+        spans = shown
         for span in left_behind {
           @warn(
             region.device,
             region.at,
             "{span.label()} is outside the ranges of {@tree.path(bus)}",
           )
-          @map.regions.push(Region { ..region, space: bus, span })
         }
+
+        parts.append(region.parts_on(bus, left_behind))
       }
     }
 
     bus = @tree.node(bus).parent else panic("the root is closed")
   }
 
-  for span in spans { @map.regions.push(Region { ..region, space: bus, span }) }
+  parts.append(region.parts_on(bus, spans))
+  parts
+}
+
+fn Region.parts_on(self, space: NodeId, spans: [Span]) -> List<Region> {
+  claim every part in result { part.device == @device and part.is_enabled == @is_enabled }
+  claim every place: Place {
+    any_has(result, place) == (place.bus == space and covers(spans, place.address))
+  }
+
+  spans.map(span => Region { ..self, space, span })
 }
 
 fn Mapper.warn_if_too_high(edit self, region: Region, bus: NodeId, spans: [Span]) {

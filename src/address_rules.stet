@@ -78,3 +78,47 @@ pub spec fn ranges_entries(
     parent_start: number_at(cells, entry * width + child_width, parent_width),
   })
 }
+
+// Whether the device's `reg` has this address of its parent's bus. The cell counts are the
+// parent's.
+pub spec fn reg_has(device: Node, parent: Node, address: Address) -> Bool {
+  cells_in(device, "reg") is some(cells)
+    and any run in reg_entries(cells, address_cells(parent), size_cells(parent)) {
+      run.has(address)
+    }
+}
+
+pub spec fn mappings(bus: Node, parent: Node) -> [Mapping] {
+  cells = cells_in(bus, "ranges") else return []
+  ranges_entries(cells, address_cells(bus), address_cells(parent), size_cells(bus))
+}
+
+pub spec fn Mapping.image_of(self, address: Address) -> Address {
+  Address { value: @parent_start + (address.value - @child.start) }
+}
+
+// An address on one bus. The root's bus is the processor's.
+pub spec data Place { bus: NodeId, address: Address }
+
+// Whether an address on this bus, carried up as far as it goes, comes to `end`.
+pub spec fn comes_to(tree: Tree, bus: NodeId, address: Address, end: Place) -> Bool {
+  decreases Int(bus)
+
+  if not tree.has(bus) { return false }
+  stays = end.bus == bus and end.address == address
+  parent = tree.node(bus).parent else return stays
+  if cells_in(tree.node(bus), "ranges") is some([]) { return comes_to(tree, parent, address, end) }
+
+  entries = mappings(tree.node(bus), tree.node(parent))
+  (stays and every entry in entries { not entry.child.has(address) }) or any entry in entries {
+    entry.child.has(address) and comes_to(tree, parent, entry.image_of(address), end)
+  }
+}
+
+// Whether some address in the device's `reg` comes to this place.
+pub spec fn occupies(tree: Tree, device: NodeId, place: Place) -> Bool {
+  tree.has(device) and tree.node(device).parent is some(parent) and any address: Address {
+    reg_has(tree.node(device), tree.node(parent), address)
+      and comes_to(tree, parent, address, place)
+  }
+}

@@ -26,7 +26,7 @@ pub spec fn is_run(span: Span?, run: Run) -> Bool {
   found.start.value() == run.start and found.end.value() == run.start + run.size
 }
 
-spec fn is_mapping(window: Window, mapping: Mapping) -> Bool {
+pub spec fn is_mapping(window: Window, mapping: Mapping) -> Bool {
   is_run(window.child, mapping.child) and window.parent_start.value() == mapping.parent_start
 }
 

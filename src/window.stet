@@ -6,17 +6,17 @@ import ./span { Address, Span, covers }
 pub data Window { child: Span, parent_start: Nat }
 
 // Returns the address on the bus that would appear at `address` on its parent.
-spec fn Window.origin_of(self, address: Address) -> Address {
+pub spec fn Window.origin_of(self, address: Address) -> Address {
   Address { value: @child.start.value() + (address.value - @parent_start.value()) }
 }
 
 // Returns where an address on the bus would appear on its parent.
-spec fn Window.image_of(self, address: Address) -> Address {
+pub spec fn Window.image_of(self, address: Address) -> Address {
   Address { value: @parent_start.value() + (address.value - @child.start.value()) }
 }
 
 // Whether the window shows an address from `spans` at `address` on the parent.
-spec fn Window.shows(self, spans: [Span], address: Address) -> Bool {
+pub spec fn Window.shows(self, spans: [Span], address: Address) -> Bool {
   @child.has(@origin_of(address)) and covers(spans, @origin_of(address))
 }
 
