@@ -1,7 +1,7 @@
 // Works out where every device is, by following its `reg` up through the buses above it.
 part proofs/address_map
 
-import ./address_rules { Place, comes_to, occupies }
+import ./address_rules { Place, comes_to, is_well_formed, occupies }
 import ./addressing { CellCounts, Ranges }
 import ./source { Location, Problem }
 import ./span { Address, Span, covers }
@@ -44,6 +44,15 @@ pub spec fn is_marked(tree: Tree, region: Region) -> Bool {
   tree.is_live(region.device) and region.is_enabled == address_rules.is_enabled(tree, region.device)
 }
 
+// Whether the regions have every place that the device occupies.
+pub spec fn has_all_of(regions: [Region], tree: Tree, device: NodeId) -> Bool {
+  every place: Place {
+    if occupies(tree, device, place) {
+      any region in regions { region.device == device and region.has(place) }
+    }
+  }
+}
+
 // Whether the regions are in order of their space, and then of their first address.
 pub spec fn is_in_order(regions: [Region]) -> Bool {
   every later in 0..regions.size {
@@ -55,10 +64,56 @@ pub fn build(tree: Tree) -> AddressMap {
   claim is_in_order(result.regions)
   claim every region in result.regions { is_marked(tree, region) and is_placed(tree, region) }
 
+  // No part of an enabled device goes missing, unless there's an error for a malformed one.
+  claim result.errors.is_empty() == every id: NodeId {
+    if address_rules.is_enabled(tree, id) { is_well_formed(tree, id) }
+  }
+
+  claim if result.errors.is_empty() {
+    every id: NodeId {
+      if address_rules.is_enabled(tree, id) { has_all_of(result.regions, tree, id) }
+    }
+  }
+
   var mapper = Mapper { tree }
-  for id in tree.live_nodes() { mapper.visit(id) }
-  mapper.map.regions.sort_with(is_before)
-  mapper.map
+  ids = tree.live_nodes()
+  for done, id in ids {
+    invariant identical(mapper.tree, tree)
+    invariant mapper.map.errors.is_empty() == every each in ids[..done] {
+      if address_rules.is_enabled(tree, each) { is_well_formed(tree, each) }
+    }
+
+    invariant if mapper.map.errors.is_empty() {
+      every each in ids[..done] {
+        if address_rules.is_enabled(tree, each) { mapper.has_mapped(each) }
+      }
+    }
+
+    prove if address_rules.is_enabled(tree, id) and tree.node(id).parent is some(parent) {
+      address_rules.is_enabled(tree, parent)
+    }
+
+    mapper.visit(id)
+  }
+
+  var map = take mapper.map
+  spec unsorted = map.regions
+  prove if map.errors.is_empty() {
+    every id: NodeId {
+      if address_rules.is_enabled(tree, id) { has_all_of(unsorted, tree, id) }
+    }
+  }
+
+  put_in_order(edit map.regions)
+  map
+}
+
+fn put_in_order(edit regions: List<Region>) {
+  claim is_in_order(regions)
+  claim every region in regions { (old regions).has(region) }
+  claim every region in old regions { regions.has(region) }
+
+  regions.sort_with(is_before)
 }
 
 fn is_before(a: Region, b: Region) -> Bool {
@@ -67,6 +122,17 @@ fn is_before(a: Region, b: Region) -> Bool {
 
 fn Mapper.visit(edit self, id: NodeId) {
   proved require @tree.is_live(id)
+  claim every each: NodeId {
+    if (old self).has_mapped(each) { @has_mapped(each) }
+  }
+
+  claim if not (old @map.errors).is_empty() { not @map.errors.is_empty() }
+  claim if not address_rules.is_enabled(@tree, id) {
+    @map.errors.is_empty() == (old @map.errors).is_empty()
+  } else if (old self).can_visit(id) and (old @map.errors).is_empty() {
+    @map.errors.is_empty() == is_well_formed(@tree, id)
+      and (@has_mapped(id) or not @map.errors.is_empty())
+  }
 
   node = @tree.node(id)
   parent = node.parent else return @visit_root(id)
@@ -122,6 +188,7 @@ fn Mapper.regions_of(
 ) -> List<Region> {
   proved require @tree.has(device) and @tree.node(device).parent == parent and @buses.has(parent)
   proved require @tree.node(device).properties.get("reg") == reg
+  claim succeeds == address_rules.has_valid_reg(@tree.node(device), @tree.node(parent))
   claim if succeeds {
     (every region in result { region.device == device and region.is_enabled == is_enabled })
       and every place: Place { any_has(result, place) == occupies(@tree, device, place) }

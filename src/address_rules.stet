@@ -18,7 +18,7 @@ pub spec fn is_enabled(tree: Tree, id: NodeId) -> Bool {
 // Returns none if the property is missing, or isn't made of cells.
 pub spec fn cells_in(node: Node, name: Str) -> List<u32>? {
   property = try node.properties.get(name)
-  value.to_cells(property.parts)
+  value.spelled_cells(property.parts)
 }
 
 pub spec fn address_cells(bus: Node) -> Int {
@@ -32,6 +32,34 @@ pub spec fn size_cells(bus: Node) -> Int {
 // Whether the cells are one or more whole entries.
 pub spec fn divides_into(cells: [u32], width: Int) -> Bool {
   width > 0 and cells.size > 0 and cells.size % width == 0
+}
+
+spec fn is_count_or_missing(node: Node, name: Str) -> Bool {
+  not node.properties.has(name) or cells_in(node, name) is some([_])
+}
+
+pub spec fn has_valid_counts(node: Node) -> Bool {
+  is_count_or_missing(node, "#address-cells") and is_count_or_missing(node, "#size-cells")
+}
+
+pub spec fn has_valid_reg(device: Node, parent: Node) -> Bool {
+  cells = cells_in(device, "reg") else return not device.properties.has("reg")
+  divides_into(cells, address_cells(parent) + size_cells(parent))
+}
+
+spec fn has_valid_ranges(bus: Node, parent: Node) -> Bool {
+  cells = cells_in(bus, "ranges") else return not bus.properties.has("ranges")
+  cells.is_empty()
+    or divides_into(cells, address_cells(bus) + address_cells(parent) + size_cells(bus))
+}
+
+pub spec fn is_well_formed(tree: Tree, id: NodeId) -> Bool {
+  if not tree.has(id) { return false }
+  node = tree.node(id)
+  parent = node.parent else return has_valid_counts(node)
+  has_valid_counts(node)
+    and has_valid_reg(node, tree.node(parent))
+    and has_valid_ranges(node, tree.node(parent))
 }
 
 pub spec fn number_at(cells: [u32], at: Int, width: Int) -> Int {

@@ -16,10 +16,6 @@ pub data CellCounts { address: u32 = 2, size: u32 = 1 }
 // How a bus's addresses appear on its parent: not at all, unchanged, or through windows.
 pub type Ranges = closed | identity | windows(List<Window>)
 
-pub spec fn is_count_or_missing(node: Node, name: Str) -> Bool {
-  not node.properties.has(name) or cells_in(node, name) is some([_])
-}
-
 // Whether these are the run's addresses. None stands for no addresses.
 pub spec fn is_run(span: Span?, run: Run) -> Bool {
   some(found) = span else return run.size == 0
@@ -45,8 +41,7 @@ pub fn cell_counts(node: Node) -> CellCounts {
     result.address == address_cells(node) and result.size == size_cells(node)
   }
 
-  claim succeeds
-    == (is_count_or_missing(node, "#address-cells") and is_count_or_missing(node, "#size-cells"))
+  claim succeeds == address_rules.has_valid_counts(node)
 
   var counts = CellCounts {}
   if cell_count(node, "#address-cells") is some(count) { counts.address = count }
@@ -64,9 +59,9 @@ fn cell_count(node: Node, name: Str) -> u32? {
 // Returns the addresses of each entry, or none for one whose size is 0.
 pub fn reg(property: Property, parent: CellCounts) -> List<Span?> {
   claim succeeds
-    == (value.to_cells(property.parts) is some(cells)
+    == (value.spelled_cells(property.parts) is some(cells)
       and divides_into(cells, parent.address + parent.size))
-  claim if succeeds and value.to_cells(property.parts) is some(cells) {
+  claim if succeeds and value.spelled_cells(property.parts) is some(cells) {
     runs = address_rules.reg_entries(cells, parent.address, parent.size)
     result.size == runs.size and every at, run in runs { is_run(result[at], run) }
   }
@@ -101,11 +96,11 @@ pub fn ranges(node: Node, own: CellCounts, parent: CellCounts) -> Ranges {
 }
 
 fn windows_in(property: Property, own: CellCounts, parent: CellCounts) -> List<Window> {
-  claim if succeeds and value.to_cells(property.parts) is some(cells) {
+  claim if succeeds and value.spelled_cells(property.parts) is some(cells) {
     are_mappings(result, address_rules.ranges_entries(cells, own.address, parent.address, own.size))
   }
 
-  spec cells = value.to_cells(property.parts) else []
+  spec cells = value.spelled_cells(property.parts) else []
   spec mappings = address_rules.ranges_entries(cells, own.address, parent.address, own.size)
   var windows = List<Window>()
   for at, fields in entries("ranges", property, [own.address, parent.address, own.size]) {
@@ -129,8 +124,8 @@ fn sized(start: Nat, size: Nat, counts: CellCounts) -> Span? {
 // Splits a property into entries, each of which has a number for each of the widths, in cells.
 fn entries(name: Str, property: Property, widths: [u32]) -> List<List<Nat>> {
   claim succeeds
-    == (value.to_cells(property.parts) is some(cells) and divides_into(cells, widths.sum()))
-  claim if succeeds and value.to_cells(property.parts) is some(cells) {
+    == (value.spelled_cells(property.parts) is some(cells) and divides_into(cells, widths.sum()))
+  claim if succeeds and value.spelled_cells(property.parts) is some(cells) {
     result.size == cells.size / widths.sum() and every entry, fields in result {
       fields.size == widths.size and every field, width in widths {
         fields[field].value()

@@ -118,15 +118,21 @@ spec fn part_bytes(part: Part) -> [u8] {
 
 spec fn value_bytes(parts: [Part]) -> [u8] { parts.flat_map(part => part_bytes(part)) }
 
+spec fn by_fours(bytes: [u8]) -> List<u32>? {
+  if bytes.size % 4 != 0 { return none }
+  range_list(0, bytes.size / 4).map(at => u32(big_endian(bytes[4 * at..4 * at + 4])))
+}
+
+pub spec fn spelled_cells(parts: [Part]) -> List<u32>? {
+  opaque
+
+  if every part in parts { is_numeric(part) } { by_fours(value_bytes(parts)) } else { none }
+}
+
 // Returns the cells that the value's bytes make, however its numbers were written. Returns none if
 // it has a string or a reference, or ends partway through a cell.
 pub fn to_cells(parts: [Part]) -> List<u32>? {
-  claim (result is not none)
-    == ((every part in parts { is_numeric(part) }) and value_bytes(parts).size % 4 == 0)
-  claim if result is some(cells) {
-    value_bytes(parts).size == 4 * cells.size
-      and every at, cell in cells { cell == big_endian(value_bytes(parts)[4 * at..4 * at + 4]) }
-  }
+  claim result == spelled_cells(parts)
 
   var bytes = List<u8>()
   for done, part in parts {
@@ -145,8 +151,17 @@ pub fn to_cells(parts: [Part]) -> List<u32>? {
     }
   }
 
+  prove bytes == value_bytes(parts) and every part in parts { is_numeric(part) }
+  whole_cells(bytes)
+}
+
+fn whole_cells(bytes: [u8]) -> List<u32>? {
+  claim result == by_fours(bytes)
+
   var whole = List<u32>()
   for at in 0..bytes.size by 4 { whole.push(try bytes.be32(at)) }
+  prove bytes.size == 4 * whole.size
+  prove every at, cell in whole { cell == big_endian(bytes[4 * at..4 * at + 4]) }
   whole
 }
 

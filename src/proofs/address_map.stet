@@ -22,6 +22,14 @@ spec fn are_windows_of(tree: Tree, id: NodeId, windows: [Window]) -> Bool {
     and addressing.are_mappings(windows, address_rules.mappings(tree.node(id), tree.node(parent)))
 }
 
+spec fn Mapper.can_visit(self, id: NodeId) -> Bool {
+  @tree.has(id) and if @tree.node(id).parent is some(parent) { @buses.has(parent) } else { true }
+}
+
+spec fn Mapper.has_mapped(self, id: NodeId) -> Bool {
+  @buses.has(id) and has_all_of(@map.regions, @tree, id)
+}
+
 spec fn any_has(regions: [Region], place: Place) -> Bool {
   any region in regions { region.has(place) }
 }
