@@ -1,11 +1,9 @@
 // The command: reads the arguments and files, prints the results and chooses the exit code.
 import cli
 import io
-import ./address_map
 import ./files
-import ./intended
+import ./findings { Findings }
 import ./merge { Merger }
-import ./overlap
 import ./print_tree
 import ./references
 import ./report
@@ -53,14 +51,9 @@ fn run(options: Options) -> u8 {
   print_problems(sources, merger.warnings, errors)
   if not errors.is_empty() { return exit_trouble }
 
-  map = address_map.build(board)
+  Findings { map, overlaps } = findings.of(board, options.allow_nested)
   print_problems(sources, string_path.missing_aliases(board) + map.warnings, map.errors)
   if not map.errors.is_empty() { return exit_trouble }
-
-  overlaps = overlap.find(map.regions).filter(found => {
-    (first, second) = (map.regions[found.first], map.regions[found.second])
-    not intended.is_intended(board, first, second, options.allow_nested)
-  })
 
   shown = Section.all.filter(section => options.only is none or options.only == section)
   texts = shown.map(section => match section {

@@ -6,7 +6,7 @@ import ./span { Address, Span }
 pub data Overlap { first: Size, second: Size, common: Span }
 
 // Whether two different enabled devices both answer at this address of one space.
-spec fn clash(a: Region, b: Region, address: Address) -> Bool {
+pub spec fn clash(a: Region, b: Region, address: Address) -> Bool {
   a.is_enabled
     and b.is_enabled
     and a.device != b.device
@@ -15,7 +15,7 @@ spec fn clash(a: Region, b: Region, address: Address) -> Bool {
     and b.span.has(address)
 }
 
-spec fn is_real(overlap: Overlap, regions: [Region]) -> Bool {
+pub spec fn is_real(overlap: Overlap, regions: [Region]) -> Bool {
   overlap.first < overlap.second < regions.size and every address: Address {
     overlap.common.has(address) == clash(regions[overlap.first], regions[overlap.second], address)
   }
@@ -30,7 +30,7 @@ spec fn has_all_after(overlaps: [Overlap], regions: [Region], first: Int) -> Boo
   }
 }
 
-spec fn lists(overlaps: [Overlap], first: Int, second: Int) -> Bool {
+pub spec fn lists(overlaps: [Overlap], first: Int, second: Int) -> Bool {
   any overlap in overlaps { overlap.first == first and overlap.second == second }
 }
 
