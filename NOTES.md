@@ -61,7 +61,8 @@ Addresses:
   warning, and the addresses that depend on it are left out of the map.
 - Disabled devices are in the map, and marked. An unknown `status` disables, with a warning.
 - A device doesn't overlap itself, a child of `/reserved-memory` doesn't overlap a node whose
-  `device_type` is `"memory"`, and `/memreserve/` entries aren't in the map.
+  `device_type` is `"memory"` unless that's another of its children, and `/memreserve/` entries
+  aren't in the map.
 
 Output:
 - Reopening labels can build a tree that's deeper than braces may nest. The rest of it is printed

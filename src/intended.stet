@@ -2,7 +2,7 @@
 import ./address_map { Region }
 import ./tree { NodeId, Tree }
 
-// Whether `reservation` is a child of /reserved-memory, and `memory` has the device type "memory".
+// Whether `reservation` is a child of /reserved-memory, and `memory` is a memory node that isn't.
 pub spec fn sets_aside(tree: Tree, reservation: NodeId, memory: NodeId) -> Bool {
   tree.has(reservation)
     and tree.has(memory)
@@ -10,6 +10,7 @@ pub spec fn sets_aside(tree: Tree, reservation: NodeId, memory: NodeId) -> Bool 
     and tree.is_live(parent)
     and tree.node(parent).name == "reserved-memory"
     and tree.node(parent).parent == tree.root()
+    and tree.node(memory).parent != parent
     and tree.node(memory).properties.get("device_type") is some(device_type)
     and device_type.parts is [:string(word)]
     and word == "memory".bytes
@@ -31,6 +32,9 @@ pub spec fn is_excused(tree: Tree, a: Region, b: Region, allows_nested: Bool) ->
 pub fn is_intended(tree: Tree, a: Region, b: Region, allows_nested: Bool) -> Bool {
   claim result == is_excused(tree, a, b, allows_nested)
 
+  // Two devices side by side on one bus are never excused.
+  claim if result { tree.node(a.device).parent != tree.node(b.device).parent }
+
   is_reserved_in(tree, a, b)
     or is_reserved_in(tree, b, a)
     or (allows_nested and (is_nested_in(tree, a, b) or is_nested_in(tree, b, a)))
@@ -39,7 +43,9 @@ pub fn is_intended(tree: Tree, a: Region, b: Region, allows_nested: Bool) -> Boo
 // A child of /reserved-memory isn't a device. It sets aside some of a memory node's addresses.
 fn is_reserved_in(tree: Tree, reservation: Region, memory: Region) -> Bool {
   reservations = tree.child(tree.root(), "reserved-memory") else return false
-  tree.node(reservation.device).parent == reservations and is_memory(tree, memory.device)
+  tree.node(reservation.device).parent == reservations
+    and tree.node(memory.device).parent != reservations
+    and is_memory(tree, memory.device)
 }
 
 fn is_memory(tree: Tree, id: NodeId) -> Bool {

@@ -246,5 +246,6 @@ test "reserved memory may lie in memory, but not in a device or another reservat
     ) == 1
     expect overlap_count(memory + bus("reserved-memory", `a { reg = <8 8>; }; b { reg = <9 1>; };`))
       == 1
+    expect overlap_count(bus("reserved-memory", memory + `log { reg = <8 8>; };`)) == 1
   })
 }
