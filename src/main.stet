@@ -37,6 +37,8 @@ fn print_problems(sources: Sources, warnings: [Problem], errors: [Problem]) {
 
 // Returns the errors in the source, if there are any.
 fn merge_files(edit merger: Merger, paths: [cli.File]) -> List<Problem> {
+  claim if succeeds and result.is_empty() { references.is_sound(merger.tree) }
+
   for path in paths {
     merger.apply_file(files.read(path.path())) catch Problem(problem) { return [problem] }
   }
@@ -44,7 +46,40 @@ fn merge_files(edit merger: Merger, paths: [cli.File]) -> List<Problem> {
   references.check(merger.tree)
 }
 
+spec fn exit_code_for(found: Findings) -> Int {
+  if not found.map.errors.is_empty() { 2 } else if found.overlaps.is_empty() { 0 } else { 1 }
+}
+
 fn run(options: Options) -> u8 {
+  // A bad reference stops the run before it looks at any address.
+  claim findings.of.calls.size <= 1
+  claim before findings.of(board, allows_nested) {
+    references.is_sound(board) and allows_nested == options.allow_nested
+  }
+
+  // Nothing is printed after an error, and the report is written from all of the findings.
+  claim before io.with_stdout(_) {
+    last findings.of returned found and found.map.errors.is_empty()
+  }
+
+  claim before print_tree.source_text(printed) {
+    last findings.of(board, _) returned _ and identical(printed, board)
+  }
+
+  claim before report.address_map(_, _, regions) {
+    last findings.of returned found and regions == found.map.regions
+  }
+
+  claim before report.overlaps(_, _, regions, overlaps) {
+    last findings.of returned found and regions == found.map.regions and overlaps == found.overlaps
+  }
+
+  claim if succeeds and result != 2 { io.with_stdout returned _ }
+  claim if succeeds {
+    (last findings.of returned found and result == exit_code_for(found))
+      or (findings.of never called and result == 2)
+  }
+
   var merger = Merger { include_folders: options.include.map(folder => folder.path().display()) }
   errors = merge_files(edit merger, options.files)
   (board, sources) = (merger.tree, merger.sources)
@@ -67,6 +102,9 @@ fn run(options: Options) -> u8 {
 }
 
 fn main() -> u8 {
+  claim every run(_) returned code { result == code }
+  claim if run failed _ { result == 2 }
+
   options = cli.read<Options>("dtcombine") catch e { return cli.report(e) }
   run(options) catch e { io.report(exit_trouble, "dtcombine: {e}") }
 }
