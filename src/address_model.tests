@@ -1,7 +1,9 @@
 // Compares the map and the overlaps with a plain model, which follows one address at a time.
 import big { Nat }
+import server/scenarios { run_command, write_file }
 import ./address_map
 import ./helpers { merged }
+import ./main
 import ./overlap
 import ./span { Span }
 
@@ -16,12 +18,14 @@ table Width | cells: Int | base: i128 {
 type Small = Int where 0 <= it <= 7
 type SizeCells = Int where 0 <= it <= 2
 type Status = absent | okay | disabled
+type Role = plain | memory | reservations
 data Entry { offset: Small, size: Small }
 data Mapping { offset: Small, parent_offset: Small, size: Small }
 
 data Device {
   parent_choice: Small,
   status: Status,
+  role: Role,
   width: Width,
   size_cells: SizeCells,
   reg: List<Entry>,
@@ -32,6 +36,25 @@ data Device {
 type Board = List<Device> where it.size > 0
 
 fn parent_of(board: Board, id: Int) -> Int { board[id].parent_choice % id }
+
+// Only one of a node's children can have the special name.
+fn name_of(board: Board, id: Int) -> Text {
+  for other in 1..=id {
+    if board[other].role == :reservations and parent_of(board, other) == parent_of(board, id) {
+      return if other == id { "reserved-memory" } else { "n{id}" }
+    }
+  }
+
+  "n{id}"
+}
+
+fn path_of(board: Board, id: Int) -> Text {
+  if id == 0 {
+    ""
+  } else {
+    "{path_of(board, parent_of(board, id))}/{name_of(board, id)}"
+  }
+}
 
 fn cells_text(number: i128, count: Int) -> Text {
   var text = ""
@@ -48,6 +71,7 @@ fn source_of(board: Board) -> Text {
   for id, device in board {
     var body = "#address-cells = <{device.width.cells}>; #size-cells = <{device.size_cells}>;"
     if device.status != :absent { body.add("status = \"{device.status.name}\";") }
+    if device.role == :memory { body.add(`device_type = "memory";`) }
     if id == 0 {
       text.add("n0: / \{ {body} };\n")
       continue
@@ -67,7 +91,7 @@ fn source_of(board: Board) -> Text {
       body.add("ranges = <{entries.join("")}>;")
     }
 
-    text.add("&n{parent_of(board, id)} \{ n{id}: n{id} \{ {body} }; };\n")
+    text.add("&n{parent_of(board, id)} \{ n{id}: {name_of(board, id)} \{ {body} }; };\n")
   }
 
   text
@@ -161,4 +185,123 @@ test "any board's map and overlaps are the model's" (board: Board) {
   }
 
   expect found == expected
+}
+
+// An unbroken run of addresses that one entry of a device's `reg` comes to, on one bus.
+data Row { id: Int, bus: Int, first: i128, last: i128 }
+
+fn rows_of(board: Board) -> List<Row> {
+  var rows = List<Row>()
+  for id in 1..board.size {
+    parent = parent_of(board, id)
+    for entry in board[id].reg {
+      var ends = Set<(Int, i128)>()
+      for step in 0..size_on(board[parent], entry.size) {
+        follow(board, parent, board[parent].width.base + entry.offset + step, edit ends)
+      }
+
+      for (bus, first) in ends {
+        if ends.has((bus, first - 1)) { continue }
+        var last = first
+        while ends.has((bus, last + 1)) { last += 1 }
+        rows.push(Row { id, bus, first, last })
+      }
+    }
+  }
+
+  rows
+}
+
+fn excuses(board: Board, inner: Row, outer: Row, allows_nested: Bool) -> Bool {
+  (inner_path, outer_path) = (path_of(board, inner.id), path_of(board, outer.id))
+  if path_of(board, parent_of(board, inner.id)) == "/reserved-memory"
+      and path_of(board, parent_of(board, outer.id)) != "/reserved-memory"
+      and board[outer.id].role == :memory {
+    return true
+  }
+
+  allows_nested
+    and inner_path.starts_with("{outer_path}/")
+    and outer.first <= inner.first
+    and inner.last <= outer.last
+}
+
+fn hex_text(address: i128) -> Text {
+  digits = "{u64(address >> 64).hex(1)}{u64.wrap(address).hex(16)}"
+  "0x{digits[digits.skip(0, "0")..].pad_start(8, '0')}"
+}
+
+fn bus_text(board: Board, bus: Int) -> Text {
+  if bus == 0 { "the processor" } else { "bus {path_of(board, bus)}" }
+}
+
+// Each device is on a line of its own in the source.
+fn row_text(board: Board, row: Row) -> Text {
+  mark = if is_enabled(board, row.id) { "" } else { " disabled" }
+  "{hex_text(row.first)}-{hex_text(row.last)} {path_of(board, row.id)} a.dts:{row.id + 1}{mark}"
+}
+
+// Returns each overlap's heading and its two rows.
+fn overlaps_of(board: Board, allows_nested: Bool) -> List<List<Text>> {
+  rows = rows_of(board).filter(row => is_enabled(board, row.id))
+  var overlaps = List<List<Text>>()
+  for a in rows {
+    for b in rows {
+      (first, last) = (max(a.first, b.first), min(a.last, b.last))
+      if a.id >= b.id or a.bus != b.bus or first > last { continue }
+      if excuses(board, a, b, allows_nested) or excuses(board, b, a, allows_nested) { continue }
+      heading = "Overlap at {hex_text(first)}-{hex_text(last)} of {bus_text(board, a.bus)}"
+      overlaps.push([heading, row_text(board, a), row_text(board, b)].sorted())
+    }
+  }
+
+  overlaps.sorted()
+}
+
+fn map_of(board: Board) -> List<List<Text>> {
+  var groups = Map<Int, List<Text>>()
+  for row in rows_of(board) {
+    heading = "Address map of {bus_text(board, row.bus)}"
+    groups.get_or_insert(row.bus, [heading]).push(row_text(board, row))
+  }
+
+  groups.values().map(lines => lines.sorted()).sorted()
+}
+
+// Returns the lines of each paragraph, without their order or their padding.
+fn paragraphs_of(text: Str) -> List<List<Text>> {
+  text.lines()
+    .split_where(line => line.is_empty())
+    .map(lines => lines.map(line => line.words().list().join(" ")).sorted())
+    .sorted()
+}
+
+fn simple_bus(role: Role, reg: List<Entry>) -> Device {
+  Device { parent_choice: 0, status: :absent, role, width: :one, size_cells: 1, reg, ranges: [] }
+}
+
+type Devices = List<Device> where it.size <= 12
+
+test "any board's printed report and exit code are the model's" (
+  devices: Devices,
+  allows_nested: Bool,
+) with scenarios {
+  // Starting with these gives most boards something to excuse.
+  start: List<Device> = [
+    simple_bus(:plain, []),
+    simple_bus(:reservations, []),
+    simple_bus(:memory, [Entry { offset: 2, size: 6 }]),
+  ]
+  board: Board = start + devices
+  overlaps = overlaps_of(board, allows_nested)
+  total: Text = if overlaps.is_empty() { "Overlaps: none" } else { "Overlaps: {overlaps.size}" }
+  arguments = if allows_nested { "a.dts --allow-nested" } else { "a.dts" }
+
+  scenarios.run(main.main, autostart: false, () => {
+    write_file("a.dts", source_of(board))
+    outcome = run_command("{arguments} --only overlaps")
+    expect outcome.exit_code == if overlaps.is_empty() { 0 } else { 1 }
+    expect paragraphs_of(outcome.stdout) == (overlaps + [[total]]).sorted()
+    expect paragraphs_of(run_command("{arguments} --only map").stdout) == map_of(board)
+  })
 }
