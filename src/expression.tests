@@ -29,8 +29,27 @@ test "operators have C's precedence, and group to the left" {
   expect value_of("(1 || 0 && 0)") == 1
   expect value_of("(2 <= 2 && 3 > 2 && !0)") == 1
   expect value_of("(0 ? 1 : 0 ? 2 : 3 /* c */)") == 3
+  expect value_of("(2 ? 4 : 5)") == 4
   expect value_of("(-1 + 2)") == 1
   expect value_of("(~0 << 4)") == -16
+}
+
+test "each comparison is right below, at and above its boundary" {
+  (symbol, answers) = each(
+    ("<", [1, 0, 0]),
+    ("<=", [1, 1, 0]),
+    ("==", [0, 1, 0]),
+    ("!=", [1, 0, 1]),
+    (">=", [0, 1, 1]),
+    (">", [0, 0, 1]),
+  )
+  for left, answer in answers { expect value_of("({left} {symbol} 1)") == answer }
+}
+
+test "the operators on bits and on truth differ" {
+  expect value_of("(12 | 10)") == 14 and value_of("(12 ^ 10)") == 6 and value_of("(12 & 10)") == 8
+  expect value_of("(2 && 1)") == 1 and value_of("(2 && 0)") == 0 and value_of("(0 && 2)") == 0
+  expect value_of("(0 || 2)") == 1 and value_of("(0 || 0)") == 0 and value_of("(!2)") == 0
 }
 
 test "division, right shifts and comparisons are unsigned" {

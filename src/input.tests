@@ -14,6 +14,7 @@ test "blanks and comments are skipped between tokens" {
 
 test "strings have C's escapes" {
   expect string(`"a\n\t\"\\\x41\x7z\101\0"`) == "a\n\t\"\\A\u{7}zA\0".bytes
+  expect string(`"\a\b\v\f\r\'"`) == [7, 8, 11, 12, 13, '\'']
   expect string(`"\xff0é /* kept */"`) == concat([[0xff], "0é /* kept */"])
   expect string(each(`"\q"`, `"\x"`, `"\400"`, `"\`)) fails Problem {
     message: "this escape isn't valid",

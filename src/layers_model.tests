@@ -24,6 +24,7 @@ type Step =
   | set(Target, Field, Target?)
   | unset(Target, Field)
   | delete(Target)
+  | delete_by_name(Place)
 
 fn path_of(names: [Text]) -> Text { "/" + names.join("/") }
 
@@ -48,6 +49,10 @@ fn Step.text(self) -> Text {
     :set(target, field, to) => "{target.text()} \{ {field.name} = {cell_text(to)}; };"
     :unset(target, field) => "{target.text()} \{ /delete-property/ {field.name}; };"
     :delete(target) => "/delete-node/ {target.text()};"
+    :delete_by_name(place) => {
+      last = place.names.size - 1
+      "&\{{path_of(place.names[..last])}} \{ /delete-node/ {place.names[last]}; };"
+    }
   }
 }
 
@@ -85,6 +90,12 @@ fn Model.apply(edit self, step: Step, line: Int) -> Bool {
         for name in node.names { @deleted_on[name] = line }
       }
     }
+    // The parent has to exist, but a missing child is only a warning.
+    :delete_by_name(place) => {
+      above = place.names[..place.names.size - 1]
+      if not above.is_empty() and not @nodes.has(path_of(above)) { return false }
+      _ = @apply(:delete(:by_path(place)), line)
+    }
   }
 
   true
@@ -113,6 +124,14 @@ fn Model.dangling(self) -> List<Text> {
   }
 
   pairs.sorted()
+}
+
+// Whether every label and every reference means one node.
+fn Model.is_sound(self) -> Bool {
+  @nodes.all((_, node) => {
+    targets = node.fields.values().filter_map(((to, _)) => to?.text())
+    (node.names.keys() + targets).all(name => @named(name).size == 1)
+  })
 }
 
 fn facts_of(merger: Merger) -> List<Text> {
@@ -154,5 +173,6 @@ test "any layers merge as the model says, and the printed tree reads back" (step
   merger = merged(lines.join("\n"))
   expect facts_of(merger) == model.facts()
   expect dangling_in(merger) == model.dangling()
+  expect references.check(merger.tree).is_empty() == model.is_sound()
   expect facts_of(merged(print_tree.source_text(merger.tree))) == model.facts()
 }

@@ -28,6 +28,11 @@ test "the tree is printed as indented source" {
     """
 }
 
+test "reservations are kept in order, and a repeated one is kept once" {
+  expect flat(`/memreserve/ 9 1; /memreserve/ (~0) 0; /memreserve/ 9 1; /memreserve/ 9 2;`)
+    == `/memreserve/ 0x9 0x1; /memreserve/ 0xffffffffffffffff 0x0; /memreserve/ 0x9 0x2; / { };`
+}
+
 test "a node is reopened by label, by path or by nesting, and the last value wins" {
   layer = each(`&x { p = <3>; r; };`, `&{/a} { p = <3>; r; };`, `/ { a { p = <3>; r; }; };`)
   expect flat(`/ { x: a { p = <1>; q = <2>; }; b { p; }; };` + layer)

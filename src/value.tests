@@ -1,4 +1,4 @@
-import ./helpers { input_of }
+import ./helpers { input_of, place }
 
 fn value_of(text: Str) -> List<Part> {
   var input = input_of(text)
@@ -49,4 +49,41 @@ test "a malformed value is an error" {
 
 test "any string reads back" (bytes: List<u8>) {
   expect value_of(quote(bytes)) == [Part.string(bytes)]
+}
+
+// A part, with its references at a fixed place and to fixed targets.
+type SampleCell = number(u64) | label | path
+type Sample = string(List<u8>) | array(Width, List<SampleCell>) | bytes(List<u8>) | label | path
+
+fn reference_to(target: Target) -> Reference { Reference { target, at: place(0) } }
+
+fn Sample.part(self) -> Part {
+  (label, path) = (reference_to(:label("gpio_0")), reference_to(:path("/soc/a@1,f")))
+  match self {
+    :string(bytes) => :string(bytes)
+    :bytes(bytes) => :bytes(bytes)
+    :label => :path_of(label)
+    :path => :path_of(path)
+    :array(width, cells) => :array(width, cells.map(cell => match cell {
+      :number(number) => Cell.number((number >> (64 - width.bits)) | (number & 0xf))
+      :label => if width == :bits32 { Cell.phandle_of(label) } else { Cell.number(9) }
+      :path => if width == :bits32 { Cell.phandle_of(path) } else { Cell.number(10) }
+    }))
+  }
+}
+
+fn without_places(part: Part) -> Part {
+  match part {
+    :path_of(reference) => :path_of(reference_to(reference.target))
+    :array(width, cells) => :array(width, cells.map(cell => match cell {
+      :phandle_of(reference) => Cell.phandle_of(reference_to(reference.target))
+      :number(_) => cell
+    }))
+    :string(_) | :bytes(_) => part
+  }
+}
+
+test "any value reads back" (first: Sample, rest: List<Sample>) {
+  parts = [first.part()] + rest.map(sample => sample.part())
+  expect value_of(source_text(parts)).map(part => without_places(part)) == parts
 }

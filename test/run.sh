@@ -25,6 +25,10 @@ echo '/include/ "../common/board.dtsi" &led { color = "red"; };' > products/lamp
 expect_exit 0 "$PROGRAM" products/lamp.dts
 expect_text out 'color = "red";'
 
+echo "/include/ \"$PWD/common/board.dtsi\"" > products/absolute.dts
+expect_exit 0 "$PROGRAM" products/absolute.dts
+expect_text out 'led: led {'
+
 # A link doesn't hide a cycle, and an included pipe doesn't hang the program.
 echo '/include/ "link.dts"' > loop.dts
 ln -s loop.dts link.dts
