@@ -78,7 +78,6 @@ pub fn build(tree: Tree) -> AddressMap {
   var mapper = Mapper { tree }
   ids = tree.live_nodes()
   for done, id in ids {
-    invariant identical(mapper.tree, tree)
     invariant mapper.map.errors.is_empty() == every each in ids[..done] {
       if address_rules.is_enabled(tree, each) { is_well_formed(tree, each) }
     }

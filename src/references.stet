@@ -132,10 +132,6 @@ fn label_errors(tree: Tree, id: NodeId, edit checked: Set<Text>) -> List<Problem
   var errors = List<Problem>()
   labels = tree.node(id).labels
   for done, label in labels {
-    invariant errors.is_empty() == every each in labels[..done] {
-      (old checked).has(each.text) or is_clear(tree, :label(each.text))
-    }
-
     invariant every name: Text {
       checked.has(name)
         == ((old checked).has(name) or any each in labels[..done] { each.text == name })

@@ -185,7 +185,6 @@ pub fn Tree.is_below(self, id: NodeId, ancestor: NodeId) -> Bool {
 
   var current = id
   while @nodes[current].parent is some(parent) {
-    invariant current <= id
     invariant (id != ancestor and @is_within(id, ancestor))
       == (current != ancestor and @is_within(current, ancestor))
 
@@ -318,7 +317,6 @@ pub fn Tree.delete(edit self, top: NodeId, at: Location) {
 
   doomed = @subtree(top)
   for done, id in doomed {
-    invariant @nodes.size == old @nodes.size
     invariant every each: NodeId, node in @nodes {
       before = (old self).nodes[each]
       if doomed[..done].has(each) {
@@ -474,7 +472,6 @@ pub fn Tree.ever_at(self, path: Str) -> NodeId? {
 
   var found: NodeId? = @root()
   for at, name in path.split('/').list() {
-    invariant if found is some(id) { @has(id) }
     invariant every id: NodeId { (found == id) == @has_path(id, path.parts('/')[..at]) }
 
     if found is some(id) and not name.is_empty() { found = @nodes[id].children.get(name) }

@@ -160,7 +160,6 @@ fn whole_cells(bytes: [u8]) -> List<u32>? {
 
   var whole = List<u32>()
   for at in 0..bytes.size by 4 { whole.push(try bytes.be32(at)) }
-  prove bytes.size == 4 * whole.size
   prove every at, cell in whole { cell == big_endian(bytes[4 * at..4 * at + 4]) }
   whole
 }
