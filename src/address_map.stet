@@ -133,26 +133,36 @@ fn Mapper.visit(edit self, id: NodeId) {
       and (@has_mapped(id) or not @map.errors.is_empty())
   }
 
-  node = @tree.node(id)
-  parent = node.parent else return @visit_root(id)
+  parent = @tree.node(id).parent else return @visit_root(id)
   above = @buses.get(parent) else return  // It couldn't be read, which has been reported.
   is_enabled = above.is_enabled and @has_okay_status(id)
-  if node.properties.get("reg") is some(reg) {
-    {
-      regions = @regions_of(id, parent, reg, is_enabled)
-      @map.regions.append(regions)
-    } catch problem {
-      @reject(id, problem, is_enabled)
-    }
+  prove is_enabled == address_rules.is_enabled(@tree, id)
+  @add_device(id, parent, is_enabled) catch problem { @reject(id, problem, is_enabled) }
+  @add_bus(id, parent, is_enabled) catch problem { @reject(id, problem, is_enabled) }
+}
+
+fn Mapper.add_device(edit self, id: NodeId, parent: NodeId, is_enabled: Bool) {
+  proved require @is_ready_for(id, parent, is_enabled)
+  claim succeeds == address_rules.has_valid_reg(@tree.node(id), @tree.node(parent))
+  claim (old @map.regions).is_prefix_of(@map.regions)
+  claim if succeeds { has_all_of(@map.regions, @tree, id) }
+
+  reg = @tree.node(id).properties.get("reg") else return
+  regions = @regions_of(id, parent, reg, is_enabled)
+  @map.regions.append(regions)
+}
+
+fn Mapper.add_bus(edit self, id: NodeId, parent: NodeId, is_enabled: Bool) {
+  proved require @is_ready_for(id, parent, is_enabled)
+  claim succeeds == address_rules.is_valid_bus(@tree.node(id), @tree.node(parent))
+  claim every each: NodeId {
+    @buses.has(each) == ((old @buses).has(each) or (succeeds and each == id))
   }
 
-  {
-    counts = addressing.cell_counts(node)
-    ranges = addressing.ranges(node, counts, above.counts)
-    @buses[id] = Bus { counts, ranges, is_enabled }
-  } catch problem {
-    @reject(id, problem, is_enabled)
-  }
+  node = @tree.node(id)
+  counts = addressing.cell_counts(node)
+  ranges = addressing.ranges(node, counts, @buses[parent].counts)
+  @buses[id] = Bus { counts, ranges, is_enabled }
 }
 
 fn Mapper.visit_root(edit self, root: NodeId) {

@@ -53,13 +53,15 @@ spec fn has_valid_ranges(bus: Node, parent: Node) -> Bool {
     or divides_into(cells, address_cells(bus) + address_cells(parent) + size_cells(bus))
 }
 
+pub spec fn is_valid_bus(bus: Node, parent: Node) -> Bool {
+  has_valid_counts(bus) and has_valid_ranges(bus, parent)
+}
+
 pub spec fn is_well_formed(tree: Tree, id: NodeId) -> Bool {
   if not tree.has(id) { return false }
   node = tree.node(id)
   parent = node.parent else return has_valid_counts(node)
-  has_valid_counts(node)
-    and has_valid_reg(node, tree.node(parent))
-    and has_valid_ranges(node, tree.node(parent))
+  has_valid_reg(node, tree.node(parent)) and is_valid_bus(node, tree.node(parent))
 }
 
 pub spec fn number_at(cells: [u32], at: Int, width: Int) -> Int {

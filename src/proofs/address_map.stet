@@ -26,6 +26,13 @@ spec fn Mapper.can_visit(self, id: NodeId) -> Bool {
   @tree.has(id) and if @tree.node(id).parent is some(parent) { @buses.has(parent) } else { true }
 }
 
+spec fn Mapper.is_ready_for(self, id: NodeId, parent: NodeId, is_enabled: Bool) -> Bool {
+  @tree.is_live(id)
+    and @tree.node(id).parent == parent
+    and @buses.has(parent)
+    and is_enabled == address_rules.is_enabled(@tree, id)
+}
+
 spec fn Mapper.has_mapped(self, id: NodeId) -> Bool {
   @buses.has(id) and has_all_of(@map.regions, @tree, id)
 }
