@@ -291,8 +291,10 @@ pub fn Tree.delete_property(edit self, id: NodeId, name: Str) -> Bool {
 }
 
 // Returns the last deletion that took a node with this label.
-pub spec fn Tree.label_deleted_at(self, name: Str) -> Location? {
-  (_, at) = try (try @labels.get(name)).last_deleted
+pub spec fn Tree.label_deleted_at(self, name: Str) -> Location? { last_deletion(@labels, name) }
+
+spec fn last_deletion(labels: Map<Text, Label>, name: Str) -> Location? {
+  (_, at) = try (try labels.get(name)).last_deleted
   at
 }
 
@@ -311,6 +313,14 @@ pub fn Tree.delete(edit self, top: NodeId, at: Location) {
     }
   }
 
+  // An earlier deletion is still the one to blame for any label that this one didn't take.
+  claim every name: Text {
+    @label_deleted_at(name) == (old self).label_deleted_at(name)
+      or any id: NodeId, before in (old self).nodes {
+        (old self).is_within(id, top) and before.has_label(name)
+      }
+  }
+
   if top == @root() {
     fail Problem { at, message: "the root node can't be deleted" }
   }
@@ -321,10 +331,15 @@ pub fn Tree.delete(edit self, top: NodeId, at: Location) {
       before = (old self).nodes[each]
       if doomed[..done].has(each) {
         node.is_deleted_from(before, at)
-          and every label in before.labels { was_taken(@labels, label.text, at) }
+          and every label in before.labels { last_deletion(@labels, label.text) == at }
       } else {
         identical(node, before)
       }
+    }
+
+    invariant every name: Text {
+      last_deletion(@labels, name) == (old self).label_deleted_at(name)
+        or any each in doomed[..done] { (old self).nodes[each].has_label(name) }
     }
 
     invariant are_holders(@labels, @nodes)
@@ -344,10 +359,6 @@ pub spec fn Node.is_deleted_from(self, before: Node, at: Location) -> Bool {
     and @name == before.name
     and @parent == before.parent
     and identical(@children, before.children)
-}
-
-spec fn was_taken(labels: Map<Text, Label>, name: Str, at: Location) -> Bool {
-  labels.get(name) is some(label) and label.last_deleted is some((_, place)) and place == at
 }
 
 fn take_labels(edit labels: Map<Text, Label>, names: [Name], id: NodeId, at: Location) {
