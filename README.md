@@ -41,19 +41,40 @@ NOTES.md has the finer rules.
 
 ## What's proved and what's tested
 
-Proved, for addresses of any width:
-- A run of cells is read as exactly the number that it spells.
-- One bus's `ranges` puts each address at the same offset in every window that holds it, and
-  nowhere else. Exactly the addresses that are in no window are left on the bus.
-- Among the regions in the map, the search finds every pair of different enabled devices that share
-  an address, with just the addresses that they share. It finds no other pair, so it never names a
-  region that's marked as disabled.
+The proofs begin at the merged tree, and end at the findings that the report is written from and at
+the exit code. They hold for any tree and for addresses of any width, in runs that don't crash or
+run out of memory. src/address_rules.stet has the rules for addresses that they're checked against.
 
-Only tested, against plain models on generated boards:
-- Splitting `reg` and `ranges` by the right cell counts, going up from bus to bus, and marking the
-  children of a disabled node as disabled.
-- Merging and deleting, naming both places for a reference to a deleted node, and reading the
-  printed tree back.
+Proved:
+- **Addresses.** Each `reg` is read with its parent's cell counts, and carried exactly through the
+  `ranges` of every bus above it. The map puts no device where it isn't, and has every address of
+  every enabled device. Otherwise there's an error, which happens just when an enabled node's `reg`,
+  `ranges` or cell count is malformed.
+- **Disabled devices.** A device is marked as enabled just when it and every node above it are. No
+  other is ever part of an overlap.
+- **Overlaps.** Each is of two different enabled devices, at just the addresses that its two rows
+  share. Every such pair is listed unless it's excused, as reserved memory inside a memory node or
+  by `--allow-nested`. An excused pair is never listed, and two children of one node never are
+  excused.
+- **References.** Nothing is printed unless every label, and every `&label` or `&{/path}` in a value,
+  means exactly one node that hasn't been deleted. Each one in a value whose node was deleted gets
+  an error with both places. So does a path in a string that only deleted nodes match. A tree with
+  none of those faults passes this check.
+- **Changes to the tree.** Setting or deleting a property, adding a label and opening a child each
+  change only what they name. Deleting a node takes just it and what's below it, and records where.
+- **The exit code.** Once the arguments are accepted, 0 means that the addresses were checked with
+  no error and no overlap, and 1 that there was an overlap and no error. Anything else gives 2.
 
-Only tested, by examples: parsing, includes, the two kinds of overlap that are excused after the
-search (reserved memory and `--allow-nested`), the printed report and the exit codes.
+Only tested, against plain models on generated sources:
+- That each statement makes the right change to the tree, in the right order, with the right line.
+- That the printed tree and its values read back the same.
+- The text of the map and the overlaps, including the rows of disabled devices.
+
+Only tested, by examples:
+- Parsing, expressions, includes and the limits on nesting.
+- Which strings count as paths, and following a console's path through its alias.
+- Warnings, the wording and columns of errors, and printing them.
+- That a damaged source is explained, and doesn't crash the program.
+
+Indexes, and a few assumptions that are written as `panic`, are checked as it runs. A failure there
+stops it with exit code 101. Nothing here has been compared with dtc's output.
