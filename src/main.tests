@@ -50,6 +50,24 @@ test "a console that outlives its alias gets a warning" with scenarios {
   })
 }
 
+test "a console that's a path, or is below an alias that's there, gets no warning" with scenarios {
+  chosen = "chosen \{ stdout-path = \"{each("/soc/u:9600", "bus/u:9600")}\"; };"
+  with_tool(() => {
+    write_file("a.dts", `/ { soc { u {}; }; aliases { bus = "/soc"; };` + chosen + "};")
+    expect run_command("--only overlaps a.dts") == CommandResult { stdout: "Overlaps: none\n" }
+  })
+}
+
+test "a warning about an address is printed, and doesn't change the exit code" with scenarios {
+  with_tool(() => {
+    write_file("a.dts", `/ { a { status = "okey"; }; };`)
+    expect run_command("--only overlaps a.dts") == CommandResult {
+      stdout: "Overlaps: none\n",
+      stderr: "a.dts:1:9: warning: /a: its status isn't a known one, so it counts as disabled\n",
+    }
+  })
+}
+
 test "bad input and bad arguments exit with 2" with scenarios {
   with_tool(() => {
     write_file("short.dts", `/ {`)

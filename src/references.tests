@@ -92,6 +92,7 @@ test "other strings aren't references" {
     `model = "/soc/u";`,
     `chosen { bootargs = "/soc/u"; };`,
     `chosen { p = "soc/u"; };`,
+    `aliases { soc = "/soc"; }; chosen { p = "soc/u"; };`,
     `bus { aliases { s0 = "/soc/u"; }; };`,
     `aliases { s0 = "/so/u", "/soc/u@", "/soc/u@1", "/u", ""; };`,
   )
