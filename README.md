@@ -53,9 +53,8 @@ Proved:
 - **Disabled devices.** A device is marked as enabled just when it and every node above it are. No
   other is ever part of an overlap.
 - **Overlaps.** Each is of two different enabled devices, at just the addresses that its two rows
-  share. Every such pair is listed unless it's excused, as reserved memory inside a memory node or
-  by `--allow-nested`. An excused pair is never listed, and two children of one node never are
-  excused.
+  share. Every such pair is listed, unless it's a child of `/reserved-memory` and a memory node, or
+  `--allow-nested` excuses it. Those are never listed. Two children of one node are never excused.
 - **References.** Nothing is printed unless every label, and every `&label` or `&{/path}` in a value,
   means exactly one node that hasn't been deleted. Each one in a value whose node was deleted gets
   an error with both places. So does a path in a string that only deleted nodes match. A tree with
