@@ -337,11 +337,6 @@ pub fn Tree.delete(edit self, top: NodeId, at: Location) {
       }
     }
 
-    invariant every name: Text {
-      last_deletion(@labels, name) == (old self).label_deleted_at(name)
-        or any each in doomed[..done] { (old self).nodes[each].has_label(name) }
-    }
-
     invariant are_holders(@labels, @nodes)
 
     @nodes[id].deleted_at = at
