@@ -72,6 +72,14 @@ test "nothing wraps" {
   ) fails Problem { message: "this doesn't fit in 64 bits", .. }
 }
 
+test "an overflow doesn't matter in a part that isn't used" {
+  // This is how a macro for a mask of n bits usually comes out of the preprocessor.
+  expect value_of("(((64) == 64) ? ~0ULL : ((1ULL << (64)) - 1))") == -1
+  expect value_of("(0 ? 1 << 64 : 7)") == 7
+  expect value_of("(0 && 1 << 64)") == 0
+  expect value_of("(2 || 1 << 64)") == 1
+}
+
 test "division by zero is an error" {
   expect value_of(each("(1 / 0)", "(1 % 0)")) fails Problem { message: "division by zero", .. }
 }
