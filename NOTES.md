@@ -30,7 +30,8 @@ Source:
   only in those folders. It may name any regular file, which holds whole statements. A file that's
   included twice is applied twice, and a cycle is an error.
 - Expressions give dtc's answers, but one that overflows 64 bits or its cell is an error. A negative
-  value is stored in two's complement.
+  value is stored in two's complement. An overflow doesn't count in a part that `?:`, `&&` or `||`
+  leaves unused, though a division by 0 does.
 - Defining a name twice in one pair of braces is an error, unless a deletion of it or an include
   comes between.
 

@@ -10,6 +10,9 @@ const two_to_64: i128 = 0x1_0000_0000_0000_0000
 // The sign is kept so that -1, which fits in any cell, differs from 0xffffffffffffffff.
 pub type Integer = i128 where -two_to_64 <= it < two_to_64
 
+// An overflow is only an error if it's used, which `?:`, `&&` and `||` may decide later.
+type Answer = number(Integer) | overflow(Location)
+
 // An operator comes before any other whose symbol begins its own.
 table Operator | symbol: Str | precedence: Int {
   either       | "||"        | 1
@@ -37,12 +40,19 @@ pub fn unsigned(value: Integer) -> u64 { u64(value.floor_mod(two_to_64)) }
 
 // Reads a number, a character, or an expression in parentheses.
 pub fn parse_integer(edit input: Input) -> Integer {
+  match parse_primary(edit input) {
+    :number(value) => value
+    :overflow(at) => fail too_large(at)
+  }
+}
+
+fn parse_primary(edit input: Input) -> Answer {
   at = input.next_token()
   match input.peek() {
-    some('0'..='9') => literal(input.word(word_chars), at)
+    some('0'..='9') => :number(literal(input.word(word_chars), at))
     some('\'') => {
       [byte] = input.quoted("'") else fail Problem { at, message: "expected one character" }
-      i128(byte)
+      :number(i128(byte))
     }
     some('(') => {
       input.demand("(")
@@ -81,7 +91,7 @@ fn literal(word: Str, at: Location) -> Integer {
 
 fn too_large(at: Location) -> Problem { Problem { at, message: "this doesn't fit in 64 bits" } }
 
-fn parse_conditional(edit input: Input) -> Integer {
+fn parse_conditional(edit input: Input) -> Answer {
   max_depth 500
 
   condition = parse_binary(edit input, 1)
@@ -90,10 +100,11 @@ fn parse_conditional(edit input: Input) -> Integer {
   if_true = parse_conditional(edit input)
   input.demand(":")
   if_false = parse_conditional(edit input)
-  if unsigned(condition) != 0 { if_true } else { if_false }
+  :number(value) = condition else return condition
+  if unsigned(value) != 0 { if_true } else { if_false }
 }
 
-fn parse_binary(edit input: Input, min_precedence: Int) -> Integer {
+fn parse_binary(edit input: Input, min_precedence: Int) -> Answer {
   var left = parse_unary(edit input)
   loop {
     at = input.next_token()
@@ -102,25 +113,40 @@ fn parse_binary(edit input: Input, min_precedence: Int) -> Integer {
 
     input.demand(operator.symbol)
     right = parse_binary(edit input, operator.precedence + 1)
-    if operator is :divide | :remainder and unsigned(right) == 0 {
+    if operator is :divide | :remainder and right is :number(divisor) and unsigned(divisor) == 0 {
       fail Problem { at, message: "division by zero" }
     }
 
-    left = apply(operator, left, right) else fail too_large(at)
+    left = combine(operator, left, right, at)
   }
 }
 
-fn parse_unary(edit input: Input) -> Integer {
+fn combine(operator: Operator, left: Answer, right: Answer, at: Location) -> Answer {
+  :number(a) = left else return left
+  if operator == :either and unsigned(a) != 0 { return :number(1) }
+  if operator == :both and unsigned(a) == 0 { return :number(0) }
+
+  :number(b) = right else return right
+  :number(apply(operator, a, b) else return :overflow(at))
+}
+
+fn parse_unary(edit input: Input) -> Answer {
   max_depth 500
 
   at = input.next_token()
   if input.eat("-") {
-    return Integer.of(-parse_unary(edit input)) else fail too_large(at)
+    return combine(:minus, :number(0), parse_unary(edit input), at)
   }
 
-  if input.eat("~") { return -1 - parse_unary(edit input) }
-  if input.eat("!") { return truth(unsigned(parse_unary(edit input)) == 0) }
-  parse_integer(edit input)
+  if input.eat("~") {
+    return combine(:bit_xor, :number(-1), parse_unary(edit input), at)
+  }
+
+  if input.eat("!") {
+    return combine(:equal, :number(0), parse_unary(edit input), at)
+  }
+
+  parse_primary(edit input)
 }
 
 fn truth(holds: Bool) -> Integer {

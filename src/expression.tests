@@ -80,8 +80,26 @@ test "an overflow doesn't matter in a part that isn't used" {
   expect value_of("(2 || 1 << 64)") == 1
 }
 
-test "division by zero is an error" {
-  expect value_of(each("(1 / 0)", "(1 % 0)")) fails Problem { message: "division by zero", .. }
+test "an overflow that's used is an error at its operator" {
+  (before, after) = each(
+    ("(", " ? 1 : 1)"),
+    ("(1 ? ", " : 1)"),
+    ("(0 ? 1 : ", ")"),
+    ("(1 && ", ")"),
+    ("(0 || ", ")"),
+    ("(", " || 1)"),
+    ("(0 * ", ")"),
+    ("(!", ")"),
+  )
+  expect value_of("{before}(1 << 64){after}") fails Problem(problem)
+    and problem.at.offset == before.size + 3
+}
+
+test "division by zero is an error, as it is for dtc, even in a part that isn't used" {
+  expect value_of(each("(1 / 0)", "(1 % 0)", "(0 ? 1 / 0 : 1)")) fails Problem {
+    message: "division by zero",
+    ..,
+  }
 }
 
 test "an expression that's too deep doesn't overflow the stack" {
