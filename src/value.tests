@@ -26,6 +26,19 @@ test "a number that's too large for its cell is an error" {
   expect value_of("/bits/ 8 <256>") fails Problem { message: "this doesn't fit in 8 bits", .. }
 }
 
+test "a number below the least that 64 bits can hold is an error" {
+  expect rewritten("/bits/ 64 <(-0x8000000000000000)>") == "/bits/ 64 <0x8000000000000000>"
+  expect value_of(
+    each("/bits/ 64 <(-0x8000000000000001)>", "<((0 - 0xffffffffffffffff) / 1)>")
+  ) fails Problem { message: "this doesn't fit in 64 bits", .. }
+}
+
+test "a small number fits in a cell, even if it's made from wide masks" {
+  expect rewritten("<(~0xffffffff00000000)>") == "<0xffffffff>"
+  expect rewritten("<(~0 ^ 0xffffffffffffff00) (~0 - 0xffffffffffffff00)>") == "<0xff 0xff>"
+  expect rewritten("<(0xffffffffffffffff - ~0xff) (~0xffffffffffffff00 << 8)>") == "<0xff 0xff00>"
+}
+
 test "a malformed value is an error" {
   expect value_of(
     each(
