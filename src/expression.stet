@@ -36,7 +36,12 @@ table Operator | symbol: Str | precedence: Int {
 }
 
 // Returns the value's 64 bits, in two's complement.
-pub fn unsigned(value: Integer) -> u64 { u64(value.floor_mod(two_to_64)) }
+pub fn unsigned(value: Integer) -> u64 {
+  // Nothing wraps: read as unsigned or as signed, the bits give the value back.
+  claim result == value or (result >= 0x8000_0000_0000_0000 and result - two_to_64 == value)
+
+  u64(value.floor_mod(two_to_64))
+}
 
 // Reads a number, a character, or an expression in parentheses.
 pub fn parse_integer(edit input: Input) -> Integer {

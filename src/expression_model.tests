@@ -11,6 +11,9 @@ table Operand | value: u64 {
   past_shift  | 64
   cell_mask   | 0xffff_ffff
   below_top   | 0x7fff_ffff_ffff_ffff
+  top_bit     | 0x8000_0000_0000_0000
+  wide_mask   | 0xffff_ffff_0000_0000
+  all_bits    | 0xffff_ffff_ffff_ffff
 }
 
 type Term =
@@ -22,6 +25,7 @@ type Term =
 table Prefix | symbol: Str {
   negate     | "-"
   invert     | "!"
+  complement | "~"
 }
 
 table Infix | symbol: Str {
@@ -64,6 +68,7 @@ fn Run.value(edit self, term: Term, is_used: Bool) -> u64 {
       match prefix {
         :negate => (u64(0) -% a, a != 0)
         :invert => (bit(a == 0), false)
+        :complement => (~a, false)
       }
     }
     :infix(left, infix, right) => {
@@ -114,6 +119,9 @@ fn expect_as_model(term: Term) {
   }
 
   expect expression.unsigned(found) == expected
+
+  // One that's small is known to be so, or it would be refused for its cell.
+  if expected < 0x8000_0000_0000_0000 { expect found == expected }
 }
 
 test "any expression has dtc's answer, and is only refused if it wraps or divides by 0" (
@@ -134,6 +142,16 @@ test "so does any step, whether or not its answer is used" {
           expect_as_model(:infix(guard, :either, inner))
         }
       }
+    }
+  }
+}
+
+test "so does any step on masks" {
+  plain = Operand.all.map(operand => Term.number(operand))
+  masks = plain + plain.map(term => Term.prefix(:complement, term))
+  for infix in Infix.all {
+    for a in masks {
+      for b in masks { expect_as_model(:infix(a, infix, b)) }
     }
   }
 }
