@@ -5,10 +5,12 @@
 import ./input { Input, word_chars }
 import ./source { Location, Problem }
 
+const two_to_63: i128 = 0x8000_0000_0000_0000
 const two_to_64: i128 = 0x1_0000_0000_0000_0000
 
-// The sign is kept so that -1, which fits in any cell, differs from 0xffffffffffffffff.
-pub type Integer = i128 where -two_to_64 <= it < two_to_64
+// A signed or an unsigned 64-bit number. The sign is kept so that -1, which fits in any cell,
+// differs from 0xffffffffffffffff.
+pub type Integer = i128 where -two_to_63 <= it < two_to_64
 
 // An overflow is only an error if it's used, which `?:`, `&&` and `||` may decide later.
 type Answer = number(Integer) | overflow(Location)
@@ -38,7 +40,7 @@ table Operator | symbol: Str | precedence: Int {
 // Returns the value's 64 bits, in two's complement.
 pub fn unsigned(value: Integer) -> u64 {
   // Nothing wraps: read as unsigned or as signed, the bits give the value back.
-  claim result == value or (result >= 0x8000_0000_0000_0000 and result - two_to_64 == value)
+  claim result == value or (result >= two_to_63 and result - two_to_64 == value)
 
   u64(value.floor_mod(two_to_64))
 }
@@ -158,14 +160,15 @@ fn truth(holds: Bool) -> Integer {
   if holds { 1 } else { 0 }
 }
 
-// Returns none if the answer doesn't fit.
+// Returns none if the answer doesn't fit. A negative number may stand for a mask, as ~0 does, so
+// where its sign would make the answer too large, its unsigned bits are used.
 fn apply(operator: Operator, left: Integer, right: Integer) -> Integer? {
   (a, b) = (unsigned(left), unsigned(right))
   exact: i128 = match operator {
     :either => truth(a != 0 or b != 0)
     :both => truth(a != 0 and b != 0)
     :bit_or => left | right
-    :bit_xor => left ^ right
+    :bit_xor => Integer.of(left ^ right) else i128(a ^ b)
     :bit_and => left & right
     :equal => truth(a == b)
     :unequal => truth(a != b)
@@ -176,7 +179,7 @@ fn apply(operator: Operator, left: Integer, right: Integer) -> Integer? {
     :less => truth(a < b)
     :greater => truth(a > b)
     :plus => left + right
-    :minus => left - right
+    :minus => Integer.of(left - right) else i128(try a.checked_sub(b))
     :times => try left.checked_mul(right)
     :divide => i128(a / b)
     :remainder => i128(a % b)

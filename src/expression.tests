@@ -32,6 +32,7 @@ test "operators have C's precedence, and group to the left" {
   expect value_of("(2 ? 4 : 5)") == 4
   expect value_of("(-1 + 2)") == 1
   expect value_of("(~0 << 4)") == -16
+  expect value_of("(-~0xffffffffffffffff)") == 0
 }
 
 test "each comparison is right below, at and above its boundary" {
@@ -67,7 +68,7 @@ test "nothing wraps" {
       "(1 << 64)",
       "(2 << 63)",
       "(0xffffffffffffffff * 0xffffffffffffffff)",
-      "(-~0xffffffffffffffff)",
+      "(-0xffffffffffffffff)",
     )
   ) fails Problem { message: "this doesn't fit in 64 bits", .. }
 }
