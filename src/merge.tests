@@ -82,3 +82,11 @@ test "a tree that's deeper than braces may nest still reads back" {
   expect again.subtree(again.root()).size == 2 * depth + 1
   expect print_tree.source_text(again) == printed
 }
+
+test "a very deep tree reads back, even if its paths look like comments" {
+  var text = `/ { n0: *a {}; };`
+  for at in 0..500 { text.add("&n{at} \{ n{at + 1}: a \{}; };") }
+
+  printed = print_tree.source_text(merged(text).tree)
+  expect print_tree.source_text(merged(printed).tree) == printed
+}

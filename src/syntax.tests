@@ -34,6 +34,13 @@ test "each kind of item" {
   expect block.labels.map(label => label.text) == ["a", "b"]
 }
 
+test "a path isn't taken for a comment" {
+  path = each("//soc/a", "/*a")
+  [:open(reference, _), :include(include)] =
+    parse("&\{{path}} \{};\n#include <{path}>") else panic("other statements")
+  expect reference.target == :path(path) and include.name == path
+}
+
 test "mistakes are explained" {
   expect error_in(`/ { a = <1> };`) == "expected ';', but found '}'"
   expect error_in(`/ { a {}; `) == "expected '}', but found the end of the file"
