@@ -41,6 +41,21 @@ test "a path isn't taken for a comment" {
   expect reference.target == :path(path) and include.name == path
 }
 
+test "any path of slashes and a name's characters is read as it's written" {
+  chars = "/a0_,.+*#?@-".char_list()
+  for first in chars {
+    for second in chars {
+      path = "/{first}{second}"
+      [:open(opened, block), :delete(deleted, _), :include(include)] = parse(
+        "&\{{path}} \{ p = &\{{path}}; }; /delete-node/ &\{{path}}; #include <{path}>"
+      ) else panic("other statements")
+      [:property(_, [:path_of(used)])] = block.items else panic("other items")
+      expect [opened, used, deleted].all(reference => reference.target == :path(path))
+      expect include.name == path
+    }
+  }
+}
+
 test "mistakes are explained" {
   expect error_in(`/ { a = <1> };`) == "expected ';', but found '}'"
   expect error_in(`/ { a {}; `) == "expected '}', but found the end of the file"
