@@ -50,6 +50,12 @@ pub fn Input.word(edit self, chars: AsciiSet) -> Text {
   @scanner.eat_while(chars)
 }
 
+// Like `word`, but it doesn't skip comments, since a path may begin as one does.
+pub fn Input.path(edit self, chars: AsciiSet) -> Text {
+  @scanner.skip_while(blanks)
+  @scanner.eat_while(chars)
+}
+
 pub fn Input.demand(edit self, token: Str) {
   if not @eat(token) { fail @expected("'{token}'") }
 }

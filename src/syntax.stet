@@ -129,7 +129,7 @@ fn parse_include(edit input: Input) -> Include? {
   }
 
   if input.eat("<") {
-    name = input.word(bracketed_chars)
+    name = input.path(bracketed_chars)
     input.demand(">")
     return Include { name, is_in_angle_brackets: true, at }
   }

@@ -48,7 +48,7 @@ pub fn parse_reference(edit input: Input) -> Reference {
   at = input.next_token()
   input.demand("&")
   if input.eat("\{") {
-    path = input.word(path_chars)
+    path = input.path(path_chars)
     if not path.starts_with("/") { fail Problem { at, message: "a path must begin with '/'" } }
     input.demand("}")
     return Reference { target: :path(path), at }
