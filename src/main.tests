@@ -252,6 +252,17 @@ test "--allow-nested excuses only a device that's wholly inside an ancestor" wit
   })
 }
 
+test "--allow-nested doesn't mind how the ancestor's reg is split into entries" with scenarios {
+  with_tool(() => {
+    part = `part { reg = <4 8>; };`
+    for reg in ["<0 16>", "<0 8>, <8 8>", "<8 8>, <0 8>", "<0 16>, <6 2>"] {
+      expect overlap_count(bus("block", "reg = {reg}; {part}"), "--allow-nested") == 0
+    }
+
+    expect overlap_count(bus("block", "reg = <0 8>, <9 8>; {part}"), "--allow-nested") == 2
+  })
+}
+
 test "reserved memory may lie in memory, but not in a device or another reservation"
     with scenarios {
   memory = `memory { device_type = "memory"; reg = <0 64>; };`
