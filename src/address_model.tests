@@ -220,10 +220,12 @@ fn excuses(board: Board, inner: Row, outer: Row, allows_nested: Bool) -> Bool {
     return true
   }
 
-  allows_nested
-    and inner_path.starts_with("{outer_path}/")
-    and outer.first <= inner.first
-    and inner.last <= outer.last
+  if not allows_nested or not inner_path.starts_with("{outer_path}/") { return false }
+
+  around = occupied_by(board, outer.id)
+  var address = inner.first
+  while address <= inner.last and around.has((inner.bus, address)) { address += 1 }
+  address > inner.last
 }
 
 fn hex_text(address: i128) -> Text {

@@ -33,6 +33,13 @@ spec fn Findings.tell_of(self, a: NodeId, b: NodeId, place: Place) -> Bool {
   }
 }
 
+// Whether `inner` is below `outer`, and has no address that `outer` doesn't.
+spec fn lies_inside(tree: Tree, inner: NodeId, outer: NodeId) -> Bool {
+  tree.is_within(inner, outer) and every place: Place {
+    if occupies(tree, inner, place) { occupies(tree, outer, place) }
+  }
+}
+
 pub fn of(tree: Tree, allows_nested: Bool) -> Findings {
   claim every region in result.map.regions {
     address_map.is_marked(tree, region) and address_map.is_placed(tree, region)
@@ -54,6 +61,13 @@ pub fn of(tree: Tree, allows_nested: Bool) -> Findings {
         or intended.sets_aside(tree, a, b)
         or intended.sets_aside(tree, b, a)
         or (allows_nested and (tree.is_within(a, b) or tree.is_within(b, a)))
+    }
+  }
+
+  // If I allow nesting, I'm never told of a device that lies inside one above it.
+  claim every inner: NodeId, outer: NodeId, place: Place {
+    if allows_nested and result.map.errors.is_empty() and lies_inside(tree, inner, outer) {
+      not result.tell_of(inner, outer, place)
     }
   }
 
