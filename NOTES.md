@@ -61,6 +61,8 @@ Addresses:
 - A malformed `reg`, `ranges` or cell count is an error in an enabled node. In a disabled one it's a
   warning, and the addresses that depend on it are left out of the map.
 - Disabled devices are in the map, and marked. An unknown `status` disables, with a warning.
+- `--allow-nested` excuses each row of the map that lies wholly inside a device above it, however
+  many entries of that device's `reg` it takes. The inner device's other rows may be elsewhere.
 - A device doesn't overlap itself, a child of `/reserved-memory` doesn't overlap a node whose
   `device_type` is `"memory"` unless that's another of its children, and `/memreserve/` entries
   aren't in the map.

@@ -1,7 +1,7 @@
 // Works out all that's reported about a merged tree's addresses.
 import ./address_map { AddressMap, Region }
 import ./address_rules { Place, is_enabled, is_well_formed, occupies }
-import ./intended
+import ./intended { Excuses }
 import ./overlap { Overlap }
 import ./span { Address }
 import ./tree { NodeId, Tree }
@@ -89,14 +89,49 @@ pub fn of(tree: Tree, allows_nested: Bool) -> Findings {
     }
   }
 
+  prove every inner: NodeId, outer: NodeId {
+    if map.errors.is_empty() and lies_inside(tree, inner, outer) {
+      every region in map.regions {
+        if region.device == inner and is_enabled(tree, outer) and inner != outer {
+          intended.is_part_of(tree, map.regions, region, outer)
+        }
+      }
+    }
+  } by {
+    inside_is_part_of(tree, map.regions, inner, outer)
+  }
+
   Findings { map, overlaps }
+}
+
+proof fn inside_is_part_of(tree: Tree, regions: [Region], inner: NodeId, outer: NodeId) {
+  require every region in regions { address_map.is_placed(tree, region) }
+  claim if lies_inside(tree, inner, outer)
+      and address_map.has_all_of(regions, tree, outer)
+      and inner != outer {
+    every region in regions {
+      if region.device == inner { intended.is_part_of(tree, regions, region, outer) }
+    }
+  }
+
+  prove every region in regions {
+    every address: Address {
+      if region.span.has(address) { region.has(Place { bus: region.space, address }) }
+    }
+  }
 }
 
 fn unintended(tree: Tree, regions: [Region], allows_nested: Bool) -> List<Overlap> {
   proved require address_map.is_in_order(regions)
   claim every found in result {
     overlap.is_real(found, regions)
-      and not intended.is_excused(tree, regions[found.first], regions[found.second], allows_nested)
+      and not intended.is_excused(
+        tree,
+        regions,
+        regions[found.first],
+        regions[found.second],
+        allows_nested,
+      )
   }
 
   claim every second in 0..regions.size {
@@ -104,13 +139,25 @@ fn unintended(tree: Tree, regions: [Region], allows_nested: Bool) -> List<Overla
       every address: Address {
         if overlap.clash(regions[first], regions[second], address) {
           overlap.lists(result, first, second)
-            or intended.is_excused(tree, regions[first], regions[second], allows_nested)
+            or intended.is_excused(tree, regions, regions[first], regions[second], allows_nested)
         }
       }
     }
   }
 
-  overlap.find(regions).filter(found => {
-    not intended.is_intended(tree, regions[found.first], regions[found.second], allows_nested)
-  })
+  excuses = Excuses(tree, regions, allows_nested)
+  all = overlap.find(regions)
+  conflicts = all.filter(found => not excuses.cover(regions[found.first], regions[found.second]))
+  prove every found in all {
+    conflicts.has(found)
+      or intended.is_excused(
+        tree,
+        regions,
+        regions[found.first],
+        regions[found.second],
+        allows_nested,
+      )
+  }
+
+  conflicts
 }

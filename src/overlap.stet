@@ -16,9 +16,11 @@ pub spec fn clash(a: Region, b: Region, address: Address) -> Bool {
 }
 
 pub spec fn is_real(overlap: Overlap, regions: [Region]) -> Bool {
-  overlap.first < overlap.second < regions.size and every address: Address {
-    overlap.common.has(address) == clash(regions[overlap.first], regions[overlap.second], address)
-  }
+  overlap.first < overlap.second < regions.size
+    and regions[overlap.first].space == regions[overlap.second].space
+    and every address: Address {
+      overlap.common.has(address) == clash(regions[overlap.first], regions[overlap.second], address)
+    }
 }
 
 // Whether every clash between this region and a later one is listed.

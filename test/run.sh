@@ -64,6 +64,16 @@ awk 'BEGIN {
 expect_exit 0 "$PROGRAM" large.dts
 expect_text out 'Overlaps: none'
 
+# Two of the buses get a reg of their own, with an entry for each half of each of their devices.
+awk 'BEGIN {
+  for (bus = 0; bus < 2; bus++) {
+    print "&{/bus" bus "} { reg = <"
+    for (at = 0; at < 2000; at++) print "1 " bus * 16000 + at * 8 " 8"
+    print ">; };"
+  }
+}' > blocks.dts
+expect_exit 0 "$PROGRAM" large.dts blocks.dts --allow-nested --only overlaps
+
 echo '&{/bus99} { ranges = <0 1 (99 * 16000 - 1) 16000>; };' > moved.dts
 expect_exit 1 "$PROGRAM" large.dts moved.dts --only overlaps
 expect_text out 'Overlaps: 1'
