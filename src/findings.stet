@@ -33,6 +33,35 @@ spec fn Findings.tell_of(self, a: NodeId, b: NodeId, place: Place) -> Bool {
   }
 }
 
+// Whether these are the pairs of regions that clash, less just those that are excused.
+spec fn are_conflicts(
+  overlaps: [Overlap],
+  tree: Tree,
+  regions: [Region],
+  allows_nested: Bool,
+) -> Bool {
+  (every found in overlaps {
+    overlap.is_real(found, regions)
+      and not intended.is_excused(
+        tree,
+        regions,
+        regions[found.first],
+        regions[found.second],
+        allows_nested,
+      )
+  })
+    and every second in 0..regions.size {
+      every first in 0..second {
+        every address: Address {
+          if overlap.clash(regions[first], regions[second], address) {
+            overlap.lists(overlaps, first, second)
+              or intended.is_excused(tree, regions, regions[first], regions[second], allows_nested)
+          }
+        }
+      }
+    }
+}
+
 // Whether `inner` is below `outer`, and has no address that `outer` doesn't.
 spec fn lies_inside(tree: Tree, inner: NodeId, outer: NodeId) -> Bool {
   tree.is_within(inner, outer) and every place: Place {
@@ -48,6 +77,14 @@ pub fn of(tree: Tree, allows_nested: Bool) -> Findings {
   claim result.map.errors.is_empty() == every id: NodeId {
     if is_enabled(tree, id) { is_well_formed(tree, id) }
   }
+
+  claim if result.map.errors.is_empty() {
+    every id: NodeId {
+      if is_enabled(tree, id) { address_map.has_all_of(result.map.regions, tree, id) }
+    }
+  }
+
+  claim are_conflicts(result.overlaps, tree, result.map.regions, allows_nested)
 
   // If I'm told that two devices overlap, they really do, and neither is disabled.
   claim every a: NodeId, b: NodeId, place: Place {
@@ -83,10 +120,7 @@ pub fn of(tree: Tree, allows_nested: Bool) -> Findings {
         or (allows_nested and (tree.is_within(a, b) or tree.is_within(b, a)))
     }
   } by {
-    if map.regions.find_where(region => region.device == a and region.has(place)) is some(i)
-        and map.regions.find_where(region => region.device == b and region.has(place)) is some(j) {
-      prove overlap.clash(map.regions[min(i, j)], map.regions[max(i, j)], place.address)
-    }
+    collision_is_listed(tree, map.regions, overlaps, allows_nested, a, b, place)
   }
 
   prove every inner: NodeId, outer: NodeId {
@@ -102,6 +136,34 @@ pub fn of(tree: Tree, allows_nested: Bool) -> Findings {
   }
 
   Findings { map, overlaps }
+}
+
+proof fn collision_is_listed(
+  tree: Tree,
+  regions: [Region],
+  overlaps: [Overlap],
+  allows_nested: Bool,
+  a: NodeId,
+  b: NodeId,
+  place: Place,
+) {
+  require are_conflicts(overlaps, tree, regions, allows_nested)
+  require every region in regions { address_map.is_marked(tree, region) }
+  require collide(tree, a, b, place)
+  require address_map.has_all_of(regions, tree, a), address_map.has_all_of(regions, tree, b)
+  claim (any found in overlaps {
+    says(found, regions, a, b, place) or says(found, regions, b, a, place)
+  })
+    or intended.sets_aside(tree, a, b)
+    or intended.sets_aside(tree, b, a)
+    or (allows_nested and (tree.is_within(a, b) or tree.is_within(b, a)))
+
+  i = regions.find_where(region => region.device == a and region.has(place)) else return
+  j = regions.find_where(region => region.device == b and region.has(place)) else return
+  (first, second) = (min(i, j), max(i, j))
+  prove overlap.clash(regions[first], regions[second], place.address)
+  prove overlap.lists(overlaps, first, second)
+    or intended.is_excused(tree, regions, regions[first], regions[second], allows_nested)
 }
 
 proof fn inside_is_part_of(tree: Tree, regions: [Region], inner: NodeId, outer: NodeId) {
@@ -123,27 +185,7 @@ proof fn inside_is_part_of(tree: Tree, regions: [Region], inner: NodeId, outer: 
 
 fn unintended(tree: Tree, regions: [Region], allows_nested: Bool) -> List<Overlap> {
   proved require address_map.is_in_order(regions)
-  claim every found in result {
-    overlap.is_real(found, regions)
-      and not intended.is_excused(
-        tree,
-        regions,
-        regions[found.first],
-        regions[found.second],
-        allows_nested,
-      )
-  }
-
-  claim every second in 0..regions.size {
-    every first in 0..second {
-      every address: Address {
-        if overlap.clash(regions[first], regions[second], address) {
-          overlap.lists(result, first, second)
-            or intended.is_excused(tree, regions, regions[first], regions[second], allows_nested)
-        }
-      }
-    }
-  }
+  claim are_conflicts(result, tree, regions, allows_nested)
 
   excuses = Excuses(tree, regions, allows_nested)
   all = overlap.find(regions)
