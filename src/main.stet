@@ -39,6 +39,11 @@ fn print_problems(sources: Sources, warnings: [Problem], errors: [Problem]) {
 fn merge_files(edit merger: Merger, paths: [cli.File]) -> List<Problem> {
   claim if succeeds and result.is_empty() { references.is_sound(merger.tree) }
 
+  // All of the bad references are returned, and only a mistake in a file comes before them.
+  claim if succeeds {
+    (last references.check returned errors and result == errors) or Merger.apply_file failed _
+  }
+
   for path in paths {
     merger.apply_file(files.read(path.path())) catch Problem(problem) { return [problem] }
   }
@@ -57,7 +62,12 @@ fn run(options: Options) -> u8 {
     references.is_sound(board) and allows_nested == options.allow_nested
   }
 
+  // Every error in the source is passed on, and a source with none has its addresses checked.
+  claim after merge_files returned errors { print_problems(errors: errors) called }
+  claim after merge_files returned errors { not errors.is_empty() or findings.of called }
+
   // Nothing is printed after an error, and the report is written from all of the findings.
+  claim never uses Stdout except [io.with_stdout]
   claim before io.with_stdout(_) {
     last findings.of returned found and found.map.errors.is_empty()
   }
@@ -102,6 +112,7 @@ fn run(options: Options) -> u8 {
 }
 
 fn main() -> u8 {
+  claim after cli.read<Options> returned options { run(options) called }
   claim every run(_) returned code { result == code }
   claim if run failed _ { result == 2 }
 

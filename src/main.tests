@@ -26,6 +26,17 @@ test "a reference to a deleted node names both files, and nothing else is printe
   })
 }
 
+test "every bad reference is printed" with scenarios {
+  with_tool(() => {
+    write_file("a.dts", "/ \{ x: a \{};\np = <&x>;\nq = &y; };\n/delete-node/ &x;")
+    expect run_command("a.dts") == failure(
+      "a.dts:2:6: error: &x refers to a deleted node, in 'p' of /\n"
+        + "a.dts:4:1: note: /a was deleted here\n"
+        + "a.dts:3:5: error: &y doesn't refer to any node, in 'q' of /"
+    )
+  })
+}
+
 test "a warning doesn't change the exit code" with scenarios {
   with_tool(() => {
     write_file("a.dts", `/ { /delete-node/ x; };`)
