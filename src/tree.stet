@@ -205,9 +205,11 @@ pub fn Tree.path(self, id: NodeId) -> Text {
   "/" + names.reversed().join("/")
 }
 
-// Whether every node but these is as it was in `before`, and no record of a deletion has changed.
+// Whether every node but these is as it was in `before`, as are the reservations and each record
+// of a deletion.
 pub spec fn Tree.has_kept_others(self, before: Tree, changed: [NodeId]) -> Bool {
   @nodes.size >= before.nodes.size
+    and @reservations == before.reservations
     and (every id: NodeId, node in @nodes {
       changed.has(id) or (before.has(id) and identical(node, before.nodes[id]))
     })
@@ -302,7 +304,7 @@ spec fn last_deletion(labels: Map<Text, Label>, name: Str) -> Location? {
 pub fn Tree.delete(edit self, top: NodeId, at: Location) {
   proved require @is_live(top)
   claim fails == (top == @root())
-  claim @nodes.size == old @nodes.size
+  claim @nodes.size == old @nodes.size and @reservations == old @reservations
   claim every id: NodeId, node in @nodes {
     before = (old self).nodes[id]
     if succeeds and (old self).is_live(id) and (old self).is_within(id, top) {
