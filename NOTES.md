@@ -10,6 +10,17 @@
   others on that same bus.
 - **Is `stdout-path = "serial0"` a reference to a deleted node, once that alias has been deleted
   too?** Taken as no, since it no longer leads to any node. A missing alias there is a warning.
+- **Is a bare phandle number, or a path in a string outside `/aliases` and `/chosen`, a reference?**
+  Taken as no, so `clocks = <5>` outlives a node with `phandle = <5>`, and there's no message.
+- **Should a negative number in `reg` or `ranges` be an error?** Taken as no. As with dtc,
+  `(0x1000 - 0xc0000000)` is the address 0x40001000, and there's no message.
+- **Should a mistyped `status` be an error?** Taken as no. `"okey"` disables its device with a
+  warning, so a run that would have found its overlap exits with 0.
+- **Should an empty file be an error?** Taken as no, so what a failed `cpp` leaves exits with 0.
+- **Is a name that's defined twice in one block a slip, even with an include in between?** Taken as
+  no, since the include may have deleted it. Two devices of one name then merge, with no overlap.
+- **Should PCI addresses be understood?** Taken as no. A device whose flag bits differ from its
+  window's stays on its bus with a warning, and isn't compared with the processor's devices.
 
 ## Rules that must always hold
 1. A device's address is read with its parent's cell counts and translated through every bus above
@@ -29,9 +40,11 @@ Source:
 - A quoted include is looked for beside its includer and then in the `-I` folders, and a `<name>`
   only in those folders. It may name any regular file, which holds whole statements. A file that's
   included twice is applied twice, and a cycle is an error.
-- Expressions give dtc's answers, but one that overflows 64 bits or its cell is an error. A negative
-  value is stored in two's complement. An overflow doesn't count in a part that `?:`, `&&` or `||`
-  leaves unused, though a division by 0 does.
+- Expressions give dtc's answers, but a step whose answer doesn't fit in 64 bits, signed or
+  unsigned, is an error. That doesn't count in a part that `?:`, `&&` or `||` leaves unused, though
+  a division by 0 does.
+- A cell of n bits takes any number from -2^n to 2^n - 1, so that `(~0x80000000)` fits in 32. It
+  keeps the low bits of a negative one.
 - Defining a name twice in one pair of braces is an error, unless a deletion of it or an include
   comes between.
 

@@ -55,6 +55,8 @@ Proved:
 - **Overlaps.** Each is of two different enabled devices, at just the addresses that its two rows
   share. Every such pair is listed, unless it's a child of `/reserved-memory` and a memory node, or
   `--allow-nested` excuses it. Those are never listed. Two children of one node are never excused.
+  With `--allow-nested`, a device is never said to overlap one above it that has all of its
+  addresses.
 - **References.** Nothing is printed unless every label, and every `&label` or `&{/path}` in a value,
   means exactly one node that hasn't been deleted. Each one in a value whose node was deleted gets
   an error with both places. So does a path in a string that only deleted nodes match. A tree with
@@ -67,10 +69,13 @@ Proved:
 Only tested, against plain models on generated sources:
 - That each statement makes the right change to the tree, in the right order, with the right line.
 - That the printed tree and its values read back the same.
-- The text of the map and the overlaps, including the rows of disabled devices.
+- That an expression has the answer that unsigned 64-bit arithmetic gives, and is accepted if no
+  step of it wraps or divides by 0.
+- The text of the map and the overlaps, including where a device is cut into rows, and the rows of
+  disabled devices.
 
 Only tested, by examples:
-- Parsing, expressions, includes and the limits on nesting.
+- Parsing, the precedence of operators, refusing an overflow, includes and the limits on nesting.
 - Which strings count as paths, and following a console's path through its alias.
 - Warnings, the wording and columns of errors, and printing them.
 - That a damaged source is explained, and doesn't crash the program.
