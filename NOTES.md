@@ -1,26 +1,11 @@
 # Notes
 
 ## Open questions
-- **Is a device that lies inside its own parent's `reg` an overlap?** SPEC.md excuses only disabled
-  devices, so it's reported. Some boards describe the parts of a register block that way on
-  purpose, and `--allow-nested` is for them.
-- **Is a device with `status = "reserved"` enabled?** Taken as no. Only `"okay"`, `"ok"` or no
-  status at all is enabled.
-- **Do devices on a bus with no `ranges`, such as I2C, overlap?** Taken as yes, but only with
-  others on that same bus.
 - **Is `stdout-path = "serial0"` a reference to a deleted node, once that alias has been deleted
   too?** Taken as no, since it no longer leads to any node. A missing alias there is a warning.
-- **Is a bare phandle number, or a path in a string outside `/aliases` and `/chosen`, a reference?**
-  Taken as no, so `clocks = <5>` outlives a node with `phandle = <5>`, and there's no message.
-- **Should a negative number in `reg` or `ranges` be an error?** Taken as no. As with dtc,
-  `(0x1000 - 0xc0000000)` is the address 0x40001000, and there's no message.
-- **Should a mistyped `status` be an error?** Taken as no. `"okey"` disables its device with a
-  warning, so a run that would have found its overlap exits with 0.
 - **Should an empty file be an error?** Taken as no, so what a failed `cpp` leaves exits with 0.
 - **Is a name that's defined twice in one block a slip, even with an include in between?** Taken as
   no, since the include may have deleted it. Two devices of one name then merge, with no overlap.
-- **Should PCI addresses be understood?** Taken as no. A device whose flag bits differ from its
-  window's stays on its bus with a warning, and isn't compared with the processor's devices.
 
 ## Rules that must always hold
 1. A device's address is read with its parent's cell counts and translated through every bus above
@@ -44,7 +29,7 @@ Source:
   unsigned, is an error. That doesn't count in a part that `?:`, `&&` or `||` leaves unused, though
   a division by 0 does.
 - A cell of n bits takes any number from -2^n to 2^n - 1, so that `(~0x80000000)` fits in 32. It
-  keeps the low bits of a negative one.
+  keeps the low bits of a negative one with no message, even in `reg` or `ranges`.
 - Defining a name twice in one pair of braces is an error, unless a deletion of it or an include
   comes between.
 
@@ -56,7 +41,7 @@ Merging:
 - A string in `/aliases`, or in `/chosen` but for `bootargs`, counts as a reference if it's a node's
   path, up to any `:`. If it's no node's full path, it may leave out unit addresses, and is an error
   when all the nodes that match have been deleted. Other strings, and bare phandle numbers, aren't
-  references.
+  references, so they outlive their nodes with no message.
 - `stdout-path`, `stdin-path` and `linux,stdout-path` in `/chosen` may begin with an alias.
 - A deleted node that's defined again starts empty and unlabeled, in its old position.
 - A label may move to another node. It's an error if it's on two at the end, or when it's used to
@@ -67,13 +52,17 @@ Addresses:
   each `reg` that relies on it. The root's own `reg` and `ranges` are ignored.
 - With `#size-cells = <0>`, an entry is one address. Otherwise one of size 0 is left out of the map,
   with a warning.
-- An address is one plain number. PCI's flag bits get no special meaning.
+- An address is one plain number. PCI's flag bits get no special meaning, so a device whose flags
+  differ from its window's is outside that window.
+- Devices on a bus with no `ranges`, such as I2C, can overlap, but only with others on that bus.
 - A device that's in two windows appears at both. A part that's in none is listed on that bus, with
   a warning, and can overlap other such parts there.
 - An address that's too high for its bus's cells is kept as it is, with a warning.
 - A malformed `reg`, `ranges` or cell count is an error in an enabled node. In a disabled one it's a
   warning, and the addresses that depend on it are left out of the map.
-- Disabled devices are in the map, and marked. An unknown `status` disables, with a warning.
+- Only `"okay"`, `"ok"` or no `status` at all is enabled, so `"reserved"` isn't. An unknown one,
+  such as `"okey"`, disables with a warning. Disabled devices are in the map, and marked.
+- A device that lies inside its own parent's `reg` overlaps it, unless `--allow-nested` is given.
 - `--allow-nested` excuses each row of the map that lies wholly inside a device above it, however
   many entries of that device's `reg` it takes. The inner device's other rows may be elsewhere.
 - A device doesn't overlap itself, a child of `/reserved-memory` doesn't overlap a node whose

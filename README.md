@@ -39,6 +39,16 @@ It refuses overlays (`/plugin/`), `/incbin/`, `/omit-if-no-ref/`, labels on anyt
 macros. For macros, first run the source through `cpp -P -undef -x assembler-with-cpp`.
 NOTES.md has the finer rules.
 
+## Limits
+
+A run can exit with 0 despite any of these:
+- **Negative cells.** A cell keeps a negative number's low bits, as with dtc. So
+  `(0x1000 - 0xc0000000)` is the address 0x40001000, and there's no message.
+- **Bare phandle numbers** aren't references, so `clocks = <5>` outlives a node with `phandle = <5>`.
+- **Paths in strings** are only checked in `/aliases` and `/chosen`. Any other outlives its node.
+- **PCI's flag bits** aren't understood. A device whose flags differ from its window's stays on its
+  bus with a warning, and isn't compared with the processor's devices.
+
 ## What's proved and what's tested
 
 The proofs begin at the merged tree, and end at the findings that the report is written from and at
