@@ -46,18 +46,87 @@ test "a warning doesn't change the exit code" with scenarios {
   })
 }
 
-test "a console that outlives its alias gets a warning" with scenarios {
+test "a console whose alias was never defined gets a warning" with scenarios {
   console = each("stdout-path", "stdin-path", "linux,stdout-path")
   with_tool(() => {
     write_file("base.dts", `/ { u: u@0 {}; aliases { serial0 = &u; }; };`)
     write_file("console.dts", "/ \{ chosen \{ {console} = \"serial0:115200\"; }; };")
-    write_file("lite.dts", `/delete-node/ &u; / { aliases { /delete-property/ serial0; }; };`)
     stdout = "Overlaps: none\n"
     expect run_command("--only overlaps base.dts console.dts") == CommandResult { stdout }
-    expect run_command("--only overlaps base.dts console.dts lite.dts") == CommandResult {
+    expect run_command("--only overlaps console.dts") == CommandResult {
       stdout,
       stderr: "console.dts:1:14: warning: there's no alias 'serial0', for '{console}' of /chosen\n",
     }
+  })
+}
+
+const console_board = """
+  /dts-v1/;
+  / \{
+  \t#address-cells = <1>;
+  \t#size-cells = <1>;
+  \taliases \{ serial0 = &uart0; };
+  \tchosen \{ stdout-path = "serial0:115200"; };
+  \tuart0: serial@1000 \{ reg = <0x1000 0x100>; };
+  \tuart1: serial@2000 \{ reg = <0x2000 0x100>; };
+  };
+  """
+
+// Each layer is on a line of its own, after the line that includes the board.
+fn run_on_console_board(layers: [Str]) -> CommandResult {
+  write_file("board.dtsi", console_board)
+  write_file("p.dts", "/include/ \"board.dtsi\"\n" + layers.join("\n"))
+  run_command("--only map p.dts")
+}
+
+const lost_console =
+  "board.dtsi:6:11: error: 'serial0' refers to a deleted alias, in 'stdout-path' of /chosen\n"
+
+const delete_alias = `&{/aliases} { /delete-property/ serial0; };`
+
+test "a console doesn't outlive its alias and its UART" with scenarios {
+  with_tool(() => {
+    expect run_on_console_board(["/delete-node/ &uart0;", delete_alias]) == failure(
+      lost_console
+        + "p.dts:3:15: note: the alias 'serial0' was deleted here\n"
+        + "p.dts:2:1: note: /serial@1000 was deleted here"
+    )
+  })
+}
+
+test "a console doesn't outlive /aliases, even if its UART is still there" with scenarios {
+  later = each("", `/ { aliases { serial1 = &uart1; }; };`)
+  with_tool(() => {
+    expect run_on_console_board([`/delete-node/ &{/aliases};`, later])
+      == failure(lost_console + "p.dts:2:1: note: the alias 'serial0' was deleted here")
+  })
+}
+
+test "a console's deleted alias is listed with the other bad references" with scenarios {
+  with_tool(() => {
+    expect run_on_console_board([delete_alias, `/ { p = &x; }; &uart1 { q = &y; };`]) == failure(
+      "p.dts:3:9: error: &x doesn't refer to any node, in 'p' of /\n"
+        + lost_console
+        + "p.dts:2:15: note: the alias 'serial0' was deleted here\n"
+        + "p.dts:3:29: error: &y doesn't refer to any node, in 'q' of /serial@2000"
+    )
+  })
+}
+
+test "a later layer can define the alias again, or change or delete the console" with scenarios {
+  mend = each(
+    `&{/aliases} { serial0 = &uart1; };`,
+    `&{/chosen} { stdout-path = "/serial@2000"; };`,
+    `&{/chosen} { /delete-property/ stdout-path; };`,
+  )
+  keyboard = `&{/chosen} { stdin-path = "keyboard"; };`
+  with_tool(() => {
+    expect run_on_console_board(["/delete-node/ &uart0;", delete_alias, mend, keyboard])
+      == CommandResult {
+        stdout: "Address map of the processor\n"
+          + "  0x00002000-0x000020ff  /serial@2000  board.dtsi:8\n",
+        stderr: "p.dts:5:14: warning: there's no alias 'keyboard', for 'stdin-path' of /chosen\n",
+      }
   })
 }
 
