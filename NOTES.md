@@ -1,8 +1,8 @@
 # Notes
 
 ## Open questions
-- **Is `stdout-path = "serial0"` a reference to a deleted node, once that alias has been deleted
-  too?** Taken as no, since it no longer leads to any node. A missing alias there is a warning.
+- **If a console's property has several strings, does a deleted alias in a later one count?** Taken
+  as yes, as a deleted node's path there already does.
 - **Should an empty file be an error?** Taken as no, so what a failed `cpp` leaves exits with 0.
 - **Is a name that's defined twice in one block a slip, even with an include in between?** Taken as
   no, since the include may have deleted it. Two devices of one name then merge, with no overlap.
@@ -16,6 +16,8 @@
    the deletion.
 5. The last layer to set or delete something wins, and it changes nothing that it doesn't name.
 6. The printed tree is the merged tree: reading it back gives the same tree.
+7. A console never outlives its deleted alias, and the error shows me the reference and the
+   deletion.
 
 ## Other rules
 Source:
@@ -42,7 +44,11 @@ Merging:
   path, up to any `:`. If it's no node's full path, it may leave out unit addresses, and is an error
   when all the nodes that match have been deleted. Other strings, and bare phandle numbers, aren't
   references, so they outlive their nodes with no message.
-- `stdout-path`, `stdin-path` and `linux,stdout-path` in `/chosen` may begin with an alias.
+- `stdout-path`, `stdin-path` and `linux,stdout-path` in `/chosen` may begin with an alias. It's an
+  error, listed with the other bad references, if that alias was once defined and is gone after the
+  last layer, by itself or along with `/aliases`. One that was never defined is a warning.
+- That error gives the console's property and the alias's last deletion. If the alias's last value
+  would now be refused for meaning a deleted node, it gives that node's deletion too.
 - A deleted node that's defined again starts empty and unlabeled, in its old position.
 - A label may move to another node. It's an error if it's on two at the end, or when it's used to
   reopen or delete.

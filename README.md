@@ -69,10 +69,13 @@ Proved:
   addresses.
 - **References.** Nothing is printed unless every label, and every `&label` or `&{/path}` in a value,
   means exactly one node that hasn't been deleted. Each one in a value whose node was deleted gets
-  an error with both places. So does a path in a string that only deleted nodes match. A tree with
-  none of those faults passes this check.
+  an error with both places. So does a path in a string that only deleted nodes match. A console
+  whose alias was deleted, and not defined again, gets an error with its own place, that deletion,
+  and the deletion of any node that the alias would now be refused for. A tree with none of those
+  faults passes this check.
 - **Changes to the tree.** Setting or deleting a property, adding a label and opening a child each
   change only what they name. Deleting a node takes just it and what's below it, and records where.
+  A deleted property's last value and its deletion are recorded too, even if it went with its node.
 - **The exit code.** Once the arguments are accepted, 0 means that the addresses were checked with
   no error and no overlap, and 1 that there was an overlap and no error. Anything else gives 2.
 
@@ -86,7 +89,8 @@ Only tested, against plain models on generated sources:
 
 Only tested, by examples:
 - Parsing, the precedence of operators, refusing an overflow, includes and the limits on nesting.
-- Which strings count as paths, and following a console's path through its alias.
+- Which strings count as paths, which are a console's and what alias they begin with, and following
+  a console's path through its alias.
 - Warnings, the wording and columns of errors, and printing them.
 - That a damaged source is explained, and doesn't crash the program.
 

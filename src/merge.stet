@@ -94,7 +94,9 @@ fn Merger.apply_item(edit self, node: NodeId, item: Item) {
       @apply_block(child, block)
     }
     :delete_property(name) => {
-      if not @tree.delete_property(node, name.text) { @warn_missing(node, "property", name) }
+      if not @tree.delete_property(node, name.text, name.at) {
+        @warn_missing(node, "property", name)
+      }
     }
     :delete_child(name) => match @tree.child(node, name.text) {
       some(child) => @tree.delete(child, name.at)

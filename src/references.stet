@@ -1,5 +1,5 @@
 // Checks the references and labels that remain once every layer has been applied.
-import ./source { Location, Problem }
+import ./source { Location, Note, Problem }
 import ./string_path
 import ./tree { Node, NodeId, Property, Tree, shows_both }
 import ./value { Part, Reference, Target }
@@ -7,6 +7,14 @@ import ./value { Part, Reference, Target }
 // Whether the target stands for one node of the merged tree, and no more.
 spec fn is_clear(tree: Tree, target: Target) -> Bool {
   any id: NodeId { tree.is_only_named(id, target) }
+}
+
+// Whether this string is a console's, and begins with an alias that was once defined and is gone.
+spec fn has_lost_alias(tree: Tree, holder: NodeId, name: Str, bytes: [u8]) -> Bool {
+  string_path.console_alias(tree, holder, name, bytes) is some(alias)
+    and string_path.aliases_node(tree) is some(aliases)
+    and tree.node(aliases).deleted_properties.has(alias)
+    and not tree.node(aliases).properties.has(alias)
 }
 
 // Whether nothing in this part of a value refers to a node that's missing, deleted or ambiguous.
@@ -17,7 +25,7 @@ spec fn is_sound_part(tree: Tree, holder: NodeId, name: Str, part: Part) -> Bool
     :array(_, cells) => every cell in cells {
       if cell is :phandle_of(reference) { is_clear(tree, reference.target) }
     }
-    :string(bytes) => every place: Location {
+    :string(bytes) => not has_lost_alias(tree, holder, name, bytes) and every place: Location {
       not string_path.was_deleted_at(tree, holder, name, bytes, place)
     }
     :bytes(_) => true
@@ -40,7 +48,7 @@ pub spec fn is_sound(tree: Tree) -> Bool {
   }
 }
 
-// Whether this part of a value has a reference at `at` to a node that was deleted at `deleted_at`.
+// Whether this part of a value has a reference at `at` that the deletion at `deleted_at` broke.
 spec fn dangles_in_part(
   tree: Tree,
   holder: NodeId,
@@ -57,8 +65,33 @@ spec fn dangles_in_part(
         and reference.at == at
         and tree.was_deleted_at(reference.target, deleted_at)
     }
-    :string(bytes) =>
-      set_at == at and string_path.was_deleted_at(tree, holder, name, bytes, deleted_at)
+    :string(bytes) => set_at == at
+      and (string_path.was_deleted_at(tree, holder, name, bytes, deleted_at)
+        or lost_alias_at(tree, holder, name, bytes, deleted_at))
+    :bytes(_) => false
+  }
+}
+
+// Whether the string has lost its alias, and `place` deleted that or a node that its value means.
+spec fn lost_alias_at(tree: Tree, holder: NodeId, name: Str, bytes: [u8], place: Location) -> Bool {
+  opaque
+
+  has_lost_alias(tree, holder, name, bytes)
+    and string_path.console_alias(tree, holder, name, bytes) is some(alias)
+    and string_path.aliases_node(tree) is some(aliases)
+    and tree.node(aliases).deleted_properties.get(alias) is some(deleted)
+    and (deleted.deleted_at == place
+      or any part in deleted.parts { means_deleted(tree, aliases, alias, part, place) })
+}
+
+// Whether this part of a value means a node that was deleted at `place`.
+spec fn means_deleted(tree: Tree, holder: NodeId, name: Str, part: Part, place: Location) -> Bool {
+  match part {
+    :path_of(reference) => tree.was_deleted_at(reference.target, place)
+    :array(_, cells) => any cell in cells {
+      cell is :phandle_of(reference) and tree.was_deleted_at(reference.target, place)
+    }
+    :string(bytes) => string_path.was_deleted_at(tree, holder, name, bytes, place)
     :bytes(_) => false
   }
 }
@@ -91,8 +124,8 @@ spec fn reports_all(
   }
 }
 
-// Returns an error for each reference that doesn't name exactly one node, and for each label that's
-// on more than one.
+// Returns an error for each reference that doesn't name exactly one node, for each label that's on
+// more than one, and for each console whose alias was deleted.
 pub fn check(tree: Tree) -> List<Problem> {
   claim result.is_empty() == is_sound(tree)
   claim every id: NodeId, at: Location, deleted_at: Location {
@@ -211,7 +244,15 @@ fn problems_in(
 
       problems
     }
-    :string(bytes) => [string_path.problem_with(tree, holder, name, bytes, set_at) else return []]
+    :string(bytes) => {
+      var problems = List<Problem>()
+      if string_path.problem_with(tree, holder, name, bytes, set_at) is some(problem) {
+        problems.push(problem)
+      }
+
+      if lost_alias(tree, holder, name, bytes, set_at) is some(problem) { problems.push(problem) }
+      problems
+    }
     :bytes(_) => []
   }
 }
@@ -226,4 +267,41 @@ fn problem_with(tree: Tree, reference: Reference) -> Problem? {
 
   _ = tree.resolve(reference) catch problem { return problem }
   none
+}
+
+// Returns an error if the string is a console's, and has outlived the alias that it begins with.
+fn lost_alias(tree: Tree, holder: NodeId, name: Str, bytes: [u8], at: Location) -> Problem? {
+  claim (result is not none) == has_lost_alias(tree, holder, name, bytes)
+  claim every place: Location {
+    lost_alias_at(tree, holder, name, bytes, place)
+      == (result is some(problem) and shows_both(problem, at, place))
+  }
+
+  alias = try string_path.console_alias(tree, holder, name, bytes)
+  aliases = try string_path.aliases_node(tree)
+  if tree.node(aliases).properties.has(alias) { return none }
+  deleted = try tree.node(aliases).deleted_properties.get(alias)
+  note = Note { at: deleted.deleted_at, message: "the alias '{alias}' was deleted here" }
+  Problem {
+    at,
+    message: "'{alias}' refers to a deleted alias",
+    notes: [note] + deleted.parts.flat_map(part => deletions_in(tree, aliases, alias, at, part)),
+  }
+}
+
+// Returns a note for each deleted node that this part of a value would be refused for.
+fn deletions_in(tree: Tree, holder: NodeId, name: Str, set_at: Location, part: Part) -> List<Note> {
+  claim every place: Location {
+    means_deleted(tree, holder, name, part, place) == any note in result { note.at == place }
+  }
+
+  match part {
+    :path_of(reference) => [tree.deletion_of(reference.target) else return []]
+    :array(_, cells) => cells.filter_map(cell => {
+      :phandle_of(reference) = cell else return none
+      tree.deletion_of(reference.target)
+    })
+    :string(bytes) => string_path.problem_with(tree, holder, name, bytes, set_at)?.notes else []
+    :bytes(_) => []
+  }
 }

@@ -87,6 +87,36 @@ test "a console's path may begin with an alias" {
   ]
 }
 
+const console = `/ { chosen { stdout-path = "s0:9600"; }; };`
+const delete_aliases = `/delete-node/ &{/aliases};`
+
+test "a deleted alias's node is only blamed if the alias would be refused for its deletion" {
+  (value, layer) = each(
+    ("&gpio", `/delete-node/ &gpio; / { gpio: new {}; };`),
+    ("&gpio", `/delete-node/ &gpio; / { gpio: one {}; gpio: two {}; };`),
+    (`"/soc/u"`, `/ { soc { u@0 {}; u@1 {}; /delete-node/ u@0; }; };`),
+    (`"bus/gpio"`, "/delete-node/ &gpio;"),
+    ("&typo", ""),
+  )
+  expect errors_in([console, "/ \{ aliases \{ s0 = {value}; }; };", delete_aliases, layer])[0]
+    == "test.dts:2:14: error: 's0' refers to a deleted alias, in 'stdout-path' of /chosen\n"
+      + "test.dts:4:1: note: the alias 's0' was deleted here"
+}
+
+test "only a console in /chosen refers to an alias, and by its whole name" {
+  layers: List<Str> = [`/ { aliases { s0 = &led; }; };`, delete_aliases]
+  expect errors_in(layers + [`/ { chosen { stdin-path = "/led", "s0"; }; };`]).size == 1
+
+  property = each(
+    `stdout-path = "s0";`,
+    `bus { chosen { stdout-path = "s0"; }; };`,
+    `chosen { p = "s0"; };`,
+    `chosen { stdout-path = "s", "s00", "/s0", ":s0", ""; };`,
+    `chosen { stdout-path = "s1"; }; bus { aliases { s1 = &led; /delete-property/ s1; }; };`,
+  )
+  expect errors_in(layers + ["/ \{ {property} };"]).is_empty()
+}
+
 test "other strings aren't references" {
   property = each(
     `model = "/soc/u";`,

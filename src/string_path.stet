@@ -82,7 +82,7 @@ fn deletions_of(tree: Tree, nodes: [NodeId]) -> List<Note>? {
 }
 
 fn path_in(tree: Tree, holder: NodeId, name: Str, bytes: [u8]) -> Text? {
-  is_alias = tree.child(tree.root(), "aliases") == holder
+  is_alias = aliases_node(tree) == holder
   is_choice = tree.child(tree.root(), "chosen") == holder and name != "bootargs"
   if not is_alias and not is_choice { return none }
 
@@ -94,6 +94,16 @@ fn path_in(tree: Tree, holder: NodeId, name: Str, bytes: [u8]) -> Text? {
   // A path that's nothing but an alias is left to that alias's own error.
   (alias, below) = path.cut('/')
   "{try alias_path(tree, alias)}/{try below}"
+}
+
+// Returns /aliases, even if it has been deleted.
+pub fn aliases_node(tree: Tree) -> NodeId? { tree.node(tree.root()).children.get("aliases") }
+
+// Returns the alias that this string begins with, if it's in a console's property.
+pub fn console_alias(tree: Tree, holder: NodeId, name: Str, bytes: [u8]) -> Text? {
+  if not consoles.has(name) or tree.child(tree.root(), "chosen") != holder { return none }
+  alias = bytes.cut(':').0.cut('/').0
+  if alias.is_empty() { none } else { alias.utf8_lossy() }
 }
 
 fn alias_named(tree: Tree, name: Str) -> read Property? {
@@ -108,15 +118,15 @@ fn alias_path(tree: Tree, name: Str) -> Text? {
   }
 }
 
-// Returns a warning for each console that begins with an alias that isn't there. That's what is
-// left when a UART is deleted along with its alias.
+// Returns a warning for each console that begins with an alias that isn't there, since a boot
+// loader may add it. One that was deleted has already been refused by `references.check`.
 pub fn missing_aliases(tree: Tree) -> List<Problem> {
   chosen = tree.child(tree.root(), "chosen") else return []
   consoles.filter_map(name => {
     property = try tree.node(chosen).properties.get(name)
     [:string(bytes)] = property.parts else return none
-    alias = bytes.cut(':').0.cut('/').0.utf8_lossy()
-    if alias.is_empty() or alias_named(tree, alias) is not none { return none }
+    alias = try console_alias(tree, chosen, name, bytes)
+    if alias_named(tree, alias) is not none { return none }
     Problem { at: property.at, message: "there's no alias '{alias}', for '{name}' of /chosen" }
   })
 }
@@ -146,9 +156,23 @@ fn children_matching(tree: Tree, parents: [NodeId], name: Str) -> List<NodeId> {
         and parents.has(parent))
   }
 
-  parents
-    .flat_map(id => tree.node(id).children.values())
-    .filter(id => is_called(tree.node(id).name, name))
+  children = parents.flat_map(id => tree.node(id).children.values())
+  prove every id in children {
+    tree.has(id) and tree.node(id).parent is some(parent) and parents.has(parent)
+  }
+
+  prove every id: NodeId {
+    if tree.has(id) and tree.node(id).parent is some(parent) and parents.has(parent) {
+      children.has(id)
+    }
+  } by {
+    prove if tree.has(id) and tree.node(id).parent is some(parent) {
+      tree.node(parent).children.get(tree.node(id).name) == id
+        and tree.node(parent).children.values().has(id)
+    }
+  }
+
+  children.filter(id => is_called(tree.node(id).name, name))
 }
 
 fn is_called(full_name: Str, name: Str) -> Bool {

@@ -1,7 +1,8 @@
 // The tree that the layers build up.
 //
 // A deleted node stays here with the place that deleted it, so that a reference to it can be
-// explained. Defining it again revives it, with no labels, properties or children.
+// explained. Defining it again revives it, with no labels, properties or children. A deleted
+// property is remembered too, since a console refers to an alias by its name.
 import ./source { Location, Note, Problem }
 import ./syntax { Name, Reservation }
 import ./value { Part, Reference, Target }
@@ -9,11 +10,15 @@ import ./value { Part, Reference, Target }
 pub type NodeId = index of Tree.nodes
 pub data Property { parts: List<Part>, at: Location }
 
+// A property's value when it was last deleted, by itself or with its node.
+pub data DeletedProperty { parts: List<Part>, deleted_at: Location }
+
 pub type Node {
   pub readonly name: Text,
   pub readonly parent: NodeId?,
   pub readonly labels: List<Name> = [],
   pub readonly properties: Map<Text, Property> = Map(),
+  pub readonly deleted_properties: Map<Text, DeletedProperty> = Map(),  // even if set again since
   pub readonly children: Map<Text, NodeId> = Map(),  // including those that have been deleted
   pub readonly deleted_at: Location? = none,
 }
@@ -221,10 +226,29 @@ pub spec fn Tree.has_only_changed(self, before: Tree, id: NodeId, name: Str) -> 
   @has(id)
     and before.has(id)
     and @has_kept_others(before, [id])
-    and identical(@nodes[id], Node { ..before.nodes[id], properties: @nodes[id].properties })
+    and identical(@nodes[id], Node {
+      ..before.nodes[id],
+      properties: @nodes[id].properties,
+      deleted_properties: @nodes[id].deleted_properties,
+    })
     and every other: Text {
-      other == name or @nodes[id].properties.get(other) == before.nodes[id].properties.get(other)
+      other == name
+        or (@nodes[id].properties.get(other) == before.nodes[id].properties.get(other)
+          and @nodes[id].deleted_properties.get(other)
+            == before.nodes[id].deleted_properties.get(other))
     }
+}
+
+// Whether the node remembers that this property of `before` was deleted at `at`. If `before` didn't
+// have it, any earlier deletion is still the one to blame.
+pub spec fn Node.remembers(self, before: Node, name: Str, at: Location) -> Bool {
+  if before.properties.get(name) is some(property) {
+    @deleted_properties.get(name) is some(deleted)
+      and deleted.parts == property.parts
+      and deleted.deleted_at == at
+  } else {
+    @deleted_properties.get(name) == before.deleted_properties.get(name)
+  }
 }
 
 // Returns the child with this name, which is added if it isn't there.
@@ -246,6 +270,12 @@ pub fn Tree.open_child(edit self, parent: NodeId, name: Str) -> NodeId {
       and every id: NodeId, node in @nodes {
         if node.parent == result { not @is_live(id) }
       }
+  }
+
+  claim if (old self).has(result) {
+    identical(@nodes[result].deleted_properties, (old self).nodes[result].deleted_properties)
+  } else {
+    @nodes[result].deleted_properties.is_empty()
   }
 
   if @nodes[parent].children.get(name) is some(child) {
@@ -277,19 +307,22 @@ pub fn Tree.set_property(edit self, id: NodeId, name: Name, take parts: List<Par
   proved require @is_live(id)
   claim @nodes[id].properties.get(name.text) == Property { parts: old parts, at: name.at }
   claim @has_only_changed(old self, id, name.text)
+  claim identical(@nodes[id].deleted_properties, (old self).nodes[id].deleted_properties)
 
   @nodes[id].properties[name.text] = Property { parts, at: name.at }
 }
 
 // Returns false if the node has no such property.
-pub fn Tree.delete_property(edit self, id: NodeId, name: Str) -> Bool {
+pub fn Tree.delete_property(edit self, id: NodeId, name: Str, at: Location) -> Bool {
   claim result == (old self).nodes[id].properties.has(name)
   claim not @nodes[id].properties.has(name)
+  claim @nodes[id].remembers((old self).nodes[id], name, at)
   claim @has_only_changed(old self, id, name)
 
-  had_it = @nodes[id].properties.has(name)
+  property = @nodes[id].properties.get(name) else return false
+  @nodes[id].deleted_properties[name] = DeletedProperty { parts: property.parts, deleted_at: at }
   @nodes[id].properties.retain((key, _) => key != name)
-  had_it
+  true
 }
 
 // Returns the last deletion that took a node with this label.
@@ -342,7 +375,7 @@ pub fn Tree.delete(edit self, top: NodeId, at: Location) {
     invariant are_holders(@labels, @nodes)
 
     @nodes[id].deleted_at = at
-    @nodes[id].properties.clear()
+    @nodes[id].delete_properties(at)
     names = replace(edit @nodes[id].labels, [])
     take_labels(edit @labels, names, id, at)
   }
@@ -353,9 +386,21 @@ pub spec fn Node.is_deleted_from(self, before: Node, at: Location) -> Bool {
   @deleted_at == at
     and @labels.is_empty()
     and @properties.is_empty()
+    and (every name: Text { @remembers(before, name, at) })
     and @name == before.name
     and @parent == before.parent
     and identical(@children, before.children)
+}
+
+fn Node.delete_properties(edit self, at: Location) {
+  claim @properties.is_empty()
+  claim every name: Text { @remembers(old self, name, at) }
+
+  for name, property in @properties {
+    @deleted_properties[name] = DeletedProperty { parts: property.parts, deleted_at: at }
+  }
+
+  @properties.clear()
 }
 
 fn take_labels(edit labels: Map<Text, Label>, names: [Name], id: NodeId, at: Location) {
@@ -471,6 +516,24 @@ fn Tree.resolve_path(self, path: Str, reference: Reference) -> NodeId {
   id = @ever_at(path) else fail unknown(reference)
   if @nodes[id].deleted_at is some(at) { fail deleted(reference, [@deletion_note(id, at)]) }
   id
+}
+
+// Returns where the target's node was deleted, if that's why it stands for none.
+pub fn Tree.deletion_of(self, target: Target) -> Note? {
+  claim every place: Location { @was_deleted_at(target, place) == (result?.at == place) }
+
+  match target {
+    :label(name) => {
+      label = try @labels.get(name)
+      if not label.holders.is_empty() { return none }
+      (id, at) = try label.last_deleted
+      @deletion_note(id, at)
+    }
+    :path(path) => {
+      id = try @ever_at(path)
+      @deletion_note(id, try @nodes[id].deleted_at)
+    }
+  }
 }
 
 // Returns the node at a path, even if it has been deleted.
