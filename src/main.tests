@@ -162,6 +162,28 @@ test "bad input and bad arguments exit with 2" with scenarios {
   })
 }
 
+fn nothing_to_check(file: Str) -> CommandResult {
+  failure("{file}:1:1: error: there's nothing to check, since no file of this run opens a node")
+}
+
+test "a source with nothing in it is an error" with scenarios {
+  text =
+    each("", "/dts-v1/;\n", "/dts-v1/;\n// Nothing else was written.\n/memreserve/ 0 0x1000;\n")
+  with_tool(() => {
+    write_file("lamp.pp", text)
+    expect run_command("lamp.pp") == nothing_to_check("lamp.pp")
+  })
+}
+
+test "an empty layer or include is fine in a run that opens a node" with scenarios {
+  with_tool(() => {
+    write_file("none.dts", "")
+    write_file("root.dts", "/include/ \"none.dts\"\n/ \{ };\n")
+    expect run_command("--only overlaps none.dts root.dts none.dts")
+      == CommandResult { stdout: "Overlaps: none\n" }
+  })
+}
+
 // Returns the printed tree on one line, without its header.
 fn flat_tree(arguments: Str) -> Text {
   outcome = run_command("--only tree {arguments}")
