@@ -39,6 +39,9 @@ fn print_problems(sources: Sources, warnings: [Problem], errors: [Problem]) {
 fn merge_files(edit merger: Merger, paths: [cli.File]) -> List<Problem> {
   claim if succeeds and result.is_empty() { references.is_sound(merger.tree) }
 
+  // A source only passes if some node's braces were really applied to the tree.
+  claim if succeeds and result.is_empty() { Merger.apply_block returned _ }
+
   // All of the bad references are returned, and only a mistake in a file comes before them.
   claim if succeeds {
     (last references.check returned errors and result == errors) or Merger.apply_file failed _

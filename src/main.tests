@@ -184,6 +184,38 @@ test "an empty layer or include is fine in a run that opens a node" with scenari
   })
 }
 
+table Piece | text: Str           | opens_node: Bool {
+  header    | `/dts-v1/;`         | false
+  comment   | `/* / { }; */`      | false
+  reserve   | `/memreserve/ 0 1;` | false
+  root      | `/ { };`            | true
+  path      | `&{/} { };`         | true
+}
+
+// A piece goes in one of two layers, or in a file that the layer includes, one or two levels down.
+type Layer = first | second
+type Depth = Int where 0 <= it <= 2
+type Pieces = List<(Piece, Layer, Depth)> where it.size <= 4
+
+test "a run passes just if one of its files opens a node" (pieces: Pieces) with scenarios {
+  with_tool(() => {
+    for layer in Layer.all {
+      for depth in 0..=2 {
+        own = pieces.filter(each => each.1 == layer and each.2 == depth).map(each => each.0.text)
+        include: Text = if depth < 2 { "/include/ \"{layer.name}{depth + 1}\"" } else { "" }
+        write_file("{layer.name}{depth}", own.join("\n") + include)
+      }
+    }
+
+    expect run_command("--only overlaps first0 second0")
+      == if pieces.any(each => each.0.opens_node) {
+        CommandResult { stdout: "Overlaps: none\n" }
+      } else {
+        nothing_to_check("first0")
+      }
+  })
+}
+
 // Returns the printed tree on one line, without its header.
 fn flat_tree(arguments: Str) -> Text {
   outcome = run_command("--only tree {arguments}")
