@@ -3,7 +3,6 @@
 ## Open questions
 - **If a console's property has several strings, does a deleted alias in a later one count?** Taken
   as yes, as a deleted node's path there already does.
-- **Should an empty file be an error?** Taken as no, so what a failed `cpp` leaves exits with 0.
 - **Is a name that's defined twice in one block a slip, even with an include in between?** Taken as
   no, since the include may have deleted it. Two devices of one name then merge, with no overlap.
 
@@ -18,10 +17,13 @@
 6. The printed tree is the merged tree: reading it back gives the same tree.
 7. A console never outlives its deleted alias, and the error shows me the reference and the
    deletion.
+8. Exit code 0 means that a tree was really read and checked.
 
 ## Other rules
 Source:
 - Files must be UTF-8, and may begin with a byte order mark. `/dts-v1/;` is optional.
+- It's an error, at the start of the first file, if no file of the run opens a node, nor any that
+  they include. Comments and `/memreserve/` don't count, but `/ { };` does.
 - Includes, expressions and braces each nest up to about 500 deep. Braces are counted across
   includes.
 - A quoted include is looked for beside its includer and then in the `-I` folders, and a `<name>`

@@ -76,8 +76,9 @@ Proved:
 - **Changes to the tree.** Setting or deleting a property, adding a label and opening a child each
   change only what they name. Deleting a node takes just it and what's below it, and records where.
   A deleted property's last value and its deletion are recorded too, even if it went with its node.
-- **The exit code.** Once the arguments are accepted, 0 means that the addresses were checked with
-  no error and no overlap, and 1 that there was an overlap and no error. Anything else gives 2.
+- **The exit code.** Once the arguments are accepted, 0 means that the source opened a node, and
+  that its addresses were checked with no error and no overlap. 1 means that there was an overlap
+  and no error. Anything else gives 2.
 
 Only tested, against plain models on generated sources:
 - That each statement makes the right change to the tree, in the right order, with the right line.

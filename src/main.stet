@@ -36,19 +36,30 @@ fn print_problems(sources: Sources, warnings: [Problem], errors: [Problem]) {
 }
 
 // Returns the errors in the source, if there are any.
-fn merge_files(edit merger: Merger, paths: [cli.File]) -> List<Problem> {
+fn merge_files(edit merger: Merger, paths: Files) -> List<Problem> {
+  proved require not merger.has_opened_node
   claim if succeeds and result.is_empty() { references.is_sound(merger.tree) }
 
   // A source only passes if some node's braces were really applied to the tree.
   claim if succeeds and result.is_empty() { Merger.apply_block returned _ }
 
-  // All of the bad references are returned, and only a mistake in a file comes before them.
+  // All of the bad references are returned, and only a mistake in a file or a source with nothing
+  // in it comes before them.
   claim if succeeds {
-    (last references.check returned errors and result == errors) or Merger.apply_file failed _
+    (last references.check returned errors and result == errors)
+      or Merger.apply_file failed _
+      or Merger.apply_block never returned _
   }
 
   for path in paths {
+    invariant merger.has_opened_node == (Merger.apply_block returned _)
+
     merger.apply_file(files.read(path.path())) catch Problem(problem) { return [problem] }
+  }
+
+  if not merger.has_opened_node {
+    message = "there's nothing to check, since no file of this run opens a node"
+    return [Problem { at: merger.sources.start(), message }]
   }
 
   references.check(merger.tree)

@@ -10,6 +10,7 @@ pub data Merger {
   open_files: List<Identity> = [],  // the file that's being applied, and those that included it
   sources: Sources = Sources.new(),
   tree: Tree = Tree.new(),
+  has_opened_node: Bool = false,  // the tree can't say, since it starts with a root
   warnings: List<Problem> = [],
 }
 
@@ -28,12 +29,20 @@ spec fn spares(before: Tree, after: Tree, scope: Scope) -> Bool {
   }
 }
 
+// Whether a node has been opened, either earlier or in this call.
+spec fn has_opened(earlier: Bool) -> Bool { earlier or Merger.apply_block returned _ }
+
 // Fails at the first mistake, since the statements after it may depend on it.
-pub fn Merger.apply_file(edit self, file: File) { @apply_in(:top_level, file) }
+pub fn Merger.apply_file(edit self, file: File) {
+  claim if succeeds { @has_opened_node == has_opened(old @has_opened_node) }
+
+  @apply_in(:top_level, file)
+}
 
 fn Merger.apply_in(edit self, scope: Scope, file: File) {
   proved require is_open(@tree, scope)
   claim spares(old @tree, @tree, scope)
+  claim if succeeds { @has_opened_node == has_opened(old @has_opened_node) }
   max_depth 500
 
   id = @sources.add(file.name, file.text)
@@ -52,6 +61,7 @@ fn Merger.apply_in(edit self, scope: Scope, file: File) {
 fn Merger.include(edit self, scope: Scope, include: Include) {
   proved require is_open(@tree, scope)
   claim spares(old @tree, @tree, scope)
+  claim if succeeds { @has_opened_node == has_opened(old @has_opened_node) }
 
   file = files.read_include(include, @sources.name(include.at.file), @include_folders)
   if @open_files.has(file.identity) {
@@ -64,6 +74,8 @@ fn Merger.include(edit self, scope: Scope, include: Include) {
 }
 
 fn Merger.apply_statement(edit self, statement: Statement) {
+  claim if succeeds { @has_opened_node == has_opened(old @has_opened_node) }
+
   match statement {
     :open(reference, block) => @apply_block(@tree.resolve(reference), block)
     :delete(reference, at) => @tree.delete(@tree.resolve(reference), at)
@@ -75,17 +87,20 @@ fn Merger.apply_statement(edit self, statement: Statement) {
 fn Merger.apply_block(edit self, node: NodeId, block: Block) {
   proved require @tree.is_live(node)
   claim spares(old @tree, @tree, :inside(node))
+  claim if succeeds { @has_opened_node }
 
   // The parser's limit is for one file, and includes can add up many of those.
   max_depth 500
 
   for label in block.labels { @tree.add_label(node, label) }
   for item in block.items { @apply_item(node, item) }
+  @has_opened_node = true
 }
 
 fn Merger.apply_item(edit self, node: NodeId, item: Item) {
   proved require @tree.is_live(node)
   claim spares(old @tree, @tree, :inside(node))
+  claim if succeeds { @has_opened_node == has_opened(old @has_opened_node) }
 
   match item {
     :property(name, parts) => @tree.set_property(node, name, parts)

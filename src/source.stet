@@ -30,6 +30,9 @@ pub fn Sources.name(self, file: FileId) -> Str { @files[file].name }
 // Returns the text to parse. It has no byte order mark, and a Location is an offset into it.
 pub fn Sources.text(self, file: FileId) -> Str { @files[file].text }
 
+// Returns the start of the first file.
+pub fn Sources.start(self) -> Location { Location { file: FileId.at(@files, 0), offset: 0 } }
+
 fn Sources.line(self, at: Location) -> Int {
   @files[at.file].line_starts.partition_point(start => start <= at.offset)
 }
