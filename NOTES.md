@@ -3,8 +3,6 @@
 ## Open questions
 - **If a console's property has several strings, does a deleted alias in a later one count?** Taken
   as yes, as a deleted node's path there already does.
-- **Is a name that's defined twice in one block a slip, even with an include in between?** Taken as
-  no, since the include may have deleted it. Two devices of one name then merge, with no overlap.
 
 ## Rules that must always hold
 1. A device's address is read with its parent's cell counts and translated through every bus above
@@ -18,6 +16,7 @@
 7. A console never outlives its deleted alias, and the error shows me the reference and the
    deletion.
 8. Exit code 0 means that a tree was really read and checked.
+9. An include never hides a name that I wrote twice.
 
 ## Other rules
 Source:
@@ -34,8 +33,10 @@ Source:
   a division by 0 does.
 - A cell of n bits takes any number from -2^n to 2^n - 1, so that `(~0x80000000)` fits in 32. It
   keeps the low bits of a negative one with no message, even in `reg` or `ranges`.
-- Defining a name twice in one pair of braces is an error, unless a deletion of it or an include
-  comes between.
+- Writing a name twice in one pair of braces, or at the top of a file that's included inside a node,
+  is an error with both places, unless a deletion of it comes between. That must be of the node's
+  own child or property, whichever the name is, and may be in an include at any depth.
+- A name that's once in a block and once in a file that it includes merges, as a layer does.
 
 Merging:
 - A node must exist when it's reopened or deleted by reference. Deleting a missing child or property

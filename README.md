@@ -82,6 +82,8 @@ Proved:
 
 Only tested, against plain models on generated sources:
 - That each statement makes the right change to the tree, in the right order, with the right line.
+- That a name that's written twice is refused just if no deletion of it comes between, across
+  includes.
 - That the printed tree and its values read back the same.
 - That an expression has the answer that unsigned 64-bit arithmetic gives, and is accepted if no
   step of it wraps or divides by 0.

@@ -1,7 +1,7 @@
 // Applies source files to a tree, one statement after another.
 import ./files { File, Identity }
 import ./input { Input }
-import ./source { Problem, Sources }
+import ./source { Location, Problem, Sources }
 import ./syntax { Block, Include, Item, Name, Statement }
 import ./tree { NodeId, Tree }
 
@@ -11,8 +11,12 @@ pub data Merger {
   sources: Sources = Sources.new(),
   tree: Tree = Tree.new(),
   has_opened_node: Bool = false,  // the tree can't say, since it starts with a root
+  deletion_counts: Map<(NodeId, Kind, Text), Int> = Map(),  // of deletions by name
   warnings: List<Problem> = [],
 }
+
+// A node's properties and its children have separate names.
+pub type Kind = property | child
 
 // Where an included file goes: outside all nodes, or inside one.
 type Scope = top_level | inside(NodeId)
@@ -52,7 +56,7 @@ fn Merger.apply_in(edit self, scope: Scope, file: File) {
     :top_level => for statement in syntax.parse_statements(edit input) {
       @apply_statement(statement)
     }
-    :inside(node) => for item in syntax.parse_fragment(edit input) { @apply_item(node, item) }
+    :inside(node) => @apply_items(node, syntax.parse_fragment(edit input))
   }
 
   _ = @open_files.pop()
@@ -93,8 +97,37 @@ fn Merger.apply_block(edit self, node: NodeId, block: Block) {
   max_depth 500
 
   for label in block.labels { @tree.add_label(node, label) }
-  for item in block.items { @apply_item(node, item) }
+  @apply_items(node, block.items)
   @has_opened_node = true
+}
+
+// Applies what's in one pair of braces, or at the top of a file that's included inside a node.
+fn Merger.apply_items(edit self, node: NodeId, items: [Item]) {
+  proved require @tree.is_live(node)
+  claim spares(old @tree, @tree, :inside(node))
+  claim if succeeds { @has_opened_node == has_opened(old @has_opened_node) }
+
+  // The parser has refused every repeated name but those on both sides of an include. Two of those
+  // clash if the name had been deleted as often at the first as at the second.
+  has_include = items.any(item => item is :include(_))
+  var seen = Map<(Kind, Text, Int), Location>()
+  for item in items {
+    if has_include and defined_by(item) is some((kind, name)) {
+      key = (kind, name.text, @deletion_counts.get((node, kind, name.text)) else 0)
+      if seen.get(key) is some(first) { fail syntax.defined_twice(name, first) }
+      seen[key] = name.at
+    }
+
+    @apply_item(node, item)
+  }
+}
+
+fn defined_by(item: Item) -> (Kind, Name)? {
+  match item {
+    :property(name, _) => (:property, name)
+    :child(name, _) => (:child, name)
+    :delete_property(_) | :delete_child(_) | :include(_) => none
+  }
 }
 
 fn Merger.apply_item(edit self, node: NodeId, item: Item) {
@@ -109,19 +142,23 @@ fn Merger.apply_item(edit self, node: NodeId, item: Item) {
       @apply_block(child, block)
     }
     :delete_property(name) => {
+      @deletion_counts.increment((node, :property, name.text))
       if not @tree.delete_property(node, name.text, name.at) {
-        @warn_missing(node, "property", name)
+        @warn_missing(node, :property, name)
       }
     }
-    :delete_child(name) => match @tree.child(node, name.text) {
-      some(child) => @tree.delete(child, name.at)
-      none => @warn_missing(node, "child", name)
+    :delete_child(name) => {
+      @deletion_counts.increment((node, :child, name.text))
+      match @tree.child(node, name.text) {
+        some(child) => @tree.delete(child, name.at)
+        none => @warn_missing(node, :child, name)
+      }
     }
     :include(include) => @include(:inside(node), include)
   }
 }
 
-fn Merger.warn_missing(edit self, node: NodeId, kind: Str, name: Name) {
-  message = "{@tree.path(node)} has no {kind} '{name.text}' to delete"
+fn Merger.warn_missing(edit self, node: NodeId, kind: Kind, name: Name) {
+  message = "{@tree.path(node)} has no {kind.name} '{name.text}' to delete"
   @warnings.push(Problem { at: name.at, message })
 }

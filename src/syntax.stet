@@ -196,7 +196,7 @@ fn refuse_repeats(items: [Item]) {
       :delete_property(name) => _ = properties.swap_remove(name.text)
       :delete_child(name) => _ = children.swap_remove(name.text)
       :include(_) => {
-        // The included file may delete any of them.
+        // The included file may delete any of them, so merge.stet checks across it.
         properties.clear()
         children.clear()
       }
@@ -205,13 +205,14 @@ fn refuse_repeats(items: [Item]) {
 }
 
 fn add_unique(edit seen: Map<Text, Location>, name: Name) {
-  if seen.get(name.text) is some(first) {
-    fail Problem {
-      at: name.at,
-      message: "'{name.text}' is defined twice in one block",
-      notes: [Note { at: first, message: "it was first defined here" }],
-    }
-  }
-
+  if seen.get(name.text) is some(first) { fail defined_twice(name, first) }
   seen[name.text] = name.at
+}
+
+pub fn defined_twice(name: Name, first: Location) -> Problem {
+  Problem {
+    at: name.at,
+    message: "'{name.text}' is defined twice in one block",
+    notes: [Note { at: first, message: "it was first defined here" }],
+  }
 }

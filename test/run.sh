@@ -78,3 +78,19 @@ echo '&{/bus99} { ranges = <0 1 (99 * 16000 - 1) 16000>; };' > moved.dts
 expect_exit 1 "$PROGRAM" large.dts moved.dts --only overlaps
 expect_text out 'Overlaps: 1'
 expect_text out 'Overlap at 0x100182b7f-0x100182b7f of the processor'
+
+# 100,000 names on each side of an include, which deletes all of them or all but the last.
+awk 'BEGIN {
+  print "/ {"
+  for (at = 0; at < 100000; at++) print "n" at " { ready; };"
+  print "/include/ \"deletions.dtsi\""
+  for (at = 0; at < 100000; at++) print "n" at " {};"
+  print "};"
+}' > twice.dts
+awk 'BEGIN { for (at = 0; at < 99999; at++) print "/delete-node/ n" at ";" }' > deletions.dtsi
+expect_exit 2 "$PROGRAM" twice.dts
+expect_text err "twice.dts:200002:1: error: 'n99999' is defined twice in one block"
+expect_text err 'twice.dts:100001:1: note: it was first defined here'
+
+echo '/delete-node/ n99999;' >> deletions.dtsi
+expect_exit 0 "$PROGRAM" twice.dts
