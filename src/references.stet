@@ -199,7 +199,16 @@ fn property_errors(tree: Tree, id: NodeId, name: Str, property: Property) -> Lis
   claim reports_all(result, tree, id, name, property)
 
   var errors = List<Problem>()
-  for part in property.parts {
+  for done, part in property.parts {
+    // Without this, only a long search finds the proof.
+    invariant every each in property.parts[..done] {
+      every at: Location, deleted_at: Location {
+        if dangles_in_part(tree, id, name, property.at, each, at, deleted_at) {
+          reports(errors, at, deleted_at)
+        }
+      }
+    }
+
     errors.append(problems_in(tree, id, name, property.at, part))
   }
 
