@@ -1,8 +1,14 @@
 # Notes
 
 ## Open questions
-- **If a console's property has several strings, does a deleted alias in a later one count?** Taken
-  as yes, as a deleted node's path there already does.
+- **Which error comes first, if an include can't be read and its includer has a syntax error after
+  it?** It used to be the syntax error, but that may now only be a macro that the include would have
+  defined. Taken as the include's error if the run has a directive or `-D`, or if the syntax error
+  is at or just after a word. Otherwise it's the syntax error, as before.
+- **Is `#error-cells` a name or a directive?** `cpp` says a directive. Taken as a name, as it was
+  before, and so is any other that only begins with a directive's word. So `#if-1` needs a blank.
+- **Can a string in skipped lines go on to the next line?** Taken as no, as with `cpp`, so that a
+  stray quote can't hide an `#endif`.
 
 ## Rules that must always hold
 1. A device's address is read with its parent's cell counts and translated through every bus above
@@ -17,6 +23,11 @@
    deletion.
 8. Exit code 0 means that a tree was really read and checked.
 9. An include never hides a name that I wrote twice.
+10. Every place that I'm shown is the true one in my own files, whatever macros, skipped lines or
+    continued lines come before it.
+11. Macros and conditionals give just the tree, addresses and overlaps that I'd get by writing the
+    source out in full.
+12. A source that uses none gets the same answer as it did before they were read, about as fast.
 
 ## Other rules
 Source:
@@ -27,7 +38,8 @@ Source:
   includes.
 - A quoted include is looked for beside its includer and then in the `-I` folders, and a `<name>`
   only in those folders. It may name any regular file, which holds whole statements. A file that's
-  included twice is applied twice, and a cycle is an error.
+  included twice is applied twice, unless its guard or `#pragma once` stops that. A cycle is an
+  error unless they end it.
 - Expressions give dtc's answers, but a step whose answer doesn't fit in 64 bits, signed or
   unsigned, is an error. That doesn't count in a part that `?:`, `&&` or `||` leaves unused, though
   a division by 0 does.
@@ -37,6 +49,39 @@ Source:
   is an error with both places, unless a deletion of it comes between. That must be of the node's
   own child or property, whichever the name is, and may be in an include at any depth.
 - A name that's once in a block and once in a file that it includes merges, as a layer does.
+
+Directives:
+- They mean what they do to `cpp -undef -x assembler-with-cpp`. Each comes first on its line, even
+  within a value or a macro's arguments, but not within a string or comment. Blanks may follow the
+  `#`, and a backslash at the line's end continues it. An `#include` may also stand wherever
+  `/include/` may.
+- A directive's word can't name a property or node. Text that's left over after a directive is
+  ignored with a warning, but after an include it's source.
+- `#pragma once` also stops a file that's given again as a layer. Any other `#pragma` is an error.
+- `#if` has `defined`, and an unknown name is 0. It uses signed 64 bits unless a number is unsigned,
+  by its `u` or its size. A character is a signed byte. Signed overflow or division by 0 is an
+  error, but only in a part that's used.
+- Skipped lines needn't be valid source. They define, include, delete and open nothing.
+- A conditional must end in the file where it began, or it's an error at its start. A stray `#elif`,
+  `#else` or `#endif` is an error too. `#error` is an error that shows its text.
+- A mistake in a directive or a macro's use is found before any other in that layer.
+
+Macros:
+- A macro expands anywhere but in strings, characters, comments and an include's name, and never
+  inside itself. A wrong number of arguments is an error. The other rules apply to what it gives.
+- What it gives may be part of a name, as in `gpio@BASE` or `N-pins`, but only `##` joins two words,
+  numbers or operators into one.
+- It lasts from its definition onward, into and out of both kinds of include, and through later
+  layers. None is predefined.
+- `-D NAME=VALUE`, or `-D NAME` for 1, defines a plain macro before the first file. A bad name is an
+  error.
+- Redefining a macro differently is a warning with both places, or with `-D` as one. The new
+  definition wins.
+- A use that nests over 500 deep, or produces over a million tokens, is an error there. That counts
+  those that are expanded again, and a long token counts once more for each 1,000 bytes.
+- All that a use produces, arguments included, has the place of the outermost macro's name. In an
+  error, but not in a warning, each such place is followed by a note at that macro's `#define`,
+  unless it came from `-D`.
 
 Merging:
 - A node must exist when it's reopened or deleted by reference. Deleting a missing child or property
@@ -49,7 +94,8 @@ Merging:
   references, so they outlive their nodes with no message.
 - `stdout-path`, `stdin-path` and `linux,stdout-path` in `/chosen` may begin with an alias. It's an
   error, listed with the other bad references, if that alias was once defined and is gone after the
-  last layer, by itself or along with `/aliases`. One that was never defined is a warning.
+  last layer, by itself or along with `/aliases`. One that was never defined is a warning. That goes
+  for any of a console's strings.
 - That error gives the console's property and the alias's last deletion. If the alias's last value
   would now be refused for meaning a deleted node, it gives that node's deletion too.
 - A deleted node that's defined again starts empty and unlabeled, in its old position.
