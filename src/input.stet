@@ -1,35 +1,48 @@
 // A position in one source file, with the pieces that all of the parsers share.
 import scan
 import ./source { FileId, Location, Problem }
+import ./traced { Piece }
 
 pub const word_chars = ascii_set_where(c => c is 'a'..='z' | 'A'..='Z' | '0'..='9' | '_')
 const blanks = ascii_set(" \t\r\n\u{b}\u{c}")
 
-pub type Input { file: FileId, scanner: scan.Scanner }
+pub type Input { file: FileId, pieces: [Piece], scanner: scan.Scanner }
 
-pub fn Input.new(file: FileId, text: Str) -> Input { Input { file, scanner: scan.new(text) } }
+// The pieces say where the text came from. With none, it's the file's own.
+pub fn Input.new(file: FileId, text: Str, pieces: [Piece] = []) -> Input {
+  Input { file, pieces, scanner: scan.new(text) }
+}
 
-fn Input.location(self) -> Location { Location { file: @file, offset: @scanner.offset() } }
+fn Input.location(self, offset: Size) -> Location {
+  Location { file: @file, offset: traced.origin_of(@pieces, offset) }
+}
 
 // Skips blanks and comments, and returns where the next token starts.
 pub fn Input.next_token(edit self) -> Location {
+  @skip_to_token()
+  @location(@scanner.offset())
+}
+
+fn Input.skip_to_token(edit self) {
   loop {
     @scanner.skip_while(blanks)
-    at = @location()
+    start = @scanner.offset()
     if @scanner.eat("//") {
       _ = @scanner.eat_until('\n')
     } else if @scanner.eat("/*") {
       _ = @scanner.eat_until_text("*/")
-      if not @scanner.eat("*/") { fail Problem { at, message: "this comment is never closed" } }
+      if not @scanner.eat("*/") {
+        fail Problem { at: @location(start), message: "this comment is never closed" }
+      }
     } else {
-      return at
+      return
     }
   }
 }
 
 // Returns the first byte of the next token, or none at the end of the file.
 pub fn Input.peek(edit self) -> u8? {
-  _ = @next_token()
+  @skip_to_token()
   @scanner.peek_byte()
 }
 
@@ -40,13 +53,13 @@ pub fn Input.is_at(self, text: Str) -> Bool {
 }
 
 pub fn Input.eat(edit self, token: Str) -> Bool {
-  _ = @next_token()
+  @skip_to_token()
   @scanner.eat(token)
 }
 
 // Reads the longest run of these characters at the next token, which may be empty.
 pub fn Input.word(edit self, chars: AsciiSet) -> Text {
-  _ = @next_token()
+  @skip_to_token()
   @scanner.eat_while(chars)
 }
 
@@ -78,10 +91,12 @@ pub fn Input.quoted(edit self, quote: Str) -> List<u8> {
   @demand(quote)
   var bytes = List<u8>()
   while not @scanner.eat(quote) {
-    char_at = @location()
+    start = @scanner.offset()
     char = @scanner.next() else fail Problem { at, message: "this quote is never closed" }
     if char == '\\' {
-      bytes.push(@escape() else fail Problem { at: char_at, message: "this escape isn't valid" })
+      byte = @escape()
+        else fail Problem { at: @location(start), message: "this escape isn't valid" }
+      bytes.push(byte)
     } else {
       bytes.extend("{char}")
     }

@@ -1,4 +1,5 @@
-import ./helpers { input_of }
+import ./helpers { input_of, place }
+import ./traced { Traced }
 
 fn string(text: Str) -> List<u8> {
   var input = input_of(text)
@@ -26,4 +27,18 @@ test "what's left open is an error" {
   expect string(`"abc`) fails Problem { message: "this quote is never closed", .. }
   expect string(`/*/ "abc"`) fails Problem { message: "this comment is never closed", .. }
   expect string("") fails Problem { message: `expected '"', but found the end of the file`, .. }
+}
+
+test "places are those in the file that the text came from" {
+  var text = Traced.new()
+  text.add("a b ", 10, is_copied: true)
+  text.add("c d ", 20, is_copied: false)
+  text.add(`"e\q"`, 30, is_copied: true)
+  var input = Input.new(place(0).file, text.text, text.pieces)
+  for offset in [10, 12, 20, 20] {
+    expect input.next_token() == place(offset)
+    _ = input.word(word_chars)
+  }
+
+  expect input.quoted("\"") fails Problem(problem) and problem.at == place(32)
 }

@@ -1,0 +1,41 @@
+// Text that's put together from a file and its macros, and knows where each part of it came from.
+
+// The text from `start` up to the next piece came from the file at the offset `origin`. If it was
+// copied, its bytes follow the file's. Otherwise they all have that one place.
+pub data Piece { start: Size, origin: Size, is_copied: Bool }
+
+pub type Traced { pub readonly text: Text = "", pub readonly pieces: List<Piece> = [] }
+
+pub fn Traced.new() -> Traced { Traced {} }
+
+// Returns the offset in the file that an offset in the text came from.
+pub fn origin_of(pieces: [Piece], offset: Size) -> Size {
+  count = pieces.partition_point(piece => piece.start <= offset)
+  if count == 0 { return offset }
+
+  piece = pieces[count - 1]
+  if piece.is_copied { piece.origin + (offset - piece.start) } else { piece.origin }
+}
+
+pub fn Traced.add(edit self, more: Str, origin: Size, is_copied: Bool) {
+  // Continuing the last piece keeps a file with no macros in one.
+  continues = @pieces.last() is some(last)
+    and last.is_copied == is_copied
+    and origin_of(@pieces, @text.size) == origin
+  if not continues { @pieces.push(Piece { start: @text.size, origin, is_copied }) }
+  @text.add(more)
+}
+
+test "every byte is traced to where it came from" (parts: List<(Text, u8, Bool)>) {
+  var traced = Traced.new(), origins = List<Int>()
+  for (text, number, is_copied) in parts {
+    origin = Int(number % 8)  // With so few, a part often continues the one before it.
+    traced.add(text, origin, is_copied)
+    for at in 0..text.size {
+      origins.push(if is_copied { origin + at } else { origin })
+    }
+  }
+
+  expect traced.text == parts.map(part => part.0).join("")
+  for offset, origin in origins { expect origin_of(traced.pieces, offset) == origin }
+}
