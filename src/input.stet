@@ -4,7 +4,8 @@ import ./source { FileId, Location, Problem }
 import ./traced { Piece }
 
 pub const word_chars = ascii_set_where(c => c is 'a'..='z' | 'A'..='Z' | '0'..='9' | '_')
-const blanks = ascii_set(" \t\r\n\u{b}\u{c}")
+pub const name_chars = ascii_set_where(c => word_chars.has(c) or ",.+*#?@-".has(c))
+pub const blanks = ascii_set(" \t\r\n\u{b}\u{c}")
 
 pub type Input { file: FileId, pieces: [Piece], scanner: scan.Scanner }
 

@@ -1,6 +1,6 @@
 // Parses one file into statements. What they do to the tree is up to merge.stet.
 import ./expression
-import ./input { Input, word_chars }
+import ./input { Input, name_chars, word_chars }
 import ./source { Location, Note, Problem }
 import ./value { Part, Reference }
 
@@ -24,7 +24,6 @@ pub data Name { text: Text, at: Location }
 pub data Include { name: Text, is_in_angle_brackets: Bool, at: Location }
 pub data Reservation { address: u64, size: u64 }
 
-const name_chars = ascii_set_where(c => word_chars.has(c) or ",.+*#?@-".has(c))
 const bracketed_chars = ascii_set_where(c => c > ' ' and c < 127 and c != '>')
 const unsupported: List<Text> = ["/plugin/", "/omit-if-no-ref/"]
 const preprocessor_words: List<Text> = ["#define", "#undef", "#if", "#ifdef", "#ifndef", "#pragma"]

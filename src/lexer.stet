@@ -1,0 +1,150 @@
+// Cuts source into the tokens that macros and directives are made of.
+//
+// It has to agree with the parsers about where the strings, comments and includes are. Its tokens
+// are smaller than theirs, so that a macro can be part of a name or a path.
+import scan
+import ./input { blanks, name_chars, word_chars }
+
+pub type Kind =
+  | blank  // a run of white space, or a comment
+  | word
+  | number
+  | quoted   // a string or a character
+  | include  // /include/ or #include
+  | symbol
+  | unclosed_quote
+  | unclosed_comment
+
+// The offset is its place in the file. If it's copied, the file has this very text there.
+pub data Token { kind: Kind, text: Text, offset: Size, is_copied: Bool = false }
+
+pub fn Token.is_symbol(self, symbol: Str) -> Bool { @kind == :symbol and @text == symbol }
+
+// Nothing begins a comment or a quote in the path of &{…} or of an include's <…>.
+type Mode = plain | after_ampersand | after_include | before_path(end: u8) | in_path(end: u8)
+
+pub type Lexer {
+  pub scanner: scan.Scanner,
+  pub readonly is_at_line_start: Bool = true,  // but for blanks and comments
+  mode: Mode = :plain,
+  keyword_end: Size = 0,  // of the latest, since its last slash doesn't begin a comment
+}
+
+const keywords: List<Text> = [
+  "/dts-v1/", "/delete-node/", "/delete-property/", "/memreserve/", "/bits/",
+]
+
+const long_symbols: List<Text> = ["<<", ">>", "<=", ">=", "==", "!=", "&&", "||", "##", "..."]
+const comment_chars = ascii_set("/*")
+const quote_stops = ascii_set("\"'\\\n")
+
+pub fn Lexer.new(text: Str) -> Lexer { Lexer { scanner: scan.new(text) } }
+
+// Returns none at the end of the text.
+pub fn Lexer.next(edit self, quotes_span_lines: Bool) -> Token? {
+  offset = @scanner.offset()
+  kind = try @skip(quotes_span_lines)
+  Token { kind, text: @scanner.text_since(offset), offset, is_copied: true }
+}
+
+// Passes one token without copying it.
+pub fn Lexer.skip(edit self, quotes_span_lines: Bool) -> Kind? {
+  byte = try @scanner.peek_byte()
+  if blanks.has(byte) {
+    if @scanner.eat_while(blanks).has('\n') { @is_at_line_start = true }
+    if @mode is :in_path(_) { @mode = :plain }
+    return :blank
+  }
+
+  if @mode is :before_path(end) | :in_path(end) {
+    @mode = if byte == end { :plain } else { :in_path(end) }
+  }
+
+  is_in_path = @mode is :in_path(_)
+  if byte == '/' and not is_in_path and @skip_comment() is some(kind) { return kind }
+
+  @is_at_line_start = false
+  if not is_in_path { return @skip_outside_path(byte, quotes_span_lines) }
+  if @scanner.eat_while(comment_chars).is_empty() { @skip_word_or_symbol(byte) } else { :symbol }
+}
+
+fn Lexer.skip_comment(edit self) -> Kind? {
+  if @scanner.offset() < @keyword_end { return none }
+
+  if @scanner.eat("//") {
+    _ = @scanner.eat_until('\n')
+    return :blank
+  }
+
+  if not @scanner.eat("/*") { return none }
+  _ = @scanner.eat_until_text("*/")
+  if @scanner.eat("*/") { :blank } else { :unclosed_comment }
+}
+
+fn Lexer.skip_outside_path(edit self, byte: u8, quotes_span_lines: Bool) -> Kind {
+  before = replace(edit @mode, :plain)
+  match byte {
+    '"' | '\'' => return @skip_quoted(byte, quotes_span_lines)
+    '{' if before == :after_ampersand => @mode = :before_path('}')
+    '<' if before == :after_include => {
+      @mode = :before_path('>')
+      _ = @scanner.next()
+      return :symbol
+    }
+    '&' if not @scanner.rest.starts_with("&&") => @mode = :after_ampersand
+    '/' | '#' => {
+      if @eat_include() {
+        @mode = :after_include
+        return :include
+      }
+
+      if keywords.first_where(each => @scanner.rest.starts_with(each)) is some(keyword) {
+        @keyword_end = @scanner.offset() + keyword.size
+      }
+    }
+    else => {}
+  }
+
+  @skip_word_or_symbol(byte)
+}
+
+fn Lexer.eat_include(edit self) -> Bool {
+  var ahead = copy @scanner
+  @scanner.eat("/include/")
+    or (ahead.eat_while(name_chars) == "#include" and @scanner.eat("#include"))
+}
+
+fn Lexer.skip_word_or_symbol(edit self, byte: u8) -> Kind {
+  if word_chars.has(byte) {
+    @scanner.skip_while(word_chars)
+    return if byte.is_digit() { :number } else { :word }
+  }
+
+  if not long_symbols.any(symbol => symbol[0] == byte and @scanner.eat(symbol)) {
+    _ = @scanner.next()
+  }
+
+  :symbol
+}
+
+fn Lexer.skip_quoted(edit self, quote: u8, spans_lines: Bool) -> Kind {
+  _ = @scanner.next()
+  loop {
+    _ = @scanner.eat_until_one_of(quote_stops)
+    is_escaped = @scanner.eat("\\")
+    byte = @scanner.peek_byte() else return :unclosed_quote
+    if byte == '\n' and not spans_lines { return :unclosed_quote }
+
+    _ = @scanner.next()
+    if byte == quote and not is_escaped { return :quoted }
+  }
+}
+
+// Returns true if the end of one text and the start of the next would read as one token.
+pub fn would_join(before: Str, after: Str) -> Bool {
+  last = before.bytes.last() else return false
+  first = after.bytes.first() else return false
+  (word_chars.has(last) and word_chars.has(first))
+    or (last == '/' and comment_chars.has(first))
+    or long_symbols.any(symbol => symbol.bytes == [last, first] and not name_chars.has(last))
+}
