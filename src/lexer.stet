@@ -109,9 +109,11 @@ fn Lexer.skip_outside_path(edit self, byte: u8, quotes_span_lines: Bool) -> Kind
 }
 
 fn Lexer.eat_include(edit self) -> Bool {
+  if @scanner.eat("/include/") { return true }
+
   var ahead = copy @scanner
-  @scanner.eat("/include/")
-    or (ahead.eat_while(name_chars) == "#include" and @scanner.eat("#include"))
+  is_inside_name = @scanner.text_since(0).bytes.last() is some(byte) and name_chars.has(byte)
+  not is_inside_name and ahead.eat_while(name_chars) == "#include" and @scanner.eat("#include")
 }
 
 fn Lexer.skip_word_or_symbol(edit self, byte: u8) -> Kind {

@@ -40,6 +40,7 @@ test "a keyword's last slash doesn't begin a comment" {
 
 test "an include is a whole name" {
   expect cut("/include/*a #include #include-cells") == "/include/ * a #include # include - cells"
+  expect cut("a,#include") == "a , # include"
 }
 
 test "only blanks and comments come before the start of a line" {

@@ -1,13 +1,14 @@
 // Applies source files to a tree, one statement after another.
-import ./files { File, Identity }
+import ./files { File }
 import ./input { Input }
+import ./preprocess { Expanded, Included }
 import ./source { Location, Problem, Sources }
 import ./syntax { Block, Include, Item, Name, Statement }
 import ./tree { NodeId, Tree }
 
 pub data Merger {
   include_folders: List<Text> = [],
-  open_files: List<Identity> = [],  // the file that's being applied, and those that included it
+  included: Included = Included {},  // what this layer has yet to include
   sources: Sources = Sources.new(),
   tree: Tree = Tree.new(),
   has_opened_node: Bool = false,  // the tree can't say, since it starts with a root
@@ -40,26 +41,24 @@ spec fn has_opened(earlier: Bool) -> Bool { earlier or Merger.apply_block return
 pub fn Merger.apply_file(edit self, file: File) {
   claim if succeeds { @has_opened_node == has_opened(old @has_opened_node) }
 
-  @apply_in(:top_level, file)
+  (top, included) = preprocess.expand(edit @sources, @include_folders, file)
+  @included = included
+  @apply_in(:top_level, top)
 }
 
-fn Merger.apply_in(edit self, scope: Scope, file: File) {
+fn Merger.apply_in(edit self, scope: Scope, expanded: Expanded) {
   proved require is_open(@tree, scope)
   claim spares(old @tree, @tree, scope)
   claim if succeeds { @has_opened_node == has_opened(old @has_opened_node) }
   max_depth 500
 
-  id = @sources.add(file.name, file.text)
-  var input = Input.new(id, @sources.text(id))
-  @open_files.push(file.identity)
+  var input = Input.new(expanded.file, expanded.text.text, expanded.text.pieces)
   match scope {
     :top_level => for statement in syntax.parse_statements(edit input) {
       @apply_statement(statement)
     }
     :inside(node) => @apply_items(node, syntax.parse_fragment(edit input))
   }
-
-  _ = @open_files.pop()
 }
 
 fn Merger.include(edit self, scope: Scope, include: Include) {
@@ -67,14 +66,8 @@ fn Merger.include(edit self, scope: Scope, include: Include) {
   claim spares(old @tree, @tree, scope)
   claim if succeeds { @has_opened_node == has_opened(old @has_opened_node) }
 
-  file = files.read_include(include, @sources.name(include.at.file), @include_folders)
-  if @open_files.has(file.identity) {
-    fail Problem { at: include.at, message: "\"{file.name}\" ends up including itself" }
-  }
-
-  @apply_in(scope, file) catch TooDeep(_) {
-    fail Problem { at: include.at, message: "what this includes is nested too deeply" }
-  }
+  expanded = @included.next(include)
+  @apply_in(scope, expanded) catch TooDeep(_) { fail preprocess.too_deep(include) }
 }
 
 fn Merger.apply_statement(edit self, statement: Statement) {

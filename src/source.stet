@@ -14,8 +14,11 @@ pub type Sources { files: List<SourceFile> }
 
 pub fn Sources.new() -> Sources { Sources { files: [] } }
 
+// Returns the text to read. It has no byte order mark, and a Location is an offset into it.
+pub fn without_mark(text: Str) -> Str { text.trim_prefix("\u{feff}") }
+
 pub fn Sources.add(edit self, name: Str, text: Str) -> FileId {
-  body = text.trim_prefix("\u{feff}")
+  body = without_mark(text)
   var line_starts: List<Size> = [0]
   for offset, byte in body.bytes {
     if byte == '\n' { line_starts.push(offset + 1) }
@@ -26,9 +29,6 @@ pub fn Sources.add(edit self, name: Str, text: Str) -> FileId {
 }
 
 pub fn Sources.name(self, file: FileId) -> Str { @files[file].name }
-
-// Returns the text to parse. It has no byte order mark, and a Location is an offset into it.
-pub fn Sources.text(self, file: FileId) -> Str { @files[file].text }
 
 // Returns the start of the first file.
 pub fn Sources.start(self) -> Location { Location { file: FileId.at(@files, 0), offset: 0 } }

@@ -120,7 +120,7 @@ fn parse_item(edit input: Input) -> Item {
 }
 
 // Returns none if the next token doesn't begin an include.
-fn parse_include(edit input: Input) -> Include? {
+pub fn parse_include(edit input: Input) -> Include? {
   at = input.next_token()
   if not input.eat("/include/") {
     if peek_name(input) != "#include" { return none }
@@ -153,6 +153,10 @@ fn parse_name(edit input: Input, expected: Str) -> Name {
   at = input.next_token()
   text = input.word(name_chars)
   if text.is_empty() { fail input.expected(expected) }
+  if text == "#include" {
+    fail Problem { at, message: "{text} can't name a property or a node" }
+  }
+
   Name { text, at }
 }
 

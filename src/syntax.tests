@@ -63,6 +63,7 @@ test "mistakes are explained" {
   expect error_in(`a {};`) == `expected '/ {', '&label {' or a directive, but found 'a'`
   expect error_in(`/ { my-uart: a {}; };`) == "'my-uart' isn't a valid label"
   expect error_in(`/ { a: b; };`) == "only a node can have a label"
+  expect error_in(`/ { a: #include {}; };`) == "#include can't name a property or a node"
   expect error_in(`/plugin/;`) == "/plugin/ isn't supported"
   expect error_in(`#define A 1`) == "#define isn't supported, so run a C preprocessor first"
 }
