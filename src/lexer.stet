@@ -4,6 +4,7 @@
 // are smaller than theirs, so that a macro can be part of a name or a path.
 import scan
 import ./input { blanks, name_chars, word_chars }
+import ./source { FileId, Location, Problem }
 
 pub type Kind =
   | blank  // a run of white space, or a comment
@@ -20,8 +21,19 @@ pub data Token { kind: Kind, text: Text, offset: Size, is_copied: Bool = false }
 
 pub fn Token.is_symbol(self, symbol: Str) -> Bool { @kind == :symbol and @text == symbol }
 
+pub fn Token.unclosed(self, file: FileId) -> Problem {
+  what = if @kind == :unclosed_quote { "quote" } else { "comment" }
+  Problem { at: Location { file, offset: @offset }, message: "this {what} is never closed" }
+}
+
 // Nothing begins a comment or a quote in the path of &{…} or of an include's <…>.
-type Mode = plain | after_ampersand | after_include | before_path(end: u8) | in_path(end: u8)
+type Mode =
+  | plain
+  | after_ampersand
+  | after_hash  // at the start of a line
+  | after_include
+  | before_path(end: u8)
+  | in_path(end: u8)
 
 pub type Lexer {
   pub scanner: scan.Scanner,
@@ -63,9 +75,16 @@ pub fn Lexer.skip(edit self, quotes_span_lines: Bool) -> Kind? {
   is_in_path = @mode is :in_path(_)
   if byte == '/' and not is_in_path and @skip_comment() is some(kind) { return kind }
 
+  kind: Kind = if not is_in_path {
+    @skip_outside_path(byte, quotes_span_lines)
+  } else if @scanner.eat_while(comment_chars).is_empty() {
+    @skip_word_or_symbol(byte)
+  } else {
+    :symbol
+  }
+
   @is_at_line_start = false
-  if not is_in_path { return @skip_outside_path(byte, quotes_span_lines) }
-  if @scanner.eat_while(comment_chars).is_empty() { @skip_word_or_symbol(byte) } else { :symbol }
+  kind
 }
 
 fn Lexer.skip_comment(edit self) -> Kind? {
@@ -92,12 +111,14 @@ fn Lexer.skip_outside_path(edit self, byte: u8, quotes_span_lines: Bool) -> Kind
       return :symbol
     }
     '&' if not @scanner.rest.starts_with("&&") => @mode = :after_ampersand
+    'i' if before == :after_hash and @scanner.rest.starts_with("include") => @mode = :after_include
     '/' | '#' => {
       if @eat_include() {
         @mode = :after_include
         return :include
       }
 
+      if byte == '#' and @is_at_line_start { @mode = :after_hash }
       if keywords.first_where(each => @scanner.rest.starts_with(each)) is some(keyword) {
         @keyword_end = @scanner.offset() + keyword.size
       }
@@ -150,3 +171,35 @@ pub fn would_join(before: Str, after: Str) -> Bool {
     or (last == '/' and comment_chars.has(first))
     or long_symbols.any(symbol => symbol.bytes == [last, first] and not name_chars.has(last))
 }
+
+// Returns the tokens of one line, such as a directive's. None of them counts as copied.
+pub fn tokens_in(line: Str) -> List<Token> {
+  var lexer = Lexer.new(line), tokens = List<Token>()
+  while lexer.next(quotes_span_lines: false) is some(token) {
+    tokens.push(Token { ..token, is_copied: false })
+  }
+
+  tokens
+}
+
+// Adds a token to a list in which each run of blanks and comments is one space.
+pub fn push(edit tokens: List<Token>, take token: Token) {
+  if token.kind != :blank {
+    tokens.push(token)
+  } else if tokens.last()?.kind != :blank {
+    tokens.push(Token { kind: :blank, text: " ", offset: token.offset })
+  }
+}
+
+// Returns the tokens with no blank at either end, and one space for each run of them between.
+pub fn trimmed(tokens: [Token]) -> List<Token> {
+  var kept = List<Token>()
+  for token in tokens {
+    if token.kind != :blank or not kept.is_empty() { push(edit kept, token) }
+  }
+
+  if kept.last()?.kind == :blank { _ = kept.pop() }
+  kept
+}
+
+pub fn spelling(tokens: [Token]) -> Text { tokens.map(token => token.text).join("") }
