@@ -126,7 +126,7 @@ test "after any layers, a console is refused just if its alias is gone" (steps: 
     merger = merged(lines.join("\n"))
     found = references.check(merger.tree).map(error => {
       places = [error.at] + error.notes.map(note => note.at)
-      places.map(at => merger.sources.file_and_line(at)).join(" ")
+      places.map(at => merger.context.sources.file_and_line(at)).join(" ")
     })
 
     expected = model.errors().map(error => error.map(line => "test.dts:{line}").join(" "))

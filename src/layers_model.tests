@@ -153,7 +153,7 @@ fn dangling_in(merger: Merger) -> List<Text> {
     .filter(error => error.message.contains("deleted"))
     .map(error => {
       places = [error.at] + error.notes.map(note => note.at)
-      places.map(at => merger.sources.file_and_line(at)).join(" ")
+      places.map(at => merger.context.sources.file_and_line(at)).join(" ")
     })
     .sorted()
 }

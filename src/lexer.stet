@@ -9,6 +9,7 @@ import ./source { FileId, Location, Problem }
 pub type Kind =
   | blank  // a run of white space, or a comment
   | word
+  | spent_word  // a macro's name that was found inside that macro, and so will never expand
   | number
   | quoted   // a string or a character
   | include  // /include/ or #include

@@ -59,7 +59,7 @@ fn merge_files(edit merger: Merger, paths: Files) -> List<Problem> {
 
   if not merger.has_opened_node {
     message = "there's nothing to check, since no file of this run opens a node"
-    return [Problem { at: merger.sources.start(), message }]
+    return [Problem { at: merger.context.sources.start(), message }]
   }
 
   references.check(merger.tree)
@@ -106,8 +106,8 @@ fn run(options: Options) -> u8 {
 
   var merger = Merger { include_folders: options.include.map(folder => folder.path().display()) }
   errors = merge_files(edit merger, options.files)
-  (board, sources) = (merger.tree, merger.sources)
-  print_problems(sources, merger.warnings, errors)
+  (board, sources) = (merger.tree, merger.context.sources)
+  print_problems(sources, merger.context.warnings, errors)
   if not errors.is_empty() { return exit_trouble }
 
   Findings { map, overlaps } = findings.of(board, options.allow_nested)

@@ -1,19 +1,19 @@
 // Applies source files to a tree, one statement after another.
+import ./context { Context }
 import ./files { File }
 import ./input { Input }
 import ./preprocess { Expanded, Included }
-import ./source { Location, Problem, Sources }
+import ./source { Location, Problem }
 import ./syntax { Block, Include, Item, Name, Statement }
 import ./tree { NodeId, Tree }
 
 pub data Merger {
   include_folders: List<Text> = [],
   included: Included = Included {},  // what this layer has yet to include
-  sources: Sources = Sources.new(),
+  context: Context = Context {},
   tree: Tree = Tree.new(),
   has_opened_node: Bool = false,  // the tree can't say, since it starts with a root
   deletion_counts: Map<(NodeId, Kind, Text), Int> = Map(),  // of deletions by name
-  warnings: List<Problem> = [],
 }
 
 // A node's properties and its children have separate names.
@@ -41,7 +41,7 @@ spec fn has_opened(earlier: Bool) -> Bool { earlier or Merger.apply_block return
 pub fn Merger.apply_file(edit self, file: File) {
   claim if succeeds { @has_opened_node == has_opened(old @has_opened_node) }
 
-  (top, included) = preprocess.expand(edit @sources, @include_folders, file)
+  (top, included) = preprocess.expand(edit @context, @include_folders, file)
   @included = included
   @apply_in(:top_level, top)
 }
@@ -153,5 +153,5 @@ fn Merger.apply_item(edit self, node: NodeId, item: Item) {
 
 fn Merger.warn_missing(edit self, node: NodeId, kind: Kind, name: Name) {
   message = "{@tree.path(node)} has no {kind.name} '{name.text}' to delete"
-  @warnings.push(Problem { at: name.at, message })
+  @context.warnings.push(Problem { at: name.at, message })
 }

@@ -55,7 +55,7 @@ test "a node that's deleted and defined again starts empty" {
 
 test "deleting a name that isn't there is only a warning" {
   merger = merged(`/ { a@1 {}; /delete-node/ a; /delete-property/ p; };`)
-  expect merger.warnings.map(warning => warning.message)
+  expect merger.context.warnings.map(warning => warning.message)
     == ["/ has no child 'a' to delete", "/ has no property 'p' to delete"]
 }
 

@@ -1,10 +1,12 @@
-// Goes through a layer and all that it includes, in order, before any of it is parsed. What's in an
-// included file can then change how the rest of its includer is read.
+// Expands a layer and all that it includes, in order, before any of it is parsed. The macros of an
+// included file can then be used in the rest of its includer.
+import ./context { Context }
+import ./expansion { Expander }
 import ./files { File, Identity }
 import ./input { Input }
 import ./lexer { Token }
 import ./reader { Reader }
-import ./source { FileId, Location, Problem, Sources }
+import ./source { FileId, Location, Problem }
 import ./syntax { Include }
 import ./traced { Traced }
 
@@ -24,9 +26,15 @@ type Preprocessor {
   failure: Problem? = none,
 }
 
-pub fn expand(edit sources: Sources, folders: [Text], layer: File) -> (Expanded, Included) {
+pub fn expand(edit context: Context, folders: [Text], layer: File) -> (Expanded, Included) {
   var preprocessor = Preprocessor { folders }
-  preprocessor.expand_file(edit sources, layer, none)
+  preprocessor.expand_file(edit context, layer, none) catch Problem(problem) {
+    fail preprocessor.failure else problem
+  }
+
+  // Macros may be missing after a failure, so what was made of the rest can't be trusted.
+  if context.has_directives and preprocessor.failure is some(problem) { fail problem }
+
   var expanded = Deque.of(take preprocessor.files)
   top = expanded.pop_front() else panic("the layer is the first file")
   (top, Included { files: expanded, failure: preprocessor.failure })
@@ -39,40 +47,63 @@ pub fn Included.next(edit self, include: Include) -> Expanded {
   fail @failure else Problem { at: include.at, message: "an include can't be made of pieces" }
 }
 
-fn Preprocessor.expand_file(edit self, edit sources: Sources, file: File, included_at: Location?) {
-  id = sources.add(file.name, file.text)
+fn Preprocessor.expand_file(edit self, edit context: Context, file: File, included_at: Location?) {
+  id = context.sources.add(file.name, file.text)
   slot = @files.size
   @files.push(Expanded { file: id, included_at })
   @open_files.push(file.identity)
 
-  var reader = Reader.new(id, source.without_mark(file.text)), output = Traced.new()
+  text = source.without_mark(file.text)
+  var reader = Reader.new(id, text), expander = Expander.new(), output = Traced.new()
   loop {
-    (plain, offset) = reader.plain_text()
-    output.add(plain, offset, is_copied: true)
-    token = reader.next() else break
+    if expander.is_idle() {
+      (plain, offset) = reader.plain_text(context)
+      add(edit output, plain, offset, is_copied: true)
+    }
+
+    token = expander.next(edit reader, edit context) else break
     if token.kind == :include {
-      tokens = [token] + include_name(edit reader)
+      tokens = [token] + include_name(edit expander, edit reader, edit context)
       for each in tokens { write(edit output, each) }
       if @failure is none {
-        @include(edit sources, id, tokens) catch Problem(problem) { @failure = problem }
+        @include(edit context, id, tokens) catch Problem(problem) { @failure = problem }
       }
     } else {
       write(edit output, token)
+      if token.kind is :unclosed_quote | :unclosed_comment and @failure is none {
+        @failure = token.unclosed(id)
+      }
     }
   }
 
+  output.add("", text.size, is_copied: true)  // This is the place of the file's end.
   @files[slot].text = output
   _ = @open_files.pop()
 }
 
 fn write(edit output: Traced, token: Token) {
-  output.add(token.text, token.offset, token.is_copied)
+  add(edit output, token.text, token.offset, token.is_copied)
+}
+
+// Tokens that only a macro has put side by side stay apart, so that 1 and 2 never make 12.
+fn add(edit output: Traced, text: Str, origin: Size, is_copied: Bool) {
+  if text.is_empty() { return }
+
+  if lexer.would_join(output.text, text) and not (is_copied and output.continues(origin, true)) {
+    output.add(" ", origin, is_copied: false)
+  }
+
+  output.add(text, origin, is_copied)
 }
 
 // Reads the tokens of "name" or <name>, or whatever stands in their place.
-fn include_name(edit reader: Reader) -> List<Token> {
+fn include_name(
+  edit expander: Expander,
+  edit reader: Reader,
+  edit context: Context,
+) -> List<Token> {
   var tokens = List<Token>(), is_in_brackets = false
-  while reader.next() is some(token) {
+  while expander.next_unexpanded(edit reader, edit context) is some(token) {
     tokens.push(token)
     if token.kind == :symbol and token.text.starts_with("<") { is_in_brackets = true }
     if token.text.starts_with(">") or (token.kind != :blank and not is_in_brackets) { break }
@@ -81,19 +112,19 @@ fn include_name(edit reader: Reader) -> List<Token> {
   tokens
 }
 
-fn Preprocessor.include(edit self, edit sources: Sources, includer: FileId, tokens: [Token]) {
+fn Preprocessor.include(edit self, edit context: Context, includer: FileId, tokens: [Token]) {
   var written = Traced.new()
   for token in tokens { write(edit written, token) }
   var input = Input.new(includer, written.text, written.pieces)
   include = syntax.parse_include(edit input) else panic("the first token is an include")
 
-  file = files.read_include(include, sources.name(includer), @folders)
+  file = files.read_include(include, context.sources.name(includer), @folders)
   if @open_files.has(file.identity) {
     fail Problem { at: include.at, message: "\"{file.name}\" ends up including itself" }
   }
 
   if @open_files.size == max_open_files { fail too_deep(include) }
-  @expand_file(edit sources, file, include.at)
+  @expand_file(edit context, file, include.at)
 }
 
 pub fn too_deep(include: Include) -> Problem {

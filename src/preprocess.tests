@@ -1,26 +1,5 @@
-// These tests run the real main on a simulated machine.
-import server/scenarios { CommandResult, run_command, write_file }
-import ./main
-
-fn with_tool(scene: fn()) { scenarios.run(main.main, autostart: false, scene) }
-
-fn run_on(text: Str, options: Str) -> CommandResult {
-  write_file("p.dts", text)
-  run_command("--only tree {options} p.dts")
-}
-
-// Returns the printed tree on one line, without its header.
-fn tree_of(text: Str, options: Str = "") -> Text {
-  outcome = run_on(text, options)
-  expect outcome.stderr == "" and outcome.exit_code == 0
-  outcome.stdout.words().list()[1..].join(" ")
-}
-
-fn error_in(text: Str, options: Str = "") -> Text {
-  outcome = run_on(text, options)
-  expect outcome.exit_code == 2 and outcome.stdout == ""
-  outcome.stderr.trim_end()
-}
+import server/scenarios { write_file }
+import ./runs { error_in, tree_of, with_tool }
 
 test "an include is found wherever the parser sees one, and nowhere else" with scenarios {
   with_tool(() => {
@@ -44,5 +23,26 @@ test "an include that fails doesn't come before an earlier mistake" with scenari
         + `p.dts:1:25: error: can't find "missing"`
     expect error_in(`/include/ "missing" / { a = <1> };`)
       == "p.dts:1:33: error: expected ';', but found '}'"
+  })
+}
+
+test "a macro lasts into and out of both kinds of include, and through later layers"
+    with scenarios {
+  include = each("/include/", "#include", "#  include", "#include \\\n")
+  with_tool(() => {
+    write_file("A", "#define B (A + 1)\n/ \{ a = <A>; };")
+    write_file("first.dts", "#define A 1\n{include} <A>\n/ \{ b = <B>; };")
+    expect tree_of(`/ { c = <B>; };`, "-I . first.dts") == `/ { a = <1>; b = <2>; c = <2>; };`
+  })
+}
+
+test "a macro may give an include, but not an include's name" with scenarios {
+  with_tool(() => {
+    write_file("a.h", "#define A a;")
+    expect tree_of("#define ALL /include/ \"a.h\" A\n/ \{ ALL };") == `/ { a; };`
+    expect error_in("#define NAME \"a.h\"\n#include NAME")
+      == `p.dts:2:10: error: expected '"', but found 'N'`
+    expect error_in("#define I include\n/I/ \"a.h\"")
+      == "p.dts:2:1: error: an include can't be made of pieces"
   })
 }

@@ -1,28 +1,76 @@
-// Reads the tokens that are written in one file.
+// Reads the tokens that are written in one file, and obeys the directives between them.
+import ./context { Context }
+import ./directive { Directive }
 import ./lexer { Lexer, Token }
-import ./source { FileId, Location }
+import ./macro
+import ./source { FileId, Location, Problem }
 
-pub type Reader { file: FileId, lexer: Lexer }
+pub type Reader {
+  file: FileId,
+  lexer: Lexer,
+  queued: Deque<Token> = Deque(),  // from a directive's line, ahead of the lexer's
+}
 
 pub fn Reader.new(file: FileId, text: Str) -> Reader { Reader { file, lexer: Lexer.new(text) } }
 
 pub fn Reader.location(self, offset: Size) -> Location { Location { file: @file, offset } }
 
 // Returns none at the end of the file.
-pub fn Reader.next(edit self) -> Token? { @lexer.next(quotes_span_lines: true) }
+pub fn Reader.next(edit self, edit context: Context) -> Token? {
+  if @queued.is_empty()
+      and @lexer.is_at_line_start
+      and directive.read(@file, edit @lexer.scanner) is some(found) {
+    context.has_directives = true
+    @obey(edit context, found)
+  }
+
+  @queued.pop_front() else @lexer.next(quotes_span_lines: true)
+}
 
 // Reads as far as the next token that needs more than copying, and returns all of that with its
 // offset. It's much quicker than taking those tokens one by one.
-pub fn Reader.plain_text(edit self) -> (Str, Size) {
+pub fn Reader.plain_text(edit self, context: Context) -> (Str, Size) {
   start = @lexer.scanner.offset()
-  loop {
+  while @queued.is_empty() {
+    if @lexer.is_at_line_start and directive.may_begin(@lexer.scanner) { break }
+
     var ahead = copy @lexer
     is_plain = match ahead.skip(quotes_span_lines: true) {
-      some(:blank | :word | :number | :quoted | :symbol) => true
+      some(:word) => context.macros.is_empty()
+        or not context.macros.has(ahead.scanner.text_since(@lexer.scanner.offset()))
+      some(:blank | :spent_word | :number | :quoted | :symbol) => true
       some(:include | :unclosed_quote | :unclosed_comment) | none => false
     }
 
-    if not is_plain { return (@lexer.scanner.text_since(start), start) }
+    if not is_plain { break }
     @lexer = ahead
+  }
+
+  (@lexer.scanner.text_since(start), start)
+}
+
+fn Reader.obey(edit self, edit context: Context, found: Directive) {
+  Directive { word, at, tokens } = found
+  match word {
+    :define => context.define(macro.parse(tokens, at))
+    :undefine => context.undefine(@only_name(edit context, found))
+    :include => {
+      @queued = Deque.of([Token { kind: :include, text: word.text, offset: at.offset }] + tokens)
+    }
+    else => fail Problem { at, message: "{word.text} isn't supported" }
+  }
+}
+
+fn Reader.only_name(self, edit context: Context, found: Directive) -> Text {
+  name = macro.name_in(found.tokens, found.at)
+  @ignore_rest(edit context, found, 1)
+  name
+}
+
+// Warns of any tokens after the first `used`.
+fn Reader.ignore_rest(self, edit context: Context, found: Directive, used: Size) {
+  if found.tokens[used..].first_where(token => token.kind != :blank) is some(extra) {
+    message = "the rest of this {found.word.text} is ignored"
+    context.warnings.push(Problem { at: @location(extra.offset), message })
   }
 }

@@ -5,7 +5,7 @@ const board = `/ { bus: bus { gpio: gpio {}; }; led: led {}; };`
 // Each layer is on a line of its own, after the board's.
 fn errors_in(layers: [Str]) -> List<Text> {
   merger = merged(board + "\n" + layers.join("\n"))
-  check(merger.tree).map(error => merger.sources.describe(:error, error))
+  check(merger.tree).map(error => merger.context.sources.describe(:error, error))
 }
 
 test "a reference to a deleted node names the reference and the deletion" {

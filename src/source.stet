@@ -10,7 +10,10 @@ pub data Note { at: Location, message: Text }
 pub type Severity = error | warning
 
 type SourceFile { name: Text, text: Text, line_starts: List<Size> }
-pub type Sources { files: List<SourceFile> }
+pub type Sources { files: List<SourceFile>, uses: Map<Location, Use> = Map() }
+
+// A macro's use, which is kept by the place of its name. All that it produces has that place too.
+type Use { name: Text, defined_at: Location }
 
 pub fn Sources.new() -> Sources { Sources { files: [] } }
 
@@ -26,6 +29,10 @@ pub fn Sources.add(edit self, name: Str, text: Str) -> FileId {
 
   @files.push(SourceFile { name, text: body, line_starts })
   FileId.at(@files, @files.size - 1)
+}
+
+pub fn Sources.mark_use(edit self, at: Location, name: Str, defined_at: Location) {
+  @uses[at] = Use { name, defined_at }
 }
 
 pub fn Sources.name(self, file: FileId) -> Str { @files[file].name }
@@ -49,8 +56,15 @@ fn Sources.position(self, at: Location) -> Text {
 
 // Returns a line for the problem and one for each note, in the form that editors can jump from.
 pub fn Sources.describe(self, severity: Severity, problem: Problem) -> Text {
-  var lines: List<Text> = ["{@position(problem.at)}: {severity.name}: {problem.message}"]
-  for note in problem.notes { lines.push("{@position(note.at)}: note: {note.message}") }
+  var lines = List<Text>()
+  for index, each in [Note { at: problem.at, message: problem.message }] + problem.notes {
+    kind: Str = if index == 0 { severity.name } else { "note" }
+    lines.push("{@position(each.at)}: {kind}: {each.message}")
+    if severity == :error and @uses.get(each.at) is some(macro) {
+      lines.push("{@position(macro.defined_at)}: note: the macro '{macro.name}' is defined here")
+    }
+  }
+
   lines.join("\n")
 }
 

@@ -1,4 +1,5 @@
 // Parses one file into statements. What they do to the tree is up to merge.stet.
+import ./directive
 import ./expression
 import ./input { Input, name_chars, word_chars }
 import ./source { Location, Note, Problem }
@@ -26,7 +27,6 @@ pub data Reservation { address: u64, size: u64 }
 
 const bracketed_chars = ascii_set_where(c => c > ' ' and c < 127 and c != '>')
 const unsupported: List<Text> = ["/plugin/", "/omit-if-no-ref/"]
-const preprocessor_words: List<Text> = ["#define", "#undef", "#if", "#ifdef", "#ifndef", "#pragma"]
 
 pub fn parse_statements(edit input: Input) -> List<Statement> {
   var statements = List<Statement>()
@@ -153,10 +153,7 @@ fn parse_name(edit input: Input, expected: Str) -> Name {
   at = input.next_token()
   text = input.word(name_chars)
   if text.is_empty() { fail input.expected(expected) }
-  if text == "#include" {
-    fail Problem { at, message: "{text} can't name a property or a node" }
-  }
-
+  refuse_directive(text, at)
   Name { text, at }
 }
 
@@ -178,13 +175,17 @@ fn parse_labels(edit input: Input) -> List<Name> {
 
 fn refuse_unsupported(edit input: Input) {
   at = input.next_token()
-  if unsupported.first_where(each => input.is_at(each)) is some(directive) {
-    fail Problem { at, message: "{directive} isn't supported" }
+  if unsupported.first_where(each => input.is_at(each)) is some(keyword) {
+    fail Problem { at, message: "{keyword} isn't supported" }
   }
 
-  word = peek_name(input)
-  if preprocessor_words.has(word) {
-    fail Problem { at, message: "{word} isn't supported, so run a C preprocessor first" }
+  refuse_directive(peek_name(input), at)
+}
+
+fn refuse_directive(name: Str, at: Location) {
+  if name.starts_with("#") and directive.word_for(name) is some(word) {
+    rule = if word == :include { "" } else { ", and as a directive it must come first on its line" }
+    fail Problem { at, message: "{name} can't name a property or a node{rule}" }
   }
 }
 

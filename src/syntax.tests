@@ -65,7 +65,23 @@ test "mistakes are explained" {
   expect error_in(`/ { a: b; };`) == "only a node can have a label"
   expect error_in(`/ { a: #include {}; };`) == "#include can't name a property or a node"
   expect error_in(`/plugin/;`) == "/plugin/ isn't supported"
-  expect error_in(`#define A 1`) == "#define isn't supported, so run a C preprocessor first"
+}
+
+test "a directive's word isn't a name" {
+  word = each(
+    "#define",
+    "#undef",
+    "#if",
+    "#ifdef",
+    "#ifndef",
+    "#elif",
+    "#else",
+    "#endif",
+    "#error",
+    "#pragma",
+  )
+  expect error_in(each("/ \{}; {word} A", "/ \{ {word}; };", "/ \{ /delete-node/ {word}; };"))
+    == "{word} can't name a property or a node, and as a directive it must come first on its line"
 }
 
 test "a name can't be defined twice in one block, unless it's deleted in between" {

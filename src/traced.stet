@@ -17,12 +17,16 @@ pub fn origin_of(pieces: [Piece], offset: Size) -> Size {
   if piece.is_copied { piece.origin + (offset - piece.start) } else { piece.origin }
 }
 
+// Returns true if text from this origin would only make the last piece longer.
+pub fn Traced.continues(self, origin: Size, is_copied: Bool) -> Bool {
+  @pieces.last()?.is_copied == is_copied and origin_of(@pieces, @text.size) == origin
+}
+
 pub fn Traced.add(edit self, more: Str, origin: Size, is_copied: Bool) {
-  // Continuing the last piece keeps a file with no macros in one.
-  continues = @pieces.last() is some(last)
-    and last.is_copied == is_copied
-    and origin_of(@pieces, @text.size) == origin
-  if not continues { @pieces.push(Piece { start: @text.size, origin, is_copied }) }
+  if not @continues(origin, is_copied) {
+    @pieces.push(Piece { start: @text.size, origin, is_copied })
+  }
+
   @text.add(more)
 }
 

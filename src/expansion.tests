@@ -1,0 +1,119 @@
+import server/scenarios { write_file }
+import ./runs { error_in, run_on, tree_of, with_tool }
+
+// Returns what's inside the root, after these lines.
+fn root_of(lines: Str, contents: Str) -> Text {
+  tree_of("{lines}\n/ \{ {contents} };").trim_prefix("/ \{ ").trim_suffix(" };")
+}
+
+test "a macro gives values, whole nodes, and parts of names and paths" with scenarios {
+  lines = "#define N 1\n#define LED led@N \{ N-pins = <N (-N)>; };"
+  with_tool(() => {
+    expect root_of(lines, `LED p = &{/led@N};`)
+      == `p = &{/led@1}; led@1 { 1-pins = <1 0xffffffff>; };`
+  })
+}
+
+test "a macro doesn't expand in a string, a character, a comment or a longer word" with scenarios {
+  with_tool(() => {
+    expect root_of("#define A */", `p = "A", <'A' 0xA> /* A */; A_1;`)
+      == `p = "A", <0x41 0xa>; A_1;`
+  })
+}
+
+test "a directive may be within a value, but not within a string or a comment" with scenarios {
+  with_tool(() => {
+    expect root_of("", "p = <1\n /* c */ #define A 2\nA>, \"\n#undef A\n\" /*\n#undef A\n*/, <A>;")
+      == `p = <1 2>, "\x0a#undef A\x0a", <2>;`
+  })
+}
+
+test "a macro never expands inside itself, and lasts until it's undefined" with scenarios {
+  with_tool(() => {
+    expect root_of("#define a a-b\n#define b b,a", "a; b;\n#undef b\na;") == "a-b,a; b,a-b; a-b;"
+  })
+}
+
+test "tokens that a macro puts side by side stay apart" with scenarios {
+  with_tool(() => {
+    expect root_of("#define E\n#define S /", "p = <(8 /E 2)>; a-E-b;") == "p = <4>; a--b;"
+    expect error_in("#define L <\n/ \{ p = <(1 L< 2)>; };")
+      == "p.dts:2:14: error: expected a number, but found '<'"
+    expect error_in("#define S /\n/ \{ p = <(1 S/ 2\n)>; };")
+      == "p.dts:2:14: error: expected a number, but found '/'"
+  })
+}
+
+test "redefining a macro differently is a warning, and the new one wins" with scenarios {
+  with_tool(() => {
+    expect root_of("#define A (1 + 2)\n#define  A  (1  +/**/2) ", "p = <A>;") == "p = <3>;"
+    outcome = run_on("#define A 1\n  #define A 2\n/ \{ p = <A>; };")
+    expect outcome.exit_code == 0 and outcome.stdout.contains("p = <2>;")
+    expect outcome.stderr
+      == "p.dts:2:3: warning: 'A' is redefined\np.dts:1:1: note: it was defined differently here\n"
+  })
+}
+
+test "each place in an error that a macro produced gets a note at the outermost" with scenarios {
+  with_tool(() => {
+    write_file("a.h", "#define GPIO &gpio\n#define PIN GPIO 7\n #define DROP /delete-node/ GPIO;")
+    expect error_in("#include \"a.h\"\n/ \{ gpio: g \{}; p = <1 PIN>; };\nDROP").lines() == [
+      "p.dts:2:24: error: &gpio refers to a deleted node, in 'p' of /",
+      "a.h:2:1: note: the macro 'PIN' is defined here",
+      "p.dts:3:1: note: /g was deleted here",
+      "a.h:3:2: note: the macro 'DROP' is defined here",
+    ]
+  })
+}
+
+test "text after a macro keeps its place, and so does the file's end" with scenarios {
+  lines = "#define LONG \\\n 1 2 3 4 5 6\n#define E\n"
+  with_tool(() => {
+    expect error_in(lines + "/ \{ p = <LONG E &x>; };")
+      == "p.dts:4:17: error: &x doesn't refer to any node, in 'p' of /"
+    expect error_in(lines + "/ \{ p = <LONG")
+      == "p.dts:4:14: error: expected a number, but found the end of the file"
+  })
+}
+
+test "a bad directive is an error, and what's left over after one is a warning" with scenarios {
+  with_tool(() => {
+    expect error_in(each("#define", "#undef")) == "p.dts:1:1: error: expected a macro's name"
+    expect error_in("#define 1a") == "p.dts:1:9: error: '1a' can't be a macro's name"
+    expect error_in("#undef defined") == "p.dts:1:8: error: 'defined' can't be a macro's name"
+    expect error_in("#define Q \"a\n/ \{ p = Q\"; };").lines()[0]
+      == "p.dts:2:9: error: this quote is never closed"
+    expect run_on("#undef A B\n/ \{};").stderr
+      == "p.dts:1:10: warning: the rest of this #undef is ignored\n"
+  })
+}
+
+// Returns lines in which each macro up to M{last} is several copies of the one before it.
+fn chain(first: Str, copies: Size, last: Size) -> Text {
+  var lines = "#define M0 {first}\n"
+  for at in 0..last {
+    lines.add("#define M{at + 1}" + " M{at}".repeat(copies) + "\n")
+  }
+
+  lines
+}
+
+test "a use may nest 500 deep" with scenarios {
+  with_tool(() => {
+    expect root_of(chain("1", 1, 500), "p = <M499>;") == "p = <1>;"
+    expect error_in(chain("1", 1, 500) + "/ \{ p = <M500>; };").lines() == [
+      "p.dts:502:10: error: this macro's use is nested too deeply",
+      "p.dts:501:1: note: the macro 'M500' is defined here",
+    ]
+  })
+}
+
+test "each use may produce a million tokens, counting those that vanish" with scenarios {
+  // B gives 1,000 names, and each of those 999 more.
+  lines = "#define E\n#define A{" E".repeat(999)}\n#define B{" A".repeat(1000)}"
+  with_tool(() => {
+    expect root_of(lines, "p = <B B>;") == "p = <>;"
+    expect error_in(lines + " E\n/ \{ p = <B>; };").lines()[0]
+      == "p.dts:4:10: error: this macro's use produces over a million tokens"
+  })
+}
