@@ -10,7 +10,7 @@ pub data Context {
 }
 
 pub fn Context.define(edit self, take macro: Macro) {
-  if @macros.get(macro.name) is some(earlier) and earlier.spelling != macro.spelling {
+  if @macros.get(macro.name) is some(earlier) and not earlier.means_same_as(macro) {
     @warnings.push(Problem {
       at: macro.at,
       message: "'{macro.name}' is redefined",

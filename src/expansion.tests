@@ -117,3 +117,89 @@ test "each use may produce a million tokens, counting those that vanish" with sc
       == "p.dts:4:10: error: this macro's use produces over a million tokens"
   })
 }
+
+test "arguments are split at commas outside parentheses and quotes, and expanded" with scenarios {
+  lines = "#define ADD(a, b) (a + b)\n#define ID(x) x\n#define FIRST(a, b) a\n#define NONE() 7"
+  with_tool(() => {
+    expect root_of(lines, "p = <ADD(ADD(1, 2),\n ',') ADD /* c */\n(1, NONE( ))>, ID(\"),\");")
+      == `p = <0x2f 8>, "),";`
+    expect root_of(lines, "p = <ID(1)ID(2)ID()3 FIRST(4, ADD(wrong))>; a@ID( 5 )-b;")
+      == "p = <1 2 3 4>; a@5-b;"
+  })
+}
+
+test "a macro with parameters is only a name, unless a parenthesis follows it" with scenarios {
+  lines = "#define F(x) x\n#define G F\n#define SPACED (1)"
+  with_tool(() => {
+    expect root_of(lines, "F; G-a; G(b); p = <SPACED>;") == "F; F-a; b; p = <1>;"
+  })
+}
+
+test "the last parameter may take all of the remaining arguments" with scenarios {
+  lines = "#define P(name, ...) name = <0 __VA_ARGS__>;\n#define Q(all...) q = all;"
+  with_tool(() => {
+    expect root_of(lines, "P(a) P(b,) P(c, 1>, <2) Q(<3>, <4>)")
+      == "a = <0>; b = <0>; c = <0 1>, <2>; q = <3>, <4>;"
+  })
+}
+
+test "a directive may come between a macro's arguments" with scenarios {
+  with_tool(() => {
+    expect root_of("#define F(a, b) a b", "p = <F(1,\n#define B 2\nB)>;") == "p = <1 2>;"
+  })
+}
+
+test "a wrong number of arguments is an error at the outermost use" with scenarios {
+  lines = "#define A()\n#define B(x)\n#define C(x, y, ...)\n#define D B(1, 2)\n "
+  (use, message, line) = each(
+    ("A(1)", "'A' takes 0 arguments, but is given 1", 1),
+    ("B(,)", "'B' takes 1 argument, but is given 2", 2),
+    ("B((1)", "the arguments of 'B' are never closed", 2),
+    ("C()", "'C' takes at least 2 arguments, but is given 1", 3),
+    ("D", "'B' takes 1 argument, but is given 2", 4),
+  )
+  with_tool(() => {
+    expect error_in(lines + use)
+      == "p.dts:5:2: error: {message}\n"
+        + "p.dts:{line}:1: note: the macro '{use[..1]}' is defined here"
+  })
+}
+
+test "an argument has the place of its use, and what follows has its own" with scenarios {
+  lines = "#define F(x) x\n#define G F\n/ \{ p = <G(\n&a) &b>; };"
+  with_tool(() => {
+    expect error_in(lines).lines() == [
+      "p.dts:3:10: error: &a doesn't refer to any node, in 'p' of /",
+      "p.dts:2:1: note: the macro 'G' is defined here",
+      "p.dts:4:5: error: &b doesn't refer to any node, in 'p' of /",
+    ]
+  })
+}
+
+test "a bad list of parameters is an error" with scenarios {
+  (list, error) = each(
+    ("(a", "10: error: this list of parameters is never closed"),
+    ("(a,)", "13: error: expected a parameter's name"),
+    ("(1)", "11: error: expected a parameter's name"),
+    ("(a b)", "13: error: expected ',' or ')'"),
+    ("(..., a)", "14: error: expected ')'"),
+    ("(a, a)", "14: error: there are two parameters 'a'"),
+  )
+  with_tool(() => expect error_in("#define F{list}") == "p.dts:1:{error}")
+}
+
+test "other parameters make a different definition" with scenarios {
+  with_tool(() => {
+    expect root_of("#define F(a,b) a\n#define F( a, b )a", "F(p,);") == "p;"
+    expect run_on("#define F(a,b) a\n#define F{each("(b,a)", "(a,b...)", "")} a").stderr
+      .starts_with("p.dts:2:1: warning: 'F' is redefined")
+  })
+}
+
+test "arguments may nest 500 deep" with scenarios {
+  with_tool(() => {
+    expect root_of("#define F(x) x", "F(".repeat(500) + "p" + ")".repeat(500) + ";") == "p;"
+    expect error_in("#define F(x) x\n" + "F(".repeat(501) + "p" + ")".repeat(501)).lines()[0]
+      == "p.dts:2:1: error: this macro's use is nested too deeply"
+  })
+}

@@ -193,9 +193,9 @@ pub fn push(edit tokens: List<Token>, take token: Token) {
 }
 
 // Returns the tokens with no blank at either end, and one space for each run of them between.
-pub fn trimmed(tokens: [Token]) -> List<Token> {
+pub fn trimmed(take tokens: List<Token>) -> List<Token> {
   var kept = List<Token>()
-  for token in tokens {
+  for token in take tokens {
     if token.kind != :blank or not kept.is_empty() { push(edit kept, token) }
   }
 

@@ -27,6 +27,19 @@ pub fn Reader.next(edit self, edit context: Context) -> Token? {
   @queued.pop_front() else @lexer.next(quotes_span_lines: true)
 }
 
+// Returns the next token that isn't blank, without reading it. It doesn't look past a directive.
+pub fn Reader.peek(self) -> Token? {
+  for token in @queued {
+    if token.kind != :blank { return token }
+  }
+
+  var ahead = copy @lexer
+  loop {
+    token = try ahead.next(quotes_span_lines: true)
+    if token.kind != :blank { return token }
+  }
+}
+
 // Reads as far as the next token that needs more than copying, and returns all of that with its
 // offset. It's much quicker than taking those tokens one by one.
 pub fn Reader.plain_text(edit self, context: Context) -> (Str, Size) {
