@@ -1,8 +1,8 @@
 // Expands macros as cpp does. What a use gives is put back to be read again, ahead of the file's
 // next token, and the macro can't expand until all of that has been read.
 import ./context { Context }
-import ./lexer { Token }
-import ./macro { Macro, Parameters }
+import ./lexer { Lexer, Token }
+import ./macro { Macro, Parameters, Part }
 import ./reader { Reader }
 import ./source { Problem }
 
@@ -13,6 +13,9 @@ const max_tokens_of_use = 1_000_000
 type Pending = token(Token) | end_of(name: Text) | end_of_argument
 
 type Tokens = List<Token>
+
+// What was written is only kept after it's expanded if a # or a ## needs it.
+type Argument { written: Tokens, is_kept: Bool = false, expanded: Tokens? = none }
 
 pub type Expander {
   pending: List<Pending> = [],  // the last is read first
@@ -81,34 +84,87 @@ fn Expander.is_at_parenthesis(self, reader: Reader) -> Bool {
 }
 
 fn Expander.expand(edit self, edit reader: Reader, edit context: Context, macro: Macro) {
-  var written = List<Tokens>()
+  var arguments = List<Argument>(), has_rest = false
   if macro.parameters is some(parameters) {
-    written = @read_arguments(edit reader, edit context, macro.name, parameters)
+    given = @read_arguments(edit reader, edit context, macro.name, parameters)
+    has_rest = given.size == parameters.names.size and given is not [[]]
+    for written in take given { arguments.push(Argument { written }) }
+    arguments.grow_to(parameters.names.size, Argument { written: [] })
+  }
+
+  for part in macro.body {
+    if part is :written(at) | :string(at) { arguments[at].is_kept = true }
   }
 
   // One that the body doesn't use is never expanded, and so can't be an error.
-  var expanded = List.filled<Tokens?>(written.size, none)
   for part in macro.body {
-    if part is :expanded(at) and expanded[at] is none {
-      expanded[at] = @expand_argument(edit reader, edit context, replace(edit written[at], []))
+    if part is :expanded(at) and arguments[at].expanded is none {
+      @expand_argument(edit reader, edit context, edit arguments[at])
     }
   }
 
-  var replacement = Tokens()
-  for part in macro.body {
-    match part {
-      :token(token) => @produce(reader, edit replacement, token)
-      :expanded(at) => for token in (expanded[at] else panic("it has just been expanded")) {
-        @produce(reader, edit replacement, token)
-      }
-    }
-  }
-
+  replacement = @substitute(reader, macro.body, arguments, has_rest)
   @active.add(macro.name)
   @put_back(reader, replacement, :end_of(macro.name))
 }
 
-// Returns one for each parameter.
+fn Expander.substitute(
+  edit self,
+  reader: Reader,
+  body: [Part],
+  arguments: [Argument],
+  has_rest: Bool,
+) -> Tokens {
+  var replacement = Tokens(), run_start = 0  // of the latest parts that have ## between them
+  for index, part in body {
+    start = replacement.size
+    is_pasted = part is :paste or (index > 0 and body[index - 1] is :paste)
+    if not is_pasted { run_start = start }
+
+    match part {
+      :token(token) => @produce(reader, edit replacement, [token])
+      :expanded(at) => @produce(
+        reader,
+        edit replacement,
+        arguments[at].expanded else panic("it has been expanded"),
+      )
+      :written(at) => @produce(reader, edit replacement, arguments[at].written)
+      :string(at) => @produce(reader, edit replacement, [stringified(arguments[at].written)])
+      :comma_before_rest(comma) => if has_rest { @produce(reader, edit replacement, [comma]) }
+      :paste => {}
+    }
+
+    if run_start < start < replacement.size { paste_at(edit replacement, start) }
+  }
+
+  replacement
+}
+
+// Joins a token to the one before it. If they don't make one token, as in gpio@##1, they stay two.
+fn paste_at(edit tokens: Tokens, at: Size) {
+  if lexer.tokens_in(tokens[at - 1].text + tokens[at].text) is [joined]
+      and joined.kind is :word | :number | :symbol | :include {
+    tokens[at - 1] = joined
+    _ = tokens.remove(at)
+  }
+}
+
+fn stringified(tokens: [Token]) -> Token {
+  var text = "\""
+  for token in tokens {
+    is_quoted = token.kind == :quoted
+    text.add(if is_quoted { token.text.replace(`\`, `\\`).replace(`"`, `\"`) } else { token.text })
+  }
+
+  text.add("\"")
+
+  // A stray backslash can escape the wrong quote.
+  var check = Lexer.new(text)
+  is_whole = check.skip(quotes_span_lines: true) == :quoted and check.scanner.is_at_end()
+  Token { kind: if is_whole { :quoted } else { :unclosed_quote }, text, offset: 0 }
+}
+
+// Returns one for each parameter, but the last of a variadic macro's may be left out.
 fn Expander.read_arguments(
   edit self,
   edit reader: Reader,
@@ -134,7 +190,7 @@ fn Expander.read_arguments(
   }
 
   if wanted == 0 and arguments is [[]] { return [] }
-  if parameters.is_variadic and arguments.size + 1 == wanted { arguments.push([]) }
+  if parameters.is_variadic and arguments.size + 1 == wanted { return arguments }
   if arguments.size != wanted {
     count: Text = if parameters.is_variadic {
       "at least {(wanted - 1).with_noun("argument", "arguments")}"
@@ -152,14 +208,22 @@ fn Expander.expand_argument(
   edit self,
   edit reader: Reader,
   edit context: Context,
-  take argument: Tokens,
-) -> Tokens {
-  @put_back(reader, argument, :end_of_argument)
+  edit argument: Argument,
+) {
+  // Deeply nested uses would fill memory with copies of their arguments, if those weren't counted.
+  var tokens = Tokens()
+  if argument.is_kept {
+    @produce(reader, edit tokens, argument.written)
+  } else {
+    swap(edit tokens, edit argument.written)
+  }
+
+  @put_back(reader, tokens, :end_of_argument)
   var expanded = Tokens()
   while @next(edit reader, edit context) is some(token) { lexer.push(edit expanded, token) }
   _ = @pending.pop()
   @depth -= 1
-  expanded
+  argument.expanded = expanded
 }
 
 // Everything that a use gives comes through here, and so takes the use's place.
@@ -175,16 +239,15 @@ fn Expander.put_back(edit self, reader: Reader, take tokens: Tokens, take end: P
   }
 }
 
-fn Expander.produce(edit self, reader: Reader, edit replacement: Tokens, take token: Token) {
-  @count(reader, token)
-  lexer.push(edit replacement, token)
-}
-
 // A long token counts as several, or a use could fill memory with a few that keep doubling.
-fn Expander.count(edit self, reader: Reader, token: Token) {
-  if token.kind != :blank { @produced += 1 + token.text.size / 1000 }
-  if @produced > max_tokens_of_use {
-    fail @problem(reader, "this macro's use produces over a million tokens")
+fn Expander.produce(edit self, reader: Reader, edit produced: Tokens, tokens: [Token]) {
+  for token in tokens {
+    if token.kind != :blank { @produced += 1 + token.text.size / 1000 }
+    if @produced > max_tokens_of_use {
+      fail @problem(reader, "this macro's use produces over a million tokens")
+    }
+
+    lexer.push(edit produced, token)
   }
 }
 

@@ -203,3 +203,48 @@ test "arguments may nest 500 deep" with scenarios {
       == "p.dts:2:1: error: this macro's use is nested too deeply"
   })
 }
+
+test "## joins what's written, and its result may be a macro" with scenarios {
+  lines = "#define CAT(a, b) a ## b\n#define JOIN(a, b) CAT(a, b)\n#define N 1\n#define N2 5\n#define P p##q"
+  with_tool(() => {
+    expect root_of(lines, "CAT(N, x); JOIN(N, x); P = <CAT(N, 2) CAT(0x, 1f) (1 CAT(<, <) 2)>;")
+      == "Nx; 1x; pq = <5 0x1f 4>;"
+    expect root_of(lines, "p = <CAT(,) CAT(, 1) 2 CAT(3, ) CAT(4 5, 6 7)>;")
+      == "p = <1 2 3 4 0x38 7>;"
+  })
+}
+
+test "## leaves tokens side by side if they don't make one" with scenarios {
+  lines = "#define LED(n, x) led@ ## n ## x ## - ## n \{};\n#define CAT(a, b) a##b"
+  with_tool(() => {
+    expect root_of(lines, "LED(1, )") == "led@1-1 \{ };"
+    expect error_in(lines + "\n/ \{ p CAT(/, /) q\n; };").lines()[0]
+      == "p.dts:3:7: error: expected ';', but found '/'"
+  })
+}
+
+test "## drops a comma if the remaining arguments are left out" with scenarios {
+  lines =
+    "#define P(name, ...) name = <0>, ## __VA_ARGS__;\n#define Q(...) q = <0> , ##__VA_ARGS__;"
+  with_tool(() => {
+    expect root_of(lines, "P(a) P(b, <1>, <2>) Q()") == "a = <0>; b = <0>, <1>, <2>; q = <0>;"
+  })
+}
+
+test "# makes a string of what's written, and is otherwise part of a name" with scenarios {
+  lines = "#define S(x) # x\n#define X(x) #pin-names = S(x), #x;\n#define N 1"
+  with_tool(() => {
+    expect root_of(lines, "X(N)") == `#pin-names = "1", "N";`
+    expect root_of(lines, "p = S( a /* c */\n+\"b\\n\" '\"' ), S();")
+      == `p = "a +\"b\\n\" '\"'", "";`
+    expect error_in(lines + "\n/ \{ p = S(\\)\"\"; };").lines()[0]
+      == "p.dts:4:9: error: this quote is never closed"
+  })
+}
+
+test "## can't be at either end of a macro" with scenarios {
+  with_tool(() => {
+    expect error_in("#define A ## a") == "p.dts:1:11: error: '##' needs something on each side"
+    expect error_in("#define A(a) a ##") == "p.dts:1:16: error: '##' needs something on each side"
+  })
+}

@@ -13,7 +13,13 @@ pub data Macro {
 // Each name has its position. If it's variadic, the last takes all of the remaining arguments.
 pub data Parameters { names: Map<Text, Size> = Map(), is_variadic: Bool = false }
 
-pub type Part = token(Token) | expanded(argument: Size)
+pub type Part =
+  | token(Token)
+  | expanded(argument: Size)
+  | written(argument: Size)  // as it is beside a ##
+  | string(argument: Size)
+  | paste
+  | comma_before_rest(Token)  // in `, ## __VA_ARGS__`, where it goes if those are left out
 
 pub fn Macro.means_same_as(self, other: Macro) -> Bool {
   @parameters == other.parameters and @spelling == other.spelling
@@ -41,7 +47,7 @@ pub fn parse(tokens: [Token], at: Location) -> Macro {
   }
 
   written = lexer.trimmed(tokens[body_start..])
-  body = parse_body(written, parameters else Parameters {})
+  body = parse_body(written, parameters else Parameters {}, at)
   Macro { name, at, parameters, body, spelling: lexer.spelling(written) }
 }
 
@@ -74,11 +80,51 @@ fn parse_parameters(written: [Token], at: Location) -> Parameters {
   }
 }
 
-fn parse_body(tokens: [Token], parameters: Parameters) -> List<Part> {
-  tokens.map(token => match parameters.names.get(token.text) {
-    some(argument) => Part.expanded(argument)
-    none => Part.token(token)
-  })
+fn parse_body(tokens: [Token], parameters: Parameters, at: Location) -> List<Part> {
+  for end in [tokens.first(), tokens.last()] {
+    if end is some(token) and token.is_symbol("##") {
+      fail problem(token, at, "'##' needs something on each side")
+    }
+  }
+
+  var parts = List<Part>()
+  for token in tokens {
+    if token.is_symbol("##") {
+      add_paste(edit parts)
+    } else if parameters.names.get(token.text) is some(argument) {
+      add_argument(
+        edit parts,
+        argument,
+        parameters.is_variadic and argument + 1 == parameters.names.size,
+      )
+    } else if token.kind != :blank or parts.last() is not some(:paste) {
+      parts.push(:token(token))
+    }
+  }
+
+  parts
+}
+
+fn add_paste(edit parts: List<Part>) {
+  if parts.last() is some(:token(token)) and token.kind == :blank { _ = parts.pop() }
+  if parts.last() is some(:expanded(argument)) { parts[parts.size - 1] = :written(argument) }
+  parts.push(:paste)
+}
+
+// A '#' that isn't followed by a parameter stays as it is, as in #size-cells.
+fn add_argument(edit parts: List<Part>, argument: Size, is_variadic: Bool) {
+  (replaced, added): (Size, List<Part>) = match parts[..] {
+    [.., :token(hash)] if hash.is_symbol("#") => (1, [:string(argument)])
+    [.., :token(hash), :token(blank)] if hash.is_symbol("#") and blank.kind == :blank =>
+      (2, [:string(argument)])
+    [.., :token(comma), :paste] if is_variadic and comma.is_symbol(",") =>
+      (2, [:comma_before_rest(comma), :paste, :written(argument)])
+    [.., :paste] => (0, [:written(argument)])
+    else => (0, [:expanded(argument)])
+  }
+
+  parts.truncate(parts.size - replaced)
+  parts.append(added)
 }
 
 fn problem(token: Token, directive_at: Location, message: Str) -> Problem {
