@@ -1,10 +1,5 @@
 import server/scenarios { write_file }
-import ./runs { error_in, run_on, tree_of, with_tool }
-
-// Returns what's inside the root, after these lines.
-fn root_of(lines: Str, contents: Str) -> Text {
-  tree_of("{lines}\n/ \{ {contents} };").trim_prefix("/ \{ ").trim_suffix(" };")
-}
+import ./runs { error_in, root_of, run_on, with_tool }
 
 test "a macro gives values, whole nodes, and parts of names and paths" with scenarios {
   lines = "#define N 1\n#define LED led@N \{ N-pins = <N (-N)>; };"
@@ -246,5 +241,11 @@ test "## can't be at either end of a macro" with scenarios {
   with_tool(() => {
     expect error_in("#define A ## a") == "p.dts:1:11: error: '##' needs something on each side"
     expect error_in("#define A(a) a ##") == "p.dts:1:16: error: '##' needs something on each side"
+  })
+}
+
+test "a conditional may choose a macro's argument" with scenarios {
+  with_tool(() => {
+    expect root_of("#define F(a) a", "p = <F(\n#ifdef F\n1\n#else\n2),\n#endif\n)>;") == "p = <1>;"
   })
 }

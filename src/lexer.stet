@@ -60,6 +60,9 @@ pub fn Lexer.next(edit self, quotes_span_lines: Bool) -> Token? {
   Token { kind, text: @scanner.text_since(offset), offset, is_copied: true }
 }
 
+// Forgets what the latest tokens began, since those may have been skipped.
+pub fn Lexer.start_afresh(edit self) { @mode = :plain }
+
 // Passes one token without copying it.
 pub fn Lexer.skip(edit self, quotes_span_lines: Bool) -> Kind? {
   byte = try @scanner.peek_byte()

@@ -1,4 +1,6 @@
-// Reads the tokens that are written in one file, and obeys the directives between them.
+// Reads the tokens that are written in one file, obeys the directives between them, and leaves
+// out the lines that those skip.
+import ./conditionals { Conditionals }
 import ./context { Context }
 import ./directive { Directive }
 import ./lexer { Lexer, Token }
@@ -9,6 +11,7 @@ pub type Reader {
   file: FileId,
   lexer: Lexer,
   queued: Deque<Token> = Deque(),  // from a directive's line, ahead of the lexer's
+  conditionals: Conditionals = Conditionals.new(),
 }
 
 pub fn Reader.new(file: FileId, text: Str) -> Reader { Reader { file, lexer: Lexer.new(text) } }
@@ -17,14 +20,25 @@ pub fn Reader.location(self, offset: Size) -> Location { Location { file: @file,
 
 // Returns none at the end of the file.
 pub fn Reader.next(edit self, edit context: Context) -> Token? {
-  if @queued.is_empty()
-      and @lexer.is_at_line_start
-      and directive.read(@file, edit @lexer.scanner) is some(found) {
-    context.has_directives = true
-    @obey(edit context, found)
+  loop {
+    if @queued.pop_front() is some(token) { return token }
+
+    if @lexer.is_at_line_start and directive.read(@file, edit @lexer.scanner) is some(found) {
+      context.has_directives = true
+      @lexer.start_afresh()
+      @obey(edit context, found)
+      continue
+    }
+
+    // Skipped lines may be prose, in which a stray quote mustn't hide the lines after it.
+    is_skipping = @conditionals.is_skipping()
+    token = @lexer.next(quotes_span_lines: not is_skipping) else break
+    if not is_skipping { return token }
+    if token.kind == :unclosed_comment { fail token.unclosed(@file) }
   }
 
-  @queued.pop_front() else @lexer.next(quotes_span_lines: true)
+  @conditionals.end_file()
+  none
 }
 
 // Returns the next token that isn't blank, without reading it. It doesn't look past a directive.
@@ -65,13 +79,45 @@ pub fn Reader.plain_text(edit self, context: Context) -> (Str, Size) {
 fn Reader.obey(edit self, edit context: Context, found: Directive) {
   Directive { word, at, tokens } = found
   match word {
+    :begin_if | :if_defined | :if_undefined => {
+      @conditionals.begin(at)
+      @try_branch(edit context, found)
+    }
+    :else_if | :otherwise => {
+      @conditionals.next_branch(found)
+      @try_branch(edit context, found)
+    }
+    :end_if => {
+      @conditionals.end(found)
+      if not @conditionals.is_skipping() { @ignore_rest(edit context, found, 0) }
+    }
+    _ if @conditionals.is_skipping() => {}
     :define => context.define(macro.parse(tokens, at))
     :undefine => context.undefine(@only_name(edit context, found))
+    :error => fail Problem { at, message: "#error {lexer.spelling(tokens)}".trim_end() }
+    :pragma => fail Problem { at, message: "{word.text} isn't supported" }
     :include => {
       @queued = Deque.of([Token { kind: :include, text: word.text, offset: at.offset }] + tokens)
     }
-    else => fail Problem { at, message: "{word.text} isn't supported" }
   }
+}
+
+fn Reader.try_branch(edit self, edit context: Context, found: Directive) {
+  if not @conditionals.is_waiting() { return }
+
+  holds = match found.word {
+    :if_defined | :if_undefined => {
+      name = @only_name(edit context, found)
+      context.macros.has(name) == (found.word == :if_defined)
+    }
+    :otherwise => {
+      @ignore_rest(edit context, found, 0)
+      true
+    }
+    else => fail Problem { at: found.at, message: "{found.word.text} isn't supported" }
+  }
+
+  if holds { @conditionals.take_branch() }
 }
 
 fn Reader.only_name(self, edit context: Context, found: Directive) -> Text {

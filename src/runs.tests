@@ -21,3 +21,8 @@ pub fn error_in(text: Str, options: Str = "") -> Text {
   expect outcome.exit_code == 2 and outcome.stdout == ""
   outcome.stderr.trim_end()
 }
+
+// Returns what's inside the root, after these lines.
+pub fn root_of(lines: Str, contents: Str) -> Text {
+  tree_of("{lines}\n/ \{ {contents} };").trim_prefix("/ \{ ").trim_suffix(" };")
+}
