@@ -1,4 +1,5 @@
 // What lasts from one file of a run to the next, other than the tree.
+import ./files { Identity }
 import ./macro { Macro }
 import ./source { Note, Problem, Sources }
 
@@ -6,20 +7,33 @@ pub data Context {
   sources: Sources = Sources.new(),
   warnings: List<Problem> = [],
   macros: Map<Text, Frozen<Macro>> = Map(),
+  read_once: Set<Identity> = Set(),  // the files that have said #pragma once
+  changes: Int = 0,                  // to those two, which decide how a file is read
   has_directives: Bool = false,
 }
 
 pub fn Context.define(edit self, take macro: Macro) {
-  if @macros.get(macro.name) is some(earlier) and not earlier.means_same_as(macro) {
-    @warnings.push(Problem {
-      at: macro.at,
-      message: "'{macro.name}' is redefined",
-      notes: [Note { at: earlier.at, message: "it was defined differently here" }],
-    })
+  match @macros.get(macro.name) {
+    none => @changes += 1
+    some(earlier) => if not earlier.means_same_as(macro) {
+      @changes += 1
+      @warnings.push(Problem {
+        at: macro.at,
+        message: "'{macro.name}' is redefined",
+        notes: [Note { at: earlier.at, message: "it was defined differently here" }],
+      })
+    }
   }
 
   name = copy macro.name
   @macros[name] = Frozen.of(macro)
 }
 
-pub fn Context.undefine(edit self, name: Str) { _ = @macros.swap_remove(name) }
+pub fn Context.undefine(edit self, name: Str) {
+  if @macros.swap_remove(name) is not none { @changes += 1 }
+}
+
+pub fn Context.mark_once(edit self, file: Identity) {
+  if not @read_once.has(file) { @changes += 1 }
+  @read_once.add(file)
+}

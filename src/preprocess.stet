@@ -19,9 +19,12 @@ pub data Expanded { file: FileId, included_at: Location?, text: Traced = Traced.
 // failure waits behind the others, so that an earlier mistake is found first.
 pub data Included { files: Deque<Expanded> = Deque(), failure: Problem? = none }
 
+// `changes` is the context's count when it was opened.
+type OpenFile { identity: Identity, changes: Int }
+
 type Preprocessor {
   folders: [Text],
-  open_files: List<Identity> = [],  // the file that's being read, and those that included it
+  open_files: List<OpenFile> = [],  // the file that's being read, and those that included it
   files: List<Expanded> = [],
   failure: Problem? = none,
 }
@@ -51,10 +54,12 @@ fn Preprocessor.expand_file(edit self, edit context: Context, file: File, includ
   id = context.sources.add(file.name, file.text)
   slot = @files.size
   @files.push(Expanded { file: id, included_at })
-  @open_files.push(file.identity)
+  if context.read_once.has(file.identity) { return }
 
+  @open_files.push(OpenFile { identity: file.identity, changes: context.changes })
   text = source.without_mark(file.text)
-  var reader = Reader.new(id, text), expander = Expander.new(), output = Traced.new()
+  var reader = Reader.new(id, file.identity, text)
+  var expander = Expander.new(), output = Traced.new()
   loop {
     if expander.is_idle() {
       (plain, offset) = reader.plain_text(context)
@@ -119,11 +124,15 @@ fn Preprocessor.include(edit self, edit context: Context, includer: FileId, toke
   include = syntax.parse_include(edit input) else panic("the first token is an include")
 
   file = files.read_include(include, context.sources.name(includer), @folders)
-  if @open_files.has(file.identity) {
+  is_too_deep = @open_files.size == max_open_files
+
+  // A file may end a cycle by itself, but not if nothing has changed since it was last opened.
+  if @open_files.last_where(each => each.identity == file.identity) is some(earlier)
+      and (earlier.changes == context.changes or is_too_deep) {
     fail Problem { at: include.at, message: "\"{file.name}\" ends up including itself" }
   }
 
-  if @open_files.size == max_open_files { fail too_deep(include) }
+  if is_too_deep { fail too_deep(include) }
   @expand_file(edit context, file, include.at)
 }
 

@@ -1,5 +1,5 @@
 import server/scenarios { write_file }
-import ./runs { error_in, tree_of, with_tool }
+import ./runs { error_in, run_on, tree_of, with_tool }
 
 test "an include is found wherever the parser sees one, and nowhere else" with scenarios {
   with_tool(() => {
@@ -44,5 +44,85 @@ test "a macro may give an include, but not an include's name" with scenarios {
       == `p.dts:2:10: error: expected '"', but found 'N'`
     expect error_in("#define I include\n/I/ \"a.h\"")
       == "p.dts:2:1: error: an include can't be made of pieces"
+  })
+}
+
+test "a file is applied twice, unless its guard or #pragma once stops that" with scenarios {
+  (before, after, tree) = each(
+    ("", "", `/ { a; };`),
+    ("#ifndef A\n#define A\n", "#endif", `/ { };`),
+    ("#pragma once\n", "", `/ { };`),
+    ("#ifdef NO\n#pragma once\n#endif\n", "", `/ { a; };`),
+  )
+  with_tool(() => {
+    write_file("sub/a", "{before}/ \{ a; };\n{after}")
+    layers = "#include \"sub/a\"\n/ \{ /delete-property/ a; };"
+    expect tree_of("{layers} /include/ \"sub/../sub/a\"") == tree
+
+    write_file("first.dts", layers)
+    expect tree_of("", "first.dts sub/a") == tree
+  })
+}
+
+test "guards and #pragma once end a cycle, and macros last through layers" with scenarios {
+  with_tool(() => {
+    write_file(
+      "a.dtsi",
+      "#pragma once\n#include \"b.dtsi\"\n#define SPEED 1\n/ \{ dimmer: dimmer \{ }; };\n",
+    )
+    write_file(
+      "b.dtsi",
+      """
+        #ifndef B
+        #define B
+        #include "a.dtsi"
+        #include "b.dtsi"
+        #define relay relay
+        / \{ relay \{ }; };
+        #endif
+        """,
+    )
+    write_file(
+      "first.dts",
+      """
+        #include "a.dtsi"
+        /delete-node/ &dimmer;
+        /include/ "a.dtsi"
+        / \{ first = <SPEED>; };
+        #define SPEED 2
+        """,
+    )
+    extra = "/ \{ second = <SPEED>; };\n#undef SPEED\n#ifndef SPEED\n/ \{ SPEED; };\n#endif\n"
+    outcome = run_on(extra, "first.dts")
+    expect outcome.exit_code == 0
+    expect outcome.stdout
+      == "/dts-v1/;\n\n/ \{\n\tfirst = <1>;\n\tsecond = <2>;\n\tSPEED;\n\n\trelay \{\n\t};\n};\n"
+    expect outcome.stderr.lines() == [
+      "first.dts:5:1: warning: 'SPEED' is redefined",
+      "a.dtsi:3:1: note: it was defined differently here",
+    ]
+  })
+}
+
+test "one file's guard or #pragma once ends a cycle through others" with scenarios {
+  (before, after) = each(("#ifndef A\n#define A", "#endif"), ("#pragma once", ""))
+  with_tool(() => {
+    write_file("a", "{before}\n#include \"p.dts\"\n/ \{ a; };\n{after}")
+    expect tree_of("#include \"a\"\n/ \{ p; };") == `/ { p; a; };`
+  })
+}
+
+test "an endless cycle is an error, even if it keeps changing the macros" with scenarios {
+  lines = each("#define A 1\n#define A 1", "#define A\n#undef A", "#ifdef NO\n#endif")
+  with_tool(() => {
+    expect error_in("{lines}\n#include \"p.dts\"\n#include \"p.dts\"")
+      == `p.dts:3:1: error: "p.dts" ends up including itself`
+  })
+}
+
+test "any other #pragma is an error" with scenarios {
+  with_tool(() => {
+    expect error_in(each("#pragma", "#pragma pack"))
+      == "p.dts:1:1: error: no #pragma is supported but #pragma once"
   })
 }

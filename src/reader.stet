@@ -3,18 +3,22 @@
 import ./conditionals { Conditionals }
 import ./context { Context }
 import ./directive { Directive }
+import ./files { Identity }
 import ./lexer { Lexer, Token }
 import ./macro
 import ./source { FileId, Location, Problem }
 
 pub type Reader {
   file: FileId,
+  identity: Identity,
   lexer: Lexer,
   queued: Deque<Token> = Deque(),  // from a directive's line, ahead of the lexer's
   conditionals: Conditionals = Conditionals.new(),
 }
 
-pub fn Reader.new(file: FileId, text: Str) -> Reader { Reader { file, lexer: Lexer.new(text) } }
+pub fn Reader.new(file: FileId, identity: Identity, text: Str) -> Reader {
+  Reader { file, identity, lexer: Lexer.new(text) }
+}
 
 pub fn Reader.location(self, offset: Size) -> Location { Location { file: @file, offset } }
 
@@ -95,7 +99,14 @@ fn Reader.obey(edit self, edit context: Context, found: Directive) {
     :define => context.define(macro.parse(tokens, at))
     :undefine => context.undefine(@only_name(edit context, found))
     :error => fail Problem { at, message: "#error {lexer.spelling(tokens)}".trim_end() }
-    :pragma => fail Problem { at, message: "{word.text} isn't supported" }
+    :pragma => {
+      if not (tokens.first() is some(first) and first.text == "once") {
+        fail Problem { at, message: "no #pragma is supported but #pragma once" }
+      }
+
+      @ignore_rest(edit context, found, 1)
+      context.mark_once(@identity)
+    }
     :include => {
       @queued = Deque.of([Token { kind: :include, text: word.text, offset: at.offset }] + tokens)
     }
