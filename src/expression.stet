@@ -16,25 +16,25 @@ pub type Integer = i128 where -two_to_63 <= it < two_to_64
 type Answer = number(Integer) | overflow(Location)
 
 // An operator comes before any other whose symbol begins its own.
-table Operator | symbol: Str | precedence: Int {
-  either       | "||"        | 1
-  both         | "&&"        | 2
-  bit_or       | "|"         | 3
-  bit_xor      | "^"         | 4
-  bit_and      | "&"         | 5
-  equal        | "=="        | 6
-  unequal      | "!="        | 6
-  shift_left   | "<<"        | 8
-  shift_right  | ">>"        | 8
-  at_most      | "<="        | 7
-  at_least     | ">="        | 7
-  less         | "<"         | 7
-  greater      | ">"         | 7
-  plus         | "+"         | 9
-  minus        | "-"         | 9
-  times        | "*"         | 10
-  divide       | "/"         | 10
-  remainder    | "%"         | 10
+pub table Operator | symbol: Str | precedence: Int {
+  either           | "||"        | 1
+  both             | "&&"        | 2
+  bit_or           | "|"         | 3
+  bit_xor          | "^"         | 4
+  bit_and          | "&"         | 5
+  equal            | "=="        | 6
+  unequal          | "!="        | 6
+  shift_left       | "<<"        | 8
+  shift_right      | ">>"        | 8
+  at_most          | "<="        | 7
+  at_least         | ">="        | 7
+  less             | "<"         | 7
+  greater          | ">"         | 7
+  plus             | "+"         | 9
+  minus            | "-"         | 9
+  times            | "*"         | 10
+  divide           | "/"         | 10
+  remainder        | "%"         | 10
 }
 
 // Returns the value's 64 bits, in two's complement.
@@ -75,7 +75,7 @@ fn parse_primary(edit input: Input) -> Answer {
   }
 }
 
-fn literal(word: Str, at: Location) -> Integer {
+pub fn literal(word: Str, at: Location) -> Integer {
   lower = word.lower_ascii()
   number = lower.trim_suffix("l").trim_suffix("l").trim_suffix("u")
   (digits, radix) = if number.strip_prefix("0x") is some(hex) {
