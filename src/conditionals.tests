@@ -93,3 +93,36 @@ test "a path that's begun in skipped lines ends with them" with scenarios {
     expect root_of("", "\n#ifdef NO\n&\{\n#endif\n/*\n#error\n*/ p;") == "p;"
   })
 }
+
+test "the first branch whose condition holds is taken, and later ones aren't worked out"
+    with scenarios {
+  lines = "\n#if N == 1\na;\n#elif N <= 2\nb;\n#elif 1 / (N - 2) == 1\nc;\n#else\nd;\n#endif\n"
+  with_tool(() => {
+    for at, name in ["a;", "b;", "c;", "d;"] { expect root_of("#define N {at + 1}", lines) == name }
+    expect root_of("#if 0\n#if (\n#elif (\n#endif\n#endif", "p;") == "p;"
+  })
+}
+
+test "a condition has macros and defined" with scenarios {
+  lines = "#define A 0\n#define MAX(a, b) (a > b ? a : b)\n#define HAS defined(HAS)\n#define S S\n"
+  condition = each(
+    "defined A && defined ( MAX ) && !defined B && !defined(B)",
+    "MAX(A, MAX (2, 1)) == 2",
+    "HAS && !S && !MAX",
+    "1 \\\n && /*\n*/ 1 // && 0",
+  )
+  with_tool(() => expect root_of(lines, "\n#if {condition}\np;\n#endif\n") == "p;")
+}
+
+test "a mistake in a condition is at its own place, or at its macro's" with scenarios {
+  with_tool(() => {
+    expect error_in("#define Z 0\n#if 1 + \\\n 2 / Z\n#endif")
+      == "p.dts:3:4: error: division by zero"
+    expect error_in("#define BAD 1 / 0\n#if 0\n#elif 2 + BAD\n#endif")
+      == "p.dts:3:11: error: division by zero\np.dts:1:1: note: the macro 'BAD' is defined here"
+    expect error_in("#if defined {each("", "1", "(A", "(A B)", "()")}\n#endif")
+      == "p.dts:1:5: error: expected NAME or (NAME) after 'defined'"
+    expect error_in("#define F(x) x\n#if F(1\n)\n#endif").lines()[0]
+      == "p.dts:2:5: error: the arguments of 'F' are never closed"
+  })
+}

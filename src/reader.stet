@@ -1,8 +1,10 @@
 // Reads the tokens that are written in one file, obeys the directives between them, and leaves
 // out the lines that those skip.
+import ./condition
 import ./conditionals { Conditionals }
 import ./context { Context }
 import ./directive { Directive }
+import ./expansion { Expander }
 import ./files { Identity }
 import ./lexer { Lexer, Token }
 import ./macro
@@ -125,10 +127,46 @@ fn Reader.try_branch(edit self, edit context: Context, found: Directive) {
       @ignore_rest(edit context, found, 0)
       true
     }
-    else => fail Problem { at: found.at, message: "{found.word.text} isn't supported" }
+    else => condition.holds(@expand_condition(edit context, found), found.at)
   }
 
   if holds { @conditionals.take_branch() }
+}
+
+// Returns the tokens that aren't blank, with each `defined` replaced by its answer.
+fn Reader.expand_condition(self, edit context: Context, found: Directive) -> List<Token> {
+  var line = Reader.new(@file, @identity, ""), expander = Expander.new(), tokens = List<Token>()
+  line.queued = Deque.of(found.tokens)
+  while expander.next(edit line, edit context) is some(token) {
+    if token.text == "defined" {
+      name = line.operand_of_defined(edit expander, edit context) else fail Problem {
+        at: @location(token.offset),
+        message: "expected NAME or (NAME) after 'defined'",
+      }
+
+      tokens.push(Token {
+        ..token,
+        kind: :number,
+        text: if context.macros.has(name) { "1" } else { "0" },
+      })
+    } else if token.kind != :blank {
+      tokens.push(token)
+    }
+  }
+
+  tokens
+}
+
+fn Reader.operand_of_defined(edit self, edit expander: Expander, edit context: Context) -> Text? {
+  var tokens = List<Token>()
+  while tokens.is_empty() or (tokens[0].is_symbol("(") and tokens.size < 3) {
+    token = try expander.next_unexpanded(edit self, edit context)
+    if token.kind != :blank { tokens.push(token) }
+  }
+
+  if tokens.size == 3 and not tokens[2].is_symbol(")") { return none }
+  name = tokens[tokens.size / 2]
+  if name.kind is :word | :spent_word { name.text } else { none }
 }
 
 fn Reader.only_name(self, edit context: Context, found: Directive) -> Text {
