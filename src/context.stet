@@ -12,21 +12,28 @@ pub data Context {
   has_directives: Bool = false,
 }
 
-pub fn Context.define(edit self, take macro: Macro) {
-  match @macros.get(macro.name) {
+pub fn Context.define(edit self, take defined: Macro) {
+  match @macros.get(defined.name) {
     none => @changes += 1
-    some(earlier) => if not earlier.means_same_as(macro) {
+    some(earlier) => if not earlier.means_same_as(defined) {
       @changes += 1
       @warnings.push(Problem {
-        at: macro.at,
-        message: "'{macro.name}' is redefined",
+        at: defined.at,
+        message: "'{defined.name}' is redefined",
         notes: [Note { at: earlier.at, message: "it was defined differently here" }],
       })
     }
   }
 
-  name = copy macro.name
-  @macros[name] = Frozen.of(macro)
+  name = copy defined.name
+  @macros[name] = Frozen.of(defined)
+}
+
+// Obeys a -D.
+pub fn Context.define_option(edit self, text: Str) {
+  @has_directives = true
+  at = @sources.add_option("-D {text}")
+  @define(macro.parse_option(text, at))
 }
 
 pub fn Context.undefine(edit self, name: Str) {

@@ -51,6 +51,14 @@ pub fn parse(tokens: [Token], at: Location) -> Macro {
   Macro { name, at, parameters, body, spelling: lexer.spelling(written) }
 }
 
+// Reads the NAME or NAME=VALUE that follows -D.
+pub fn parse_option(text: Str, at: Location) -> Macro {
+  (name, value) = text.cut('=')
+  [word] = lexer.tokens_in(name)
+    else fail Problem { at, message: "'{name}' can't be a macro's name" }
+  parse([word] + lexer.tokens_in(" {value else "1"}"), at)
+}
+
 // The tokens end with the list's ')'.
 fn parse_parameters(written: [Token], at: Location) -> Parameters {
   var parameters = Parameters {}, next = 0

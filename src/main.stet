@@ -18,6 +18,7 @@ const exit_trouble: u8 = 2
 data Options {
   files: Files,             // a product's source, and any more layers to apply on top of it
   include: List<cli.File>,  // also look for included files in this folder
+  define: List<Text>,       // define a macro before the first file, as 1 if it has no value
   only: Section?,           // print just this part
   allow_nested: Bool,       // let a device lie inside the reg of a node above it
 }
@@ -27,7 +28,10 @@ type Section = tree | map | overlaps
 type Files = List<cli.File> where it.size > 0
 
 Options is cli.Cli {
-  files as "FILE", include as "-I --include DIR", only as "--only"
+  files as "FILE",
+  include as "-I --include DIR",
+  define as "-D --define NAME[=VALUE]",
+  only as "--only"
 }
 
 fn print_problems(sources: Sources, warnings: [Problem], errors: [Problem]) {
@@ -36,19 +40,23 @@ fn print_problems(sources: Sources, warnings: [Problem], errors: [Problem]) {
 }
 
 // Returns the errors in the source, if there are any.
-fn merge_files(edit merger: Merger, paths: Files) -> List<Problem> {
+fn merge_files(edit merger: Merger, definitions: [Text], paths: Files) -> List<Problem> {
   proved require not merger.has_opened_node
   claim if succeeds and result.is_empty() { references.is_sound(merger.tree) }
 
   // A source only passes if some node's braces were really applied to the tree.
   claim if succeeds and result.is_empty() { Merger.apply_block returned _ }
 
-  // All of the bad references are returned, and only a mistake in a file or a source with nothing
-  // in it comes before them.
+  // All of the bad references are returned, and only a mistake in a -D or a file, or a source with
+  // nothing in it, comes before them.
   claim if succeeds {
     (last references.check returned errors and result == errors)
       or Merger.apply_file failed _
       or Merger.apply_block never returned _
+  }
+
+  for text in definitions {
+    merger.context.define_option(text) catch Problem(problem) { return [problem] }
   }
 
   for path in paths {
@@ -105,7 +113,7 @@ fn run(options: Options) -> u8 {
   }
 
   var merger = Merger { include_folders: options.include.map(folder => folder.path().display()) }
-  errors = merge_files(edit merger, options.files)
+  errors = merge_files(edit merger, options.define, options.files)
   (board, sources) = (merger.tree, merger.context.sources)
   print_problems(sources, merger.context.warnings, errors)
   if not errors.is_empty() { return exit_trouble }

@@ -9,10 +9,11 @@ pub data Note { at: Location, message: Text }
 
 pub type Severity = error | warning
 
-type SourceFile { name: Text, text: Text, line_starts: List<Size> }
+type SourceFile { name: Text, text: Text, line_starts: List<Size>, is_option: Bool = false }
 pub type Sources { files: List<SourceFile>, uses: Map<Location, Use> = Map() }
 
-// A macro's use, which is kept by the place of its name. All that it produces has that place too.
+// A use of a macro that has a #define. It's kept by the place of its name, which all that it
+// produces has too.
 type Use { name: Text, defined_at: Location }
 
 pub fn Sources.new() -> Sources { Sources { files: [] } }
@@ -31,14 +32,24 @@ pub fn Sources.add(edit self, name: Str, text: Str) -> FileId {
   FileId.at(@files, @files.size - 1)
 }
 
+// Returns a place that stands for an option on the command line. It has no line or column.
+pub fn Sources.add_option(edit self, option: Str) -> Location {
+  file = @add(option, "")
+  @files[file].is_option = true
+  Location { file, offset: 0 }
+}
+
 pub fn Sources.mark_use(edit self, at: Location, name: Str, defined_at: Location) {
-  @uses[at] = Use { name, defined_at }
+  if not @files[defined_at.file].is_option { @uses[at] = Use { name, defined_at } }
 }
 
 pub fn Sources.name(self, file: FileId) -> Str { @files[file].name }
 
 // Returns the start of the first file.
-pub fn Sources.start(self) -> Location { Location { file: FileId.at(@files, 0), offset: 0 } }
+pub fn Sources.start(self) -> Location {
+  first = @files.find_where(file => not file.is_option) else panic("a run has a file")
+  Location { file: FileId.at(@files, first), offset: 0 }
+}
 
 fn Sources.line(self, at: Location) -> Int {
   @files[at.file].line_starts.partition_point(start => start <= at.offset)
@@ -50,6 +61,8 @@ pub fn Sources.file_and_line(self, at: Location) -> Text { "{@name(at.file)}:{@l
 // Returns a place such as "board.dtsi:12:5". The column counts characters from 1.
 fn Sources.position(self, at: Location) -> Text {
   file = @files[at.file]
+  if file.is_option { return file.name }
+
   before = file.text[file.line_starts[@line(at) - 1]..at.offset]
   "{@file_and_line(at)}:{before.char_count() + 1}"
 }
