@@ -69,7 +69,7 @@ fn parse_primary(edit input: Input) -> Answer {
     }
     some('a'..='z' | 'A'..='Z' | '_') => {
       name = input.word(word_chars)
-      fail Problem { at, message: "expected a number, but found '{name}' (macros aren't expanded)" }
+      fail Problem { at, message: "expected a number, but found '{name}' (no macro replaced it)" }
     }
     else => fail input.expected("a number")
   }

@@ -14,6 +14,9 @@ pub fn Input.new(file: FileId, text: Str, pieces: [Piece] = []) -> Input {
   Input { file, pieces, scanner: scan.new(text) }
 }
 
+// Returns how much of the text has been read.
+pub fn Input.offset(self) -> Size { @scanner.offset() }
+
 fn Input.location(self, offset: Size) -> Location {
   Location { file: @file, offset: traced.origin_of(@pieces, offset) }
 }

@@ -54,10 +54,20 @@ fn Merger.apply_in(edit self, scope: Scope, expanded: Expanded) {
 
   var input = Input.new(expanded.file, expanded.text.text, expanded.text.pieces)
   match scope {
-    :top_level => for statement in syntax.parse_statements(edit input) {
-      @apply_statement(statement)
+    :top_level => {
+      statements = syntax.parse_statements(edit input) catch Problem(problem) {
+        fail @included.cause_of_error(expanded, input.offset()) else problem
+      }
+
+      for statement in statements { @apply_statement(statement) }
     }
-    :inside(node) => @apply_items(node, syntax.parse_fragment(edit input))
+    :inside(node) => {
+      items = syntax.parse_fragment(edit input) catch Problem(problem) {
+        fail @included.cause_of_error(expanded, input.offset()) else problem
+      }
+
+      @apply_items(node, items)
+    }
   }
 }
 

@@ -4,7 +4,7 @@ import ./context { Context }
 import ./expansion { Expander }
 import ./files { File, Identity }
 import ./input { Input }
-import ./lexer { Token }
+import ./lexer { Lexer, Token }
 import ./reader { Reader }
 import ./source { FileId, Location, Problem }
 import ./syntax { Include }
@@ -13,7 +13,12 @@ import ./traced { Traced }
 const max_open_files = 500
 
 // One file's text, ready to be parsed. Its includes are still in it.
-pub data Expanded { file: FileId, included_at: Location?, text: Traced = Traced.new() }
+pub data Expanded {
+  file: FileId,
+  included_at: Location?,
+  text: Traced = Traced.new(),
+  doubtful_from: Size? = none,  // where macros may begin to be missing, because an include failed
+}
 
 // The files that a layer includes, in the order that they're applied. If one couldn't be read, the
 // failure waits behind the others, so that an earlier mistake is found first.
@@ -50,6 +55,24 @@ pub fn Included.next(edit self, include: Include) -> Expanded {
   fail @failure else Problem { at: include.at, message: "an include can't be made of pieces" }
 }
 
+// Returns the failure, if a syntax error at this offset may only be a macro that it kept from being
+// defined. The usual cause is a missing -I.
+pub fn Included.cause_of_error(self, file: Expanded, offset: Size) -> Problem? {
+  if offset < (try file.doubtful_from) { return none }
+
+  var lexer = Lexer.new(file.text.text), follows_word = false
+  while lexer.next(quotes_span_lines: true) is some(token) {
+    if token.kind == :blank { continue }
+    if token.offset >= offset {
+      return if follows_word or token.kind == :word { @failure } else { none }
+    }
+
+    follows_word = token.kind == :word
+  }
+
+  if follows_word { @failure } else { none }
+}
+
 fn Preprocessor.expand_file(edit self, edit context: Context, file: File, included_at: Location?) {
   id = context.sources.add(file.name, file.text)
   slot = @files.size
@@ -72,6 +95,7 @@ fn Preprocessor.expand_file(edit self, edit context: Context, file: File, includ
       for each in tokens { write(edit output, each) }
       if @failure is none {
         @include(edit context, id, tokens) catch Problem(problem) { @failure = problem }
+        if @failure is not none { @files[slot].doubtful_from = output.text.size }
       }
     } else {
       write(edit output, token)

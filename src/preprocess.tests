@@ -126,3 +126,24 @@ test "any other #pragma is an error" with scenarios {
       == "p.dts:1:1: error: no #pragma is supported but #pragma once"
   })
 }
+
+test "a missing header is the error, and not the macros that it would have defined" with scenarios {
+  rest = each(
+    `/ { p = <BASE>; };`,
+    `/ { RELAY(1) };`,
+    `/ { BUS /* c */ };`,
+    `ALL`,
+    "#ifndef BASE\n#error no base\n#endif",
+    "#ifndef BASE\n/ \{ p = <1> };\n#endif",
+  )
+  with_tool(() => {
+    write_file("board.dtsi", "#include <mem.h>")
+    write_file("part.dtsi", "#include <mem.h>\np = <BASE>;")
+    expect error_in("#include <mem.h>\n{rest}") == `p.dts:1:1: error: can't find "mem.h"`
+    expect error_in("#include \"board.dtsi\"\n{rest}")
+      == `board.dtsi:1:1: error: can't find "mem.h"`
+    expect error_in(`/ { /include/ "part.dtsi" };`) == `part.dtsi:1:1: error: can't find "mem.h"`
+    expect error_in("/ \{ p = q; };\n#include <mem.h>")
+      == "p.dts:1:9: error: expected a value, but found 'q'"
+  })
+}
