@@ -145,7 +145,9 @@ fn Preprocessor.include(edit self, edit context: Context, includer: FileId, toke
   var written = Traced.new()
   for token in tokens { write(edit written, token) }
   var input = Input.new(includer, written.text, written.pieces)
-  include = syntax.parse_include(edit input) else panic("the first token is an include")
+
+  // It's only the start of a name if a macro put more of one after it.
+  include = syntax.parse_include(edit input) else return
 
   file = files.read_include(include, context.sources.name(includer), @folders)
   is_too_deep = @open_files.size == max_open_files

@@ -147,3 +147,10 @@ test "a missing header is the error, and not the macros that it would have defin
       == "p.dts:1:9: error: expected a value, but found 'q'"
   })
 }
+
+test "an #include may be followed by anything" with scenarios {
+  with_tool(() => {
+    expect error_in("# include -") == `p.dts:1:11: error: expected '"', but found '-'`
+    expect tree_of("#define I #include\n/ \{ I-a; };") == `/ { #include-a; };`
+  })
+}

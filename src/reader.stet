@@ -110,7 +110,7 @@ fn Reader.obey(edit self, edit context: Context, found: Directive) {
       context.mark_once(@identity)
     }
     :include => {
-      @queued = Deque.of([Token { kind: :include, text: word.text, offset: at.offset }] + tokens)
+      @queued = Deque.of([Token { kind: :include, text: "#include ", offset: at.offset }] + tokens)
     }
   }
 }
