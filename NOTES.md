@@ -54,7 +54,7 @@ Directives:
 - They mean what they do to `cpp -undef -x assembler-with-cpp`. Each comes first on its line, even
   within a value or a macro's arguments, but not within a string or comment. Blanks may follow the
   `#`, and a backslash at the line's end continues it. An `#include` may also stand wherever
-  `/include/` may.
+  `/include/` may, and a backslash in a `//` comment after it doesn't continue it (rule 12).
 - A directive's word can't name a property or node. Text that's left over after a directive is
   ignored with a warning, but after an include it's source.
 - `#pragma once` also stops a file that's given again as a layer. Any other `#pragma` is an error.

@@ -31,8 +31,13 @@ pub fn may_begin(scanner: Scanner) -> Bool {
 
   var ahead = copy scanner
   name = ahead.eat_while(name_chars)
-  if name == "#include" { return continued_part(ahead.eat_until('\n')) is not none }
+  if name == "#include" { return continues_include(name + ahead.eat_until('\n')) }
   name == "#" or ahead.eat("\\") or word_for(name) is not none
+}
+
+// A backslash in a comment after an #include means nothing, as it did before there were macros.
+fn continues_include(line: Str) -> Bool {
+  continued_part(line) is not none and lexer.tokens_in(line.trim_end()).last()?.kind != :blank
 }
 
 // Reads up to the directive's last line break. If none begins here, it reads nothing.

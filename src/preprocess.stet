@@ -17,7 +17,7 @@ pub data Expanded {
   file: FileId,
   included_at: Location?,
   text: Traced = Traced.new(),
-  doubtful_from: Size? = none,  // where macros may begin to be missing, because an include failed
+  doubtful_from: Size? = none,  // where macros may begin to be missing, after an unread include
 }
 
 // The files that a layer includes, in the order that they're applied. If one couldn't be read, the
@@ -32,6 +32,7 @@ type Preprocessor {
   open_files: List<OpenFile> = [],  // the file that's being read, and those that included it
   files: List<Expanded> = [],
   failure: Problem? = none,
+  has_unread_file: Bool = false,  // whether that's the failure
 }
 
 pub fn expand(edit context: Context, folders: [Text], layer: File) -> (Expanded, Included) {
@@ -95,7 +96,7 @@ fn Preprocessor.expand_file(edit self, edit context: Context, file: File, includ
       for each in tokens { write(edit output, each) }
       if @failure is none {
         @include(edit context, id, tokens) catch Problem(problem) { @failure = problem }
-        if @failure is not none { @files[slot].doubtful_from = output.text.size }
+        if @has_unread_file { @files[slot].doubtful_from = output.text.size }
       }
     } else {
       write(edit output, token)
@@ -149,7 +150,15 @@ fn Preprocessor.include(edit self, edit context: Context, includer: FileId, toke
   // It's only the start of a name if a macro put more of one after it.
   include = syntax.parse_include(edit input) else return
 
-  file = files.read_include(include, context.sources.name(includer), @folders)
+  file = files.read_include(
+    include,
+    context.sources.name(includer),
+    @folders,
+  ) catch Problem(problem) {
+    @has_unread_file = true
+    fail problem
+  }
+
   is_too_deep = @open_files.size == max_open_files
 
   // A file may end a cycle by itself, but not if nothing has changed since it was last opened.

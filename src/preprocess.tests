@@ -154,3 +154,17 @@ test "an #include may be followed by anything" with scenarios {
     expect tree_of("#define I #include\n/ \{ I-a; };") == `/ { #include-a; };`
   })
 }
+
+test "without macros, a comment after an #include ends with its line" with scenarios {
+  with_tool(() => {
+    write_file("a", `/ { a; };`)
+    expect tree_of("#include \"a\" // C:\\\n/ \{ p; };") == `/ { a; p; };`
+  })
+}
+
+test "without macros, a syntax error still comes before a cycle" with scenarios {
+  with_tool(() => {
+    expect error_in(`/include/ "p.dts" / { p = q; };`)
+      == "p.dts:1:27: error: expected a value, but found 'q'"
+  })
+}
