@@ -93,10 +93,7 @@ fn Parser.binary(edit self, min_precedence: Int) -> Number {
 fn Parser.combine(self, operator: Operator, left: Number, right: Number, at: Location) -> Number {
   if apply(operator, left, right) is some(number) { return number }
 
-  // An unused part still says whether the whole is signed.
-  if not @is_used {
-    return if is_signed(operator, left, right) { :signed(0) } else { :unsigned(0) }
-  }
+  if not @is_used { return left }  // Only whether it's signed matters, and cpp goes by the left.
 
   is_by_zero = operator is :divide | :remainder and not right.is_true()
   message = if is_by_zero { "division by zero" } else { "this doesn't fit in 64 signed bits" }

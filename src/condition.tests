@@ -53,6 +53,7 @@ test "numbers are signed unless one is unsigned" {
       "(0u < 1) - 2 < 0",
       "!0u - 2 < 0",
       "(1 ? -1 : 1u / 0) > 0",
+      "(1 ? -1 : 1 / 0u) < 0",
     )
   )
 }
