@@ -49,6 +49,7 @@ const keywords: List<Text> = [
 
 const long_symbols: List<Text> = ["<<", ">>", "<=", ">=", "==", "!=", "&&", "||", "##", "..."]
 const comment_chars = ascii_set("/*")
+const ordinary_stops = ascii_set("\"'/#&\n")
 const quote_stops = ascii_set("\"'\\\n")
 
 pub fn Lexer.new(text: Str) -> Lexer { Lexer { scanner: scan.new(text) } }
@@ -62,6 +63,11 @@ pub fn Lexer.next(edit self, quotes_span_lines: Bool) -> Token? {
 
 // Forgets what the latest tokens began, since those may have been skipped.
 pub fn Lexer.start_afresh(edit self) { @mode = :plain }
+
+// Passes any tokens up to the line's end that can't begin a quote, a comment, a path or an include.
+pub fn Lexer.skip_ordinary(edit self) {
+  if @mode == :plain and not @is_at_line_start { _ = @scanner.eat_until_one_of(ordinary_stops) }
+}
 
 // Passes one token without copying it.
 pub fn Lexer.skip(edit self, quotes_span_lines: Bool) -> Kind? {
@@ -173,7 +179,9 @@ pub fn would_join(before: Str, after: Str) -> Bool {
   first = after.bytes.first() else return false
   (word_chars.has(last) and word_chars.has(first))
     or (last == '/' and comment_chars.has(first))
-    or long_symbols.any(symbol => symbol.bytes == [last, first] and not name_chars.has(last))
+    or long_symbols.any(
+      symbol => symbol[0] == last and symbol[1] == first and not name_chars.has(last)
+    )
 }
 
 // Returns the tokens of one line, such as a directive's. None of them counts as copied.

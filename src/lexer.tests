@@ -65,3 +65,38 @@ test "any text is cut into tokens with nothing left out" (text: Text, quotes_spa
   expect tokens.map(token => token.text).join("") == text
   expect tokens.all(token => text[token.offset..].starts_with(token.text))
 }
+
+const pieces: List<Text> = [
+  "a",
+  " ",
+  "\n",
+  "#",
+  "#include",
+  "/include/",
+  "/bits/",
+  "&",
+  "\{",
+  "}",
+  "<",
+  ">",
+  "/",
+  "*",
+  `"`,
+  "'",
+]
+
+// Returns each token that the preprocessor must see, and whether it's first on its line.
+fn notable_in(text: Str, is_quick: Bool) -> List<(Token, Bool)> {
+  var lexer = Lexer.new(text), found = List<(Token, Bool)>()
+  loop {
+    if is_quick { lexer.skip_ordinary() }
+    is_first = lexer.is_at_line_start
+    token = lexer.next(quotes_span_lines: true) else return found
+    if token.text[0] is '#' | '/' | '"' | '\'' { found.push((token, is_first)) }
+  }
+}
+
+test "passing ordinary tokens quickly changes nothing about the others" (choices: List<u8>) {
+  text = choices.map(choice => pieces[Int(choice) % pieces.size]).join("")
+  expect notable_in(text, true) == notable_in(text, false)
+}

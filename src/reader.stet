@@ -65,12 +65,12 @@ pub fn Reader.peek(self) -> Token? {
 pub fn Reader.plain_text(edit self, context: Context) -> (Str, Size) {
   start = @lexer.scanner.offset()
   while @queued.is_empty() {
+    if context.macros.is_empty() { @lexer.skip_ordinary() }
     if @lexer.is_at_line_start and directive.may_begin(@lexer.scanner) { break }
 
     var ahead = copy @lexer
     is_plain = match ahead.skip(quotes_span_lines: true) {
-      some(:word) => context.macros.is_empty()
-        or not context.macros.has(ahead.scanner.text_since(@lexer.scanner.offset()))
+      some(:word) => not context.macros.has(ahead.scanner.text_since(@lexer.scanner.offset()))
       some(:blank | :spent_word | :number | :quoted | :symbol) => true
       some(:include | :unclosed_quote | :unclosed_comment) | none => false
     }
