@@ -167,8 +167,32 @@ fn is_signed(operator: Operator, left: Number, right: Number) -> Bool {
   left is :signed(_) and (right is :signed(_) or operator is :shift_left | :shift_right)
 }
 
+spec fn exactly(operator: Operator, a: Int, b: Int) -> Int {
+  match operator {
+    :plus => a + b
+    :minus => a - b
+    :times => a * b
+    else => if b == 0 { 0 } else { a / b }
+  }
+}
+
 // Returns none for a signed overflow or a division by 0. Unsigned numbers wrap, as they do in C.
 fn apply(operator: Operator, left: Number, right: Number) -> Number? {
+  // Signed arithmetic never wraps, and is only refused if it has no answer that fits.
+  claim if left is :signed(a)
+      and right is :signed(b)
+      and operator is :plus | :minus | :times | :divide {
+    if (operator == :divide and b == 0) or not -two_to_63 <= exactly(operator, a, b) < two_to_63 {
+      result is none
+    } else {
+      result is some(:signed(answer)) and answer == exactly(operator, a, b)
+    }
+  }
+
+  claim if left is :signed(a) and right is :signed(b) and operator == :less {
+    result == Number.signed(if a < b { 1 } else { 0 })
+  }
+
   has_sign = is_signed(operator, left, right)
   (a, b) = if has_sign {
     (left.value(), right.value())

@@ -9,10 +9,16 @@ type State = waiting | taking | done
 type Open { at: Location, state: State, else_at: Location? = none }
 
 pub type Conditionals { open: List<Open> = [] }
+  claim every inner in 0..@open.size {
+    every outer in 0..inner { @open[outer].state == :taking or @open[inner].state == :done }
+  }
 
 pub fn Conditionals.new() -> Conditionals { Conditionals {} }
 
 pub fn Conditionals.is_skipping(self) -> Bool {
+  // A line is read just if every conditional around it is in the branch that it took.
+  claim result == any each in @open { each.state != :taking }
+
   @open.last() is some(innermost) and innermost.state != :taking
 }
 
@@ -25,6 +31,9 @@ pub fn Conditionals.begin(edit self, at: Location) {
 
 // Ends a branch at an #elif or an #else.
 pub fn Conditionals.next_branch(edit self, found: Directive) {
+  // No branch is read before it's taken, and none can be taken once another has been.
+  claim if succeeds { @is_skipping() and @is_waiting() == (old self).is_waiting() }
+
   edit innermost = @open.last() else fail stray(found)
   if innermost.else_at is some(at) {
     fail Problem {
@@ -39,7 +48,7 @@ pub fn Conditionals.next_branch(edit self, found: Directive) {
 }
 
 pub fn Conditionals.take_branch(edit self) {
-  require @is_waiting()
+  proved require @is_waiting()
 
   @open[@open.size - 1].state = :taking
 }

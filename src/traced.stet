@@ -5,6 +5,14 @@
 pub data Piece { start: Size, origin: Size, is_copied: Bool }
 
 pub type Traced { pub readonly text: Text = "", pub readonly pieces: List<Piece> = [] }
+  claim are_in_order(@pieces)
+  claim every piece in @pieces { piece.start <= @text.size }
+
+spec fn are_in_order(pieces: [Piece]) -> Bool {
+  every later in 0..pieces.size {
+    every earlier in 0..later { pieces[earlier].start <= pieces[later].start }
+  }
+}
 
 pub fn Traced.new() -> Traced { Traced {} }
 
@@ -23,6 +31,18 @@ pub fn Traced.continues(self, origin: Size, is_copied: Bool) -> Bool {
 }
 
 pub fn Traced.add(edit self, more: Str, origin: Size, is_copied: Bool) {
+  require origin + more.size <= 1 << 56  // as any offset in a file is
+  claim @text == old @text + more
+
+  // What's added has its true place, whatever came before it, and nothing earlier moves.
+  claim every at in 0..more.size {
+    origin_of(@pieces, old @text.size + at) == if is_copied { origin + at } else { origin }
+  }
+
+  claim every offset in 0..old @text.size {
+    origin_of(@pieces, offset) == origin_of(old @pieces, offset)
+  }
+
   if not @continues(origin, is_copied) {
     @pieces.push(Piece { start: @text.size, origin, is_copied })
   }
