@@ -9,7 +9,8 @@ import ./source { FileId, Location, Problem }
 pub type Kind =
   | blank  // a run of white space, or a comment
   | word
-  | spent_word  // a macro's name that was found inside that macro, and so will never expand
+  // one that will never expand: it's in an include's name, or was found in its own macro
+  | spent_word
   | number
   | quoted   // a string or a character
   | include  // /include/ or #include
@@ -94,7 +95,7 @@ pub fn Lexer.skip(edit self, quotes_span_lines: Bool) -> Kind? {
   }
 
   @is_at_line_start = false
-  kind
+  if kind == :word and @mode == :in_path('>') { :spent_word } else { kind }
 }
 
 fn Lexer.skip_comment(edit self) -> Kind? {

@@ -36,6 +36,14 @@ test "a macro lasts into and out of both kinds of include, and through later lay
   })
 }
 
+test "an include's name isn't expanded in an argument either" with scenarios {
+  with_tool(() => {
+    write_file("a.h", "a;")
+    expect tree_of("#define h x\n#define ROOT(all) / \{ all };\nROOT(/include/ <a.h>)", "-I .")
+      == `/ { a; };`
+  })
+}
+
 test "a macro may give an include, but not an include's name" with scenarios {
   with_tool(() => {
     write_file("a.h", "#define A a;")
