@@ -94,3 +94,40 @@ expect_text err 'twice.dts:100001:1: note: it was first defined here'
 
 echo '/delete-node/ n99999;' >> deletions.dtsi
 expect_exit 0 "$PROGRAM" twice.dts
+
+# 100,000 devices, each made by a macro and chosen by a conditional. Only the last two overlap.
+awk 'BEGIN {
+  print "#define DEVICE(n, size) \\"
+  print "  d##n: d@n { reg = <(n * STEP) size>; };"
+  print "/ { #address-cells = <1>; #size-cells = <1>;"
+  for (at = 0; at < 100000; at++) {
+    print "#if " at " == WIDE\nDEVICE(" at ", 17)\n#else\nDEVICE(" at ", STEP)\n#endif"
+  }
+  print "};"
+}' > macros.dts
+expect_exit 1 "$PROGRAM" -D STEP=16 -D WIDE=99998 macros.dts --only overlaps
+expect_text out 'Overlaps: 1'
+expect_text out '/d@99998  macros.dts:499995'
+expect_text out '/d@99999  macros.dts:500002'
+
+# A use may give a million tokens. One that keeps doubling a single token, or keeps a copy of a long
+# argument at each level, is stopped too.
+awk 'function repeat(text, count,    all) { while (count-- > 0) all = all text; return all }
+BEGIN {
+  print "#define A" repeat(" 1", 999) "\n#define B" repeat(" A", 1000) > "limits.h"
+  print "#define CAT(x) x ## x\n#define TWICE(x) CAT(x)\n#define BOTH(x) #x x" > "limits.h"
+  print "/ { p = <B>; };" > "million.dts"
+  print repeat("TWICE(", 60) "a" repeat(")", 60) > "doubling.dts"
+  print repeat("BOTH(", 10000) repeat(")", 10000) > "copying.dts"
+}'
+expect_exit 0 "$PROGRAM" limits.h million.dts
+for file in doubling.dts copying.dts; do
+  expect_exit 2 "$PROGRAM" limits.h "$file"
+  expect_text err "$file:1:1: error: this macro's use produces over a million tokens"
+done
+
+# A link doesn't get around #pragma once.
+printf '#pragma once\n#include "once-link.h"\n/ { once; };\n' > once.h
+ln -s once.h once-link.h
+expect_exit 0 "$PROGRAM" once.h
+expect_text out 'once;'
