@@ -7,14 +7,14 @@ final tree, a map of every device's translated addresses, and any overlaps betwe
 
 Build it with `stet build`, which writes tmp/main.
 
-    tmp/main [-I DIR]... [--only tree|map|overlaps] [--allow-nested] FILE...
+    tmp/main [-I DIR]... [-D NAME[=VALUE]]... [--only tree|map|overlaps] [--allow-nested] FILE...
 
 One run is one product. Any files after the first are more layers on top of it. `-I` adds a folder
-to search for includes, and `--allow-nested` lets a device lie inside the `reg` of a node above it.
-The exit code is 0 for no overlaps, 1 for overlaps, and 2 for an error.
+to search for includes, `-D` defines a macro, and `--allow-nested` lets a device lie inside the
+`reg` of a node above it. The exit code is 0 for no overlaps, 1 for overlaps, and 2 for an error.
 
-examples/ has a board and three products. `tmp/main examples/thermostat.dts` prints a clean one.
-The other two have mistakes:
+examples/ has a board and four products. `tmp/main examples/thermostat.dts` prints a clean one.
+Two others have mistakes:
 
     $ tmp/main --only overlaps examples/lamp.dts
     Overlaps: 1
@@ -29,15 +29,49 @@ The other two have mistakes:
 
 A row gives the first and last address, the device, and the line that last set its `reg`.
 
+The fourth has a variant, which `-D` chooses. What a macro gives has the line of its use:
+
+    &{/soc} {
+    	RELAY(0, 1100)
+    #if GANGS == 2
+    	RELAY(1, 2000)
+    #endif
+    };
+
+    $ tmp/main --only overlaps examples/switch.dts
+    Overlaps: none
+
+    $ tmp/main --only overlaps -D GANGS=2 examples/switch.dts
+    Overlaps: 1
+
+    Overlap at 0x40002000-0x400020ff of the processor
+      0x40002000-0x400020ff  /soc/i2c@2000    examples/board.dtsi:26
+      0x40002000-0x400020ff  /soc/relay@2000  examples/switch.dts:8
+
 ## What it reads
 
 - Nodes, labels, and reopening by `&label`, `&{/path}` or nesting.
 - `/delete-node/`, `/delete-property/`, `/memreserve/`, `/include/` and `#include`.
 - Strings, bytes, references, and cells with `/bits/` and C's integer expressions.
+- `#define`, `#undef`, `#if`, `#ifdef`, `#ifndef`, `#elif`, `#else`, `#endif`, `#error` and
+  `#pragma once`, as `cpp -undef -x assembler-with-cpp` reads them. A macro may have parameters,
+  `...`, `#` and `##`.
 
-It refuses overlays (`/plugin/`), `/incbin/`, `/omit-if-no-ref/`, labels on anything but nodes, and
-macros. For macros, first run the source through `cpp -P -undef -x assembler-with-cpp`.
+It refuses overlays (`/plugin/`), `/incbin/`, `/omit-if-no-ref/`, and labels on anything but nodes.
 NOTES.md has the finer rules.
+
+### What's left out of cpp
+
+- Predefined macros, even `__FILE__`, `__LINE__` and `__ASSEMBLER__`, and `-U`.
+- Other directives, such as `#warning`, `#line`, `#include_next`, `#elifdef` and a lone `#`. Those
+  are names, so they're usually errors, but in skipped lines they do nothing. Other pragmas are
+  errors.
+- `__VA_OPT__`, `_Pragma`, `__has_include`, and a macro as an include's name.
+- An include in the middle of a statement, and a backslash that continues anything but a directive.
+- In `#if`, binary numbers, and characters that are wide or have several bytes.
+
+Unlike with cpp, a signed overflow in `#if` is an error, `#error-cells` is a name, the `N` of
+`0xe+N` is expanded, and a number from a macro may begin a name, as in `N-pins`.
 
 ## Limits
 
@@ -51,9 +85,10 @@ A run can exit with 0 despite any of these:
 
 ## What's proved and what's tested
 
-The proofs begin at the merged tree, and end at the findings that the report is written from and at
-the exit code. They hold for any tree and for addresses of any width, in runs that don't crash or
-run out of memory. src/address_rules.stet has the rules for addresses that they're checked against.
+Most of the proofs begin at the merged tree, and end at the findings that the report is written from
+and at the exit code. They hold for any tree and for addresses of any width, in runs that don't
+crash or run out of memory. src/address_rules.stet has the rules for addresses that they're checked
+against.
 
 Proved:
 - **Addresses.** Each `reg` is read with its parent's cell counts, and carried exactly through the
@@ -79,8 +114,15 @@ Proved:
 - **The exit code.** Once the arguments are accepted, 0 means that the source opened a node, and
   that its addresses were checked with no error and no overlap. 1 means that there was an overlap
   and no error. Anything else gives 2.
+- **Three parts of reading macros.** Text that's added to a file's expansion is traced to the place
+  that it was added with, and nothing before it moves. A line counts as skipped just if some
+  conditional around it isn't in the branch that it took. In `#if`, `+`, `-`, `*`, `/` and `<` on
+  signed numbers give the exact answer, or none just if it doesn't fit or divides by 0. The code
+  that uses those parts is only tested.
 
 Only tested, against plain models on generated sources:
+- That macros and conditionals give the tree, map and overlaps of the source written out in full,
+  and that rows and errors have their true places after macros, skipped lines and continued lines.
 - That each statement makes the right change to the tree, in the right order, with the right line.
 - That a name that's written twice is refused just if no deletion of it comes between, across
   includes.
@@ -92,6 +134,8 @@ Only tested, against plain models on generated sources:
 
 Only tested, by examples:
 - Parsing, the precedence of operators, refusing an overflow, includes and the limits on nesting.
+- The finer points of macros and `#if`, guards, `#pragma once`, `-D` and the limits on a macro's
+  use. Outside the gate, slow/compare_with_cpp.py compares random macros and conditions with cpp.
 - Which strings count as paths, which are a console's and what alias they begin with, and following
   a console's path through its alias.
 - Warnings, the wording and columns of errors, and printing them.

@@ -6,6 +6,8 @@ const board: [u8] = embed "../examples/board.dtsi"
 const thermostat: [u8] = embed "../examples/thermostat.dts"
 const lamp: [u8] = embed "../examples/lamp.dts"
 const doorbell: [u8] = embed "../examples/doorbell.dts"
+const switch: [u8] = embed "../examples/switch.dts"
+const relays: [u8] = embed "../examples/relays.h"
 
 fn with_examples(scene: fn()) {
   scenarios.run(main.main, autostart: false, () => {
@@ -13,6 +15,8 @@ fn with_examples(scene: fn()) {
     write_file("thermostat.dts", thermostat)
     write_file("lamp.dts", lamp)
     write_file("doorbell.dts", doorbell)
+    write_file("switch.dts", switch)
+    write_file("relays.h", relays)
     scene()
   })
 }
@@ -56,6 +60,39 @@ test "the doorbell refers to a node that it deleted" with scenarios {
     """
   with_examples(() => {
     expect run_command("doorbell.dts") == CommandResult { exit_code: 2, stderr }
+  })
+}
+
+test "only the switch's variant with two relays has an overlap" with scenarios {
+  stdout = """
+    Overlaps: 1
+
+    Overlap at 0x40002000-0x400020ff of the processor
+      0x40002000-0x400020ff  /soc/i2c@2000    board.dtsi:26
+      0x40002000-0x400020ff  /soc/relay@2000  switch.dts:8
+
+    """
+  with_examples(() => {
+    expect run_command("--only overlaps switch.dts") == CommandResult { stdout: "Overlaps: none\n" }
+    expect run_command("--only overlaps -D GANGS=2 switch.dts")
+      == CommandResult { exit_code: 1, stdout }
+  })
+}
+
+test "damaged macros and conditionals are explained" (position: u16, new_byte: u8?) with scenarios {
+  var damaged = concat([relays, switch])
+  at = Int(position) % damaged.size
+  if new_byte is some(byte) { damaged[at] = byte } else { damaged.truncate(at) }
+
+  with_examples(() => {
+    write_file("switch.dts", damaged)
+    outcome = run_command("-D GANGS=2 switch.dts")
+    if outcome.exit_code == 2 {
+      expect outcome.stdout == ""
+      expect outcome.stderr.contains(if damaged.utf8() is none { "UTF-8" } else { ": error: " })
+    } else {
+      expect outcome.exit_code <= 1
+    }
   })
 }
 
