@@ -1,14 +1,11 @@
 # Notes
 
 ## Open questions
-- **Which error comes first, if an include can't be read and its includer has a syntax error after
-  it?** It used to be the syntax error, but that may now only be a macro that the include would have
-  defined. Taken as the include's error if the run has a directive or `-D`, or if the syntax error
-  is at or just after a word. Otherwise it's the syntax error, as before.
-- **Is `#error-cells` a name or a directive?** `cpp` says a directive. Taken as a name, as it was
-  before, and so is any other that only begins with a directive's word. So `#if-1` needs a blank.
-- **Can a string in skipped lines go on to the next line?** Taken as no, as with `cpp`, so that a
-  stray quote can't hide an `#endif`.
+- **What if a node that stays refers to one that `--omit-disabled` leaves out?** The ticket doesn't
+  say. A tree without that node would break rules 4, 6 or 7, and one with it would break rule 13.
+  Taken as an error with both places, as if the node had been deleted by hand. So a board whose
+  `/aliases` names a disabled UART needs that alias deleted too. `--only map` and `--only overlaps`
+  print no tree, so they aren't refused.
 
 ## Rules that must always hold
 1. A device's address is read with its parent's cell counts and translated through every bus above
@@ -18,7 +15,8 @@
 4. A reference to a deleted node never gets through, and the error shows me both the reference and
    the deletion.
 5. The last layer to set or delete something wins, and it changes nothing that it doesn't name.
-6. The printed tree is the merged tree: reading it back gives the same tree.
+6. The printed tree is the merged tree, less what `--omit-disabled` leaves out: reading it back
+   gives the same tree.
 7. A console never outlives its deleted alias, and the error shows me the reference and the
    deletion.
 8. Exit code 0 means that a tree was really read and checked.
@@ -28,6 +26,10 @@
 11. Macros and conditionals give just the tree, addresses and overlaps that I'd get by writing the
     source out in full.
 12. A source that uses none gets the same answer as it did before they were read, about as fast.
+13. With `--omit-disabled`, nothing below the root of the printed tree is disabled.
+14. That option never drops an enabled device from a tree or map that's printed, moves its address,
+    or hides an overlap.
+15. Without that option, every answer is as it was before there was one.
 
 ## Other rules
 Source:
@@ -55,16 +57,22 @@ Directives:
   within a value or a macro's arguments, but not within a string or comment. Blanks may follow the
   `#`, and a backslash at the line's end continues it. An `#include` may also stand wherever
   `/include/` may, and a backslash in a `//` comment after it doesn't continue it (rule 12).
-- A directive's word can't name a property or node. Text that's left over after a directive is
-  ignored with a warning, but after an include it's source.
+- A directive's word can't name a property or node, but a name may begin with one, as `#error-cells`
+  does. So `#if-1` needs a blank.
+- Text that's left over after a directive is ignored with a warning, but after an include it's
+  source.
 - `#pragma once` also stops a file that's given again as a layer. Any other `#pragma` is an error.
 - `#if` has `defined`, and an unknown name is 0. It uses signed 64 bits unless a number is unsigned,
   by its `u` or its size. A character is a signed byte. Signed overflow or division by 0 is an
   error, but only in a part that's used.
-- Skipped lines needn't be valid source. They define, include, delete and open nothing.
+- Skipped lines needn't be valid source. They define, include, delete and open nothing. A string in
+  them ends with its line, so that a stray quote can't hide an `#endif`.
 - A conditional must end in the file where it began, or it's an error at its start. A stray `#elif`,
   `#else` or `#endif` is an error too. `#error` is an error that shows its text.
 - A mistake in a directive or a macro's use is found before any other in that layer.
+- If an include can't be read and its includer has a syntax error after it, the include is the error
+  if the run has a directive or `-D`, or if the syntax error is at or just after a word, which may
+  be a macro that the include would have defined. Otherwise the syntax error is.
 
 Macros:
 - A macro expands anywhere but in strings, characters, comments and an include's name, and never
@@ -127,5 +135,17 @@ Addresses:
 Output:
 - Reopening labels can build a tree that's deeper than braces may nest. The rest of it is printed
   in blocks that begin with `&{/path}`.
-- After an error in the source, nothing goes to standard output. Neither warnings nor `--only`
-  change the exit code.
+- After an error in the source, nothing goes to standard output. Warnings don't change the exit
+  code. Nor does `--only`, except that `--omit-disabled` can only refuse a tree that it would print.
+
+With `--omit-disabled`:
+- The tree leaves out each node that's disabled after the last layer, and all that's below it. The
+  root and its properties always stay, as do `/memreserve/` entries and an enabled node whose
+  children all go. What stays keeps its order, and is laid out as if the rest had never been
+  written.
+- The map leaves out the rows that would be marked `disabled`, and is laid out for those that
+  remain. A bus with none has no heading, and a map with none is `Address map: empty`.
+- The overlaps, warnings and errors are those of the whole source, even in nodes that are left out.
+- If there's no such error and the tree is to be printed, its references are checked again, paths in
+  strings and consoles included. A node that's left out counts as deleted at the highest `status`
+  that disables it. If that refuses the run, any overlaps follow the errors on standard error.
