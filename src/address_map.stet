@@ -177,9 +177,8 @@ fn Mapper.visit_root(edit self, root: NodeId) {
 fn Mapper.has_okay_status(edit self, id: NodeId) -> Bool {
   claim result == address_rules.is_okay(@tree.node(id))
 
-  status = @tree.node(id).properties.get("status") else return true
+  status = addressing.disabling_status(@tree.node(id)) else return true
   if status.parts is [:string(word)] {
-    if word == "okay".bytes or word == "ok".bytes { return true }
     if word == "disabled".bytes or word == "reserved".bytes { return false }
     if word == "fail".bytes or word.starts_with("fail-") { return false }
   }

@@ -1,4 +1,5 @@
-// Reads the properties that say where a device is: the cell counts, `reg` and `ranges`.
+// Reads the properties that say where a device is, and whether it's on: the cell counts, `reg`,
+// `ranges` and `status`.
 import big { Nat }
 import ./address_rules {
   Mapping, Run, address_cells, cells_in, divides_into, number_at, size_cells,
@@ -34,6 +35,13 @@ pub spec fn are_mappings(windows: [Window], mappings: [Mapping]) -> Bool {
     and every mapping in mappings {
       mapping.child.size == 0 or any window in windows { is_mapping(window, mapping) }
     }
+}
+
+// Returns the node's own `status`, if that turns it off.
+pub fn disabling_status(node: Node) -> read Property? {
+  status = try node.properties.get("status")
+  is_okay = status.parts is [:string(word)] and (word == "okay".bytes or word == "ok".bytes)
+  if is_okay { none } else { status }
 }
 
 pub fn cell_counts(node: Node) -> CellCounts {
