@@ -4,6 +4,7 @@ import io
 import ./files
 import ./findings { Findings }
 import ./merge { Merger }
+import ./omit
 import ./print_tree
 import ./references
 import ./report
@@ -21,6 +22,7 @@ data Options {
   define: List<Text>,       // define a macro before the first file, as 1 if it has no value
   only: Section?,           // print just this part
   allow_nested: Bool,       // let a device lie inside the reg of a node above it
+  omit_disabled: Bool,      // leave disabled nodes, and all below them, out of the tree and the map
 }
 
 type Section = tree | map | overlaps
@@ -124,7 +126,11 @@ fn run(options: Options) -> u8 {
 
   shown = Section.all.filter(section => options.only is none or options.only == section)
   texts = shown.map(section => match section {
+    :tree if options.omit_disabled => print_tree.source_text(omit.disabled_nodes(board))
     :tree => print_tree.source_text(board)
+    :map if options.omit_disabled => {
+      report.address_map(board, sources, map.regions.filter(region => region.is_enabled))
+    }
     :map => report.address_map(board, sources, map.regions)
     :overlaps => report.overlaps(board, sources, map.regions, overlaps)
   })
