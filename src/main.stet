@@ -126,14 +126,23 @@ fn run(options: Options) -> u8 {
 
   shown = Section.all.filter(section => options.only is none or options.only == section)
   texts = shown.map(section => match section {
-    :tree if options.omit_disabled => print_tree.source_text(omit.disabled_nodes(board))
+    :tree if options.omit_disabled => print_tree.source_text(omit.checked_tree(board))
     :tree => print_tree.source_text(board)
     :map if options.omit_disabled => {
       report.address_map(board, sources, map.regions.filter(region => region.is_enabled))
     }
     :map => report.address_map(board, sources, map.regions)
     :overlaps => report.overlaps(board, sources, map.regions, overlaps)
-  })
+  }) catch omit.BrokenReferences { errors: broken } {
+    print_problems(sources, [], broken)
+
+    // Refusing the tree mustn't hide an overlap.
+    if not overlaps.is_empty() {
+      io.print_error(report.overlaps(board, sources, map.regions, overlaps).trim_end())
+    }
+
+    return exit_trouble
+  }
 
   io.with_stdout(add => add(texts.join("\n")))
   if overlaps.is_empty() { 0 } else { exit_overlap }

@@ -1,9 +1,26 @@
 // Leaves out what's disabled, for --omit-disabled.
 import ./addressing
+import ./references
+import ./source { Problem }
 import ./tree { Tree }
 
+pub data BrokenReferences { errors: List<Problem> }
+
+// Returns the tree without its disabled nodes. Fails if what stays refers to one of them, since
+// that tree wouldn't read back, or would have a path or a console that leads nowhere.
+pub fn checked_tree(board: Tree) -> Tree {
+  kept = without_disabled(board)
+  errors = references.check(kept).map(error => Problem {
+    ..error,
+    message: "--omit-disabled deletes the disabled nodes, so {error.message}",
+  })
+
+  if not errors.is_empty() { fail BrokenReferences { errors } }
+  kept
+}
+
 // Returns the tree with every disabled node but the root deleted, at the `status` that disables it.
-pub fn disabled_nodes(board: Tree) -> Tree {
+fn without_disabled(board: Tree) -> Tree {
   var kept = copy board
   for id in board.live_nodes() {
     parent = board.node(id).parent else continue

@@ -1,7 +1,7 @@
 import ./helpers { merged }
 
 fn paths_kept(text: Str) -> List<Text> {
-  kept = disabled_nodes(merged(text).tree)
+  kept = without_disabled(merged(text).tree)
   kept.live_nodes().map(id => kept.path(id))
 }
 

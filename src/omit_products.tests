@@ -208,3 +208,113 @@ test "the option is in --help, and takes no value" with scenarios {
     expect error_in(`/ {};`, "--omit-disabled=1").contains("doesn't take a value")
   })
 }
+
+fn refusal(at: Str, message: Str) -> Text {
+  "p.dts:{at}: error: --omit-disabled deletes the disabled nodes, so {message}\n"
+}
+
+// The bus is disabled on the second line, and what follows this is on the third.
+const uart_on_disabled_bus = "/ \{ bus: bus \{ uart: uart@0 \{ status = \"okay\"; }; }; };\n&bus \{ status = \"disabled\"; };\n"
+
+test "a reference to a node that's left out is refused, with both places" with scenarios {
+  (value, column, reference) = each(
+    ("<&uart>", 14, "&uart"),
+    ("&uart", 13, "&uart"),
+    ("<&\{/bus/uart@0}>", 14, "&\{/bus/uart@0}"),
+  )
+  with_tool(() => {
+    expect error_in(uart_on_disabled_bus + "/ \{ a \{ p = {value}; }; };", omit)
+      == refusal("3:{column}", "{reference} refers to a deleted node, in 'p' of /a")
+        + "p.dts:2:8: note: /bus/uart@0 was deleted here"
+  })
+}
+
+test "so is a path in a string, but only where it counts as a reference" with scenarios {
+  path = each("/bus/uart@0", "/bus/uart")
+  holder = each("aliases", "chosen")
+  with_tool(() => {
+    expect error_in(uart_on_disabled_bus + "/ \{ {holder} \{\np = \"{path}\"; }; };", omit)
+      == refusal("4:1", "&\{{path}} refers to a deleted node, in 'p' of /{holder}")
+        + "p.dts:2:8: note: /bus/uart@0 was deleted here"
+    expect tree_of(uart_on_disabled_bus + "/ \{ p = \"{path}\"; };", omit)
+      == "/ \{ p = \"{path}\"; };"
+  })
+}
+
+test "a short path may stay while it still matches a node" with scenarios {
+  with_tool(() => {
+    expect tree_of(`/ { u@0 { status = "disabled"; }; u@1 {}; aliases { p = "/u"; }; };`, omit)
+      == `/ { u@1 { }; aliases { p = "/u"; }; };`
+  })
+}
+
+test "a console doesn't outlive an /aliases that's left out" with scenarios {
+  text = """
+    / \{ u: u \{}; aliases \{ serial0 = &u; }; chosen \{
+    stdout-path = "serial0:115200"; }; };
+    &\{/aliases} \{ status = "disabled"; };
+    """
+  with_tool(() => {
+    expect error_in(text, omit)
+      == refusal("2:1", "'serial0' refers to a deleted alias, in 'stdout-path' of /chosen")
+        + "p.dts:3:15: note: the alias 'serial0' was deleted here"
+  })
+}
+
+test "a disabled root can refer to itself, but not to a child" with scenarios {
+  with_tool(() => {
+    expect tree_of(`top: / { status = "disabled"; p = &top; a {}; };`, omit)
+      == `top: / { status = "disabled"; p = &top; };`
+    expect error_in(`/ { status = "disabled"; p = &a; a: a {}; };`, omit)
+      == refusal("1:30", "&a refers to a deleted node, in 'p' of /")
+        + "p.dts:1:5: note: /a was deleted here"
+  })
+}
+
+test "nodes that are left out may refer to each other, and to those that stay" with scenarios {
+  with_tool(() => {
+    expect tree_of(uart_on_disabled_bus + `/ { a: a {}; }; &uart { p = <&bus &a>; };`, omit)
+      == `/ { a: a { }; };`
+  })
+}
+
+test "a refusal hides no warning or overlap, and only a tree is refused" with scenarios {
+  text = """
+    / \{ #address-cells = <1>; #size-cells = <1>;
+    a \{ reg = <0 2>; p = <&c>; };
+    b \{ reg = <1 2>; q = <&c>; };
+    c: c \{ status = "okey"; }; };
+    """
+  warning = "p.dts:4:8: warning: /c: its status isn't a known one, so it counts as disabled\n"
+  note = "p.dts:4:8: note: /c was deleted here\n"
+  rows = "  0x00000000-0x00000001  /a  p.dts:2\n  0x00000001-0x00000002  /b  p.dts:3\n"
+  overlaps = "Overlaps: 1\n\nOverlap at 0x00000001-0x00000001 of the processor\n{rows}"
+  with_tool(() => {
+    write_file("p.dts", text)
+    expect run_command("--omit-disabled p.dts") == CommandResult {
+      exit_code: 2,
+      stderr: warning
+        + refusal("2:23", "&c refers to a deleted node, in 'p' of /a")
+        + note
+        + refusal("3:23", "&c refers to a deleted node, in 'q' of /b")
+        + note
+        + overlaps,
+    }
+
+    expect run_command("--omit-disabled --only map p.dts") == CommandResult {
+      exit_code: 1,
+      stdout: "Address map of the processor\n{rows}",
+      stderr: warning,
+    }
+
+    expect run_command("--omit-disabled --only overlaps p.dts")
+      == CommandResult { exit_code: 1, stdout: overlaps, stderr: warning }
+  })
+}
+
+test "an error in an address comes before a refusal" with scenarios {
+  with_tool(() => {
+    expect error_in(uart_on_disabled_bus + `/ { p = &uart; #size-cells = <1 1>; };`, omit)
+      == "p.dts:3:16: error: /: '#size-cells' must be one cell"
+  })
+}
