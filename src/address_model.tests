@@ -66,9 +66,15 @@ fn address_text(bus: Device, offset: Int) -> Text {
   cells_text(bus.width.base + offset, bus.width.cells)
 }
 
-fn source_of(board: Board) -> Text {
+// With `only_enabled`, the line of each disabled device but the root is left blank.
+fn source_of(board: Board, only_enabled: Bool = false) -> Text {
   var text = ""
   for id, device in board {
+    if only_enabled and id > 0 and not is_enabled(board, id) {
+      text.add("\n")
+      continue
+    }
+
     var body = "#address-cells = <{device.width.cells}>; #size-cells = <{device.size_cells}>;"
     if device.status != :absent { body.add("status = \"{device.status.name}\";") }
     if device.role == :memory { body.add(`device_type = "memory";`) }
@@ -305,5 +311,22 @@ test "any board's printed report and exit code are the model's" (
     expect outcome.exit_code == if overlaps.is_empty() { 0 } else { 1 }
     expect paragraphs_of(outcome.stdout) == (overlaps + [[total]]).sorted()
     expect paragraphs_of(run_command("{arguments} --only map").stdout) == map_of(board)
+  })
+}
+
+test "--omit-disabled prints what the board would if its disabled devices weren't written" (
+  devices: Devices,
+  allows_nested: Bool,
+) with scenarios {
+  board: Board = [simple_bus(:plain, [])] + devices
+  arguments = if allows_nested { "a.dts --allow-nested" } else { "a.dts" }
+  scenarios.run(main.main, autostart: false, () => {
+    write_file("a.dts", source_of(board, only_enabled: true))
+    by_hand = run_command(arguments)
+    write_file("a.dts", source_of(board))
+    whole = run_command("{arguments} --only overlaps")
+    outcome = run_command("{arguments} --omit-disabled")
+    expect outcome.stdout == by_hand.stdout and outcome.stdout.ends_with(whole.stdout)
+    expect outcome.stderr == whole.stderr and outcome.exit_code == whole.exit_code
   })
 }

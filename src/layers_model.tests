@@ -1,6 +1,7 @@
 // Compares merging with a plain model, which keeps a flat map from paths to nodes.
 import ./helpers { merged }
 import ./merge { Merger }
+import ./omit
 import ./print_tree
 import ./references
 import ./source { Problem }
@@ -149,8 +150,14 @@ fn facts_of(merger: Merger) -> List<Text> {
 }
 
 fn dangling_in(merger: Merger) -> List<Text> {
-  references.check(merger.tree)
-    .filter(error => error.message.contains("deleted"))
+  places_in(
+    merger,
+    references.check(merger.tree).filter(error => error.message.contains("deleted")),
+  )
+}
+
+fn places_in(merger: Merger, errors: [Problem]) -> List<Text> {
+  errors
     .map(error => {
       places = [error.at] + error.notes.map(note => note.at)
       places.map(at => merger.context.sources.file_and_line(at)).join(" ")
@@ -175,4 +182,38 @@ test "any layers merge as the model says, and the printed tree reads back" (step
   expect dangling_in(merger) == model.dangling()
   expect references.check(merger.tree).is_empty() == model.is_sound()
   expect facts_of(merged(print_tree.source_text(merger.tree))) == model.facts()
+}
+
+test "leaving out disabled nodes is refused just if a reference is lost, or else reads back" (
+  steps: List<Step>,
+  disabled: List<Place>,
+) {
+  board: List<Step> = [:define(:aba, :x), :define(:b, :y), :set(:by_label(:y), :p, :by_label(:x))]
+  var model = Model {}, lines = List<Text>()
+  for step in board + steps {
+    // Only a source that passes today gets as far as leaving anything out.
+    var next = copy model
+    if next.apply(step, lines.size + 1) and next.is_sound() {
+      model = next
+      lines.push(step.text())
+    }
+  }
+
+  // Those that are higher come first, so a deletion's line is that of the highest status.
+  for place in disabled.sorted_by(each => each.names.size) {
+    if model.apply(:delete(:by_path(place)), lines.size + 1) {
+      lines.push("{Target.by_path(place).text()} \{ status = \"disabled\"; };")
+    }
+  }
+
+  merger = merged(lines.join("\n"))
+  kept = omit.checked_tree(merger.tree) catch omit.BrokenReferences { errors } {
+    expect not model.is_sound()
+    expect places_in(merger, errors) == model.dangling()
+    return
+  }
+
+  again = merged(print_tree.source_text(kept))
+  expect model.is_sound()
+  expect facts_of(again) == model.facts() and references.check(again.tree).is_empty()
 }
