@@ -131,3 +131,23 @@ printf '#pragma once\n#include "once-link.h"\n/ { once; };\n' > once.h
 ln -s once.h once-link.h
 expect_exit 0 "$PROGRAM" once.h
 expect_text out 'once;'
+
+# --omit-disabled on the large board, with 99,900 devices disabled one by one, and one whole bus.
+awk 'BEGIN {
+  for (bus = 0; bus < 100; bus++) {
+    for (at = 1; at < 1000; at++) print "&d" bus "_" at " { status = \"disabled\"; };"
+  }
+  print "&{/bus99} { status = \"disabled\"; };"
+}' > few.dts
+expect_exit 0 "$PROGRAM" --omit-disabled large.dts few.dts --only tree
+mv out kept.dts
+expect_exit 0 "$PROGRAM" kept.dts --only map
+awk '{ print $1, $2 }' out > read_back
+expect_exit 0 "$PROGRAM" --omit-disabled large.dts few.dts --only map
+awk '{ print $1, $2 }' out | cmp - read_back
+[ "$(grep -c 0x out)" = 99 ] || { echo "expected 99 rows, but got: $(head out)"; exit 1; }
+
+echo '/ { aliases { last = &d99_0; }; };' > alias.dts
+expect_exit 2 "$PROGRAM" --omit-disabled large.dts few.dts alias.dts
+expect_text err 'alias.dts:1:22: error: --omit-disabled deletes the disabled nodes, so &d99_0 refers'
+expect_text err 'few.dts:99901:13: note: /bus99/d0 was deleted here'
