@@ -39,6 +39,8 @@ pub spec fn are_mappings(windows: [Window], mappings: [Mapping]) -> Bool {
 
 // Returns the node's own `status`, if that turns it off.
 pub fn disabling_status(node: Node) -> read Property? {
+  claim (result is none) == address_rules.is_okay(node)
+
   status = try node.properties.get("status")
   is_okay = status.parts is [:string(word)] and (word == "okay".bytes or word == "ok".bytes)
   if is_okay { none } else { status }

@@ -97,11 +97,23 @@ fn run(options: Options) -> u8 {
   }
 
   claim before print_tree.source_text(printed) {
-    last findings.of(board, _) returned _ and identical(printed, board)
+    references.is_sound(printed)
+      and last findings.of(board, _) returned _
+      and if options.omit_disabled {
+        omit.is_enabled_part(printed, board)
+      } else {
+        identical(printed, board)
+      }
   }
 
   claim before report.address_map(_, _, regions) {
-    last findings.of returned found and regions == found.map.regions
+    last findings.of returned found
+      and regions
+        == if options.omit_disabled {
+          found.map.regions.filter(region => region.is_enabled)
+        } else {
+          found.map.regions
+        }
   }
 
   claim before report.overlaps(_, _, regions, overlaps) {
@@ -110,9 +122,23 @@ fn run(options: Options) -> u8 {
 
   claim if succeeds and result != 2 { io.with_stdout returned _ }
   claim if succeeds {
-    (last findings.of returned found and result == exit_code_for(found))
-      or (findings.of never called and result == 2)
+    if omit.checked_tree failed _ or findings.of never called {
+      result == 2
+    } else {
+      last findings.of returned found and result == exit_code_for(found)
+    }
   }
+
+  // Only a tree that's to be printed without its disabled nodes can be refused for that, and then
+  // nothing is printed, and any overlaps are still reported.
+  claim before omit.checked_tree(_) {
+    options.omit_disabled and (options.only is none or options.only == :tree)
+  }
+
+  claim omit.checked_tree never failed _ or io.with_stdout never called
+  claim omit.checked_tree never failed _
+    or report.overlaps called
+    or (last findings.of returned found and found.overlaps.is_empty())
 
   var merger = Merger { include_folders: options.include.map(folder => folder.path().display()) }
   errors = merge_files(edit merger, options.define, options.files)

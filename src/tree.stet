@@ -177,7 +177,7 @@ pub fn Tree.live_nodes(self) -> List<NodeId> {
   @subtree(@root())
 }
 
-proof fn is_within_root(tree: Tree, id: NodeId) {
+pub proof fn is_within_root(tree: Tree, id: NodeId) {
   require tree.has(id)
   decreases Int(id)
   claim tree.is_within(id, tree.root())
