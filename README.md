@@ -7,7 +7,8 @@ final tree, a map of every device's translated addresses, and any overlaps betwe
 
 Build it with `stet build`, which writes tmp/main.
 
-    tmp/main [-I DIR]... [-D NAME[=VALUE]]... [--only tree|map|overlaps] [--allow-nested] FILE...
+    tmp/main [-I DIR]... [-D NAME[=VALUE]]... [--only tree|map|overlaps] [--allow-nested]
+             [--omit-disabled] FILE...
 
 One run is one product. Any files after the first are more layers on top of it. `-I` adds a folder
 to search for includes, `-D` defines a macro, and `--allow-nested` lets a device lie inside the
@@ -48,6 +49,29 @@ The fourth has a variant, which `-D` chooses. What a macro gives has the line of
       0x40002000-0x400020ff  /soc/i2c@2000    examples/board.dtsi:26
       0x40002000-0x400020ff  /soc/relay@2000  examples/switch.dts:8
 
+### Leaving out disabled nodes
+
+`--omit-disabled` leaves each disabled node, and all that's below it, out of the tree and the map.
+Any `status` but `"okay"` or `"ok"` disables, judged after the last layer. The root always stays.
+The overlaps, warnings and errors are still those of the whole source. Here the radio is left out:
+
+    $ tmp/main --omit-disabled --only map examples/switch.dts
+    Address map of the processor
+      0x20000000-0x2003ffff  /memory@20000000  examples/board.dtsi:11
+      0x40001000-0x400010ff  /soc/gpio@1000    examples/board.dtsi:20
+      0x40001100-0x400011ff  /soc/relay@1100   examples/switch.dts:6
+      0x40002000-0x400020ff  /soc/i2c@2000     examples/board.dtsi:26
+      0x40080000-0x40080fff  /soc/pwm@80000    examples/board.dtsi:30
+
+A tree isn't printed if what stays refers to a node that's left out, even from `/aliases` or
+`/chosen`. The error shows the reference and the `status`, and any overlaps follow it:
+
+    p.dts:3:14: error: --omit-disabled deletes the disabled nodes, so &uart refers to a deleted node, in 'serial0' of /aliases
+    board.dtsi:9:3: note: /serial@1000 was deleted here
+
+To mend that, enable the node, or delete the property in your product. `--only map` and
+`--only overlaps` print no tree, so they aren't refused.
+
 ## What it reads
 
 - Nodes, labels, and reopening by `&label`, `&{/path}` or nesting.
@@ -78,7 +102,8 @@ Unlike with cpp, a signed overflow in `#if` is an error, `#error-cells` is a nam
 A run can exit with 0 despite any of these:
 - **Negative cells.** A cell keeps a negative number's low bits, as with dtc. So
   `(0x1000 - 0xc0000000)` is the address 0x40001000, and there's no message.
-- **Bare phandle numbers** aren't references, so `clocks = <5>` outlives a node with `phandle = <5>`.
+- **Bare phandle numbers** aren't references, so `clocks = <5>` outlives a node with `phandle = <5>`,
+  whether that's deleted or left out by `--omit-disabled`.
 - **Paths in strings** are only checked in `/aliases` and `/chosen`. Any other outlives its node.
 - **PCI's flag bits** aren't understood. A device whose flags differ from its window's stays on its
   bus with a warning, and isn't compared with the processor's devices.
@@ -111,6 +136,10 @@ Proved:
 - **Changes to the tree.** Setting or deleting a property, adding a label and opening a child each
   change only what they name. Deleting a node takes just it and what's below it, and records where.
   A deleted property's last value and its deletion are recorded too, even if it went with its node.
+- **`--omit-disabled`.** The tree that's passed on for printing has just the root and the enabled
+  nodes, each unchanged and at the same addresses, and the `/memreserve/` entries. It passes the
+  check of references above, and is refused just if it wouldn't. The map is written from just the
+  enabled rows, and the overlaps from all of the findings.
 - **The exit code.** Once the arguments are accepted, 0 means that the source opened a node, and
   that its addresses were checked with no error and no overlap. 1 means that there was an overlap
   and no error. Anything else gives 2.
@@ -131,6 +160,8 @@ Only tested, against plain models on generated sources:
   step of it wraps or divides by 0.
 - The text of the map and the overlaps, including where a device is cut into rows, and the rows of
   disabled devices.
+- That `--omit-disabled` prints the text that the source would without its disabled nodes, with the
+  same warnings, and that a refusal shows each lost `&label` or `&{/path}` and the `status`.
 
 Only tested, by examples:
 - Parsing, the precedence of operators, refusing an overflow, includes and the limits on nesting.
@@ -138,6 +169,8 @@ Only tested, by examples:
   use. Outside the gate, slow/compare_with_cpp.py compares random macros and conditions with cpp.
 - Which strings count as paths, which are a console's and what alias they begin with, and following
   a console's path through its alias.
+- The places in `--omit-disabled`'s refusal of a path in a string or a console, and printing the
+  overlaps after a refusal.
 - Warnings, the wording and columns of errors, and printing them.
 - That a damaged source is explained, and doesn't crash the program.
 
