@@ -110,44 +110,48 @@ A run can exit with 0 despite any of these:
 
 ## What's proved and what's tested
 
-Most of the proofs begin at the merged tree, and end at the findings that the report is written from
-and at the exit code. They hold for any tree and for addresses of any width, in runs that don't
-crash or run out of memory. src/address_rules.stet has the rules for addresses that they're checked
-against.
+Most of the proofs begin at the merged tree, and end at the addresses and overlaps that are found in
+it, and at the exit code. Reading the source and printing the answers are only tested. The proofs
+hold for any tree and for addresses of any width, in runs that don't crash or run out of memory.
+src/address_rules.stet has the rules for addresses that they're checked against.
 
 Proved:
 - **Addresses.** Each `reg` is read with its parent's cell counts, and carried exactly through the
-  `ranges` of every bus above it. The map puts no device where it isn't, and has every address of
-  every enabled device. Otherwise there's an error, which happens just when an enabled node's `reg`,
-  `ranges` or cell count is malformed.
+  `ranges` of the buses above it, as far as they reach. The map puts no device where it isn't. It's
+  an error just when an enabled node's `reg`, `ranges` or cell count is malformed. With no such
+  error, the map has every address of every enabled device.
 - **Disabled devices.** A device is marked as enabled just when it and every node above it are. No
   other is ever part of an overlap.
-- **Overlaps.** Each is of two different enabled devices, at just the addresses that its two rows
-  share. Every such pair is listed, unless it's a child of `/reserved-memory` and a memory node, or
-  `--allow-nested` excuses it. Those are never listed. Two children of one node are never excused.
-  With `--allow-nested`, a device is never said to overlap one above it that has all of its
-  addresses.
+- **Overlaps.** Each is of two different enabled devices, at just the addresses that their two rows
+  share. Any two whose rows share an address, of the processor or of one bus, are listed, but for
+  two kinds that never are:
+  - a child of `/reserved-memory` and a memory node, unless that's another of its children
+  - with `--allow-nested`, a row that lies wholly inside a device above it.
 - **References.** Nothing is printed unless every label, and every `&label` or `&{/path}` in a value,
-  means exactly one node that hasn't been deleted. Each one in a value whose node was deleted gets
-  an error with both places. So does a path in a string that only deleted nodes match. A console
-  whose alias was deleted, and not defined again, gets an error with its own place, that deletion,
-  and the deletion of any node that the alias would now be refused for. A tree with none of those
-  faults passes this check.
+  means exactly one node that hasn't been deleted. Each of these gets an error that shows both it
+  and the deletion:
+  - a reference in a value to a deleted node
+  - a path in a string in `/aliases` or `/chosen` that means only deleted nodes
+  - a console whose alias was deleted, and not defined again. If the alias's node was deleted too,
+    the error shows that as well.
+
+  A tree with none of those faults passes this check.
 - **Changes to the tree.** Setting or deleting a property, adding a label and opening a child each
   change only what they name. Deleting a node takes just it and what's below it, and records where.
   A deleted property's last value and its deletion are recorded too, even if it went with its node.
-- **`--omit-disabled`.** The tree that's passed on for printing has just the root and the enabled
-  nodes, each unchanged and at the same addresses, and the `/memreserve/` entries. It passes the
-  check of references above, and is refused just if it wouldn't. The map is written from just the
-  enabled rows, and the overlaps from all of the findings.
-- **The exit code.** Once the arguments are accepted, 0 means that the source opened a node, and
-  that its addresses were checked with no error and no overlap. 1 means that there was an overlap
-  and no error. Anything else gives 2.
-- **Three parts of reading macros.** Text that's added to a file's expansion is traced to the place
-  that it was added with, and nothing before it moves. A line counts as skipped just if some
-  conditional around it isn't in the branch that it took. In `#if`, `+`, `-`, `*`, `/` and `<` on
-  signed numbers give the exact answer, or none just if it doesn't fit or divides by 0. The code
-  that uses those parts is only tested.
+- **`--omit-disabled`.** The tree to be printed has just the root, the enabled nodes and the
+  `/memreserve/` entries. Each node is unchanged, and at the same addresses. That tree is refused
+  just if it fails the check of references above. The map is written from just the enabled rows,
+  and no overlap is left out.
+- **The exit code.** 0 means that the merged tree's references and addresses were checked, with no
+  error and no overlap. 1 means the same, but with an overlap. Any other run whose arguments are
+  accepted gives 2. That a mistake in reading or merging the files stops the run with 2, as a source
+  that opens no node does, is only tested.
+- **Three parts of reading macros.** The code that uses them is only tested.
+  - Once a piece of text has been given its place in your file, it keeps that place.
+  - A line is skipped just if some conditional around it isn't in the branch that it took.
+  - In `#if`, `+`, `-`, `*`, `/` and `<` on signed numbers give the exact answer. They're refused
+    just if it doesn't fit or divides by 0.
 
 Only tested, against plain models on generated sources:
 - That macros and conditionals give the tree, map and overlaps of the source written out in full,
@@ -172,6 +176,7 @@ Only tested, by examples:
 - The places in `--omit-disabled`'s refusal of a path in a string or a console, and printing the
   overlaps after a refusal.
 - Warnings, the wording and columns of errors, and printing them.
+- Which parts are printed, with or without `--only`.
 - That a damaged source is explained, and doesn't crash the program.
 
 Indexes, and a few assumptions that are written as `panic`, are checked as it runs. A failure there
