@@ -30,10 +30,12 @@
 14. That option never drops an enabled device from a tree or map that's printed, moves its address,
     or hides an overlap.
 15. Without that option, every answer is as it was before there was one.
+16. No line of mine is dropped without an error because of how a line ends.
 
 ## Other rules
 Source:
 - Files must be UTF-8, and may begin with a byte order mark. `/dts-v1/;` is optional.
+- A line ends at LF, CRLF or a lone CR, for line numbers too. A string keeps its bytes.
 - It's an error, at the start of the first file, if no file of the run opens a node, nor any that
   they include. Comments and `/memreserve/` don't count, but `/ { };` does.
 - Includes, expressions and braces each nest up to about 500 deep. Braces are counted across

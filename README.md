@@ -156,6 +156,7 @@ Proved:
 Only tested, against plain models on generated sources:
 - That macros and conditionals give the tree, map and overlaps of the source written out in full,
   and that rows and errors have their true places after macros, skipped lines and continued lines.
+- That LF, CRLF and a lone CR, in any mix, give the same answers and places.
 - That each statement makes the right change to the tree, in the right order, with the right line.
 - That a name that's written twice is refused just if no deletion of it comes between, across
   includes.

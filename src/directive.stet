@@ -2,7 +2,7 @@
 import scan { Scanner }
 import ./input { name_chars }
 import ./lexer { Lexer, Token }
-import ./source { FileId, Location, Problem }
+import ./source { FileId, Location, Problem, line_ends }
 import ./traced { Traced }
 
 pub table Word | text: Str {
@@ -31,7 +31,10 @@ pub fn may_begin(scanner: Scanner) -> Bool {
 
   var ahead = copy scanner
   name = ahead.eat_while(name_chars)
-  if name == "#include" { return continues_include(name + ahead.eat_until('\n')) }
+  if name == "#include" {
+    return continues_include(name + ahead.eat_until_one_of(line_ends))
+  }
+
   name == "#" or ahead.eat("\\") or word_for(name) is not none
 }
 
@@ -85,10 +88,10 @@ fn joined_lines(edit scanner: Scanner) -> Traced {
   var joined = Traced.new()
   loop {
     offset = scanner.offset()
-    line = scanner.eat_until('\n')
+    line = scanner.eat_until_one_of(line_ends)
     part = continued_part(line)
     joined.add(part else line, offset, is_copied: true)
-    if part is none or not scanner.eat("\n") { return joined }
+    if part is none or not source.eat_line_end(edit scanner) { return joined }
   }
 }
 

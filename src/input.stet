@@ -1,6 +1,6 @@
 // A position in one source file, with the pieces that all of the parsers share.
 import scan
-import ./source { FileId, Location, Problem }
+import ./source { FileId, Location, Problem, line_ends }
 import ./traced { Piece }
 
 pub const word_chars = ascii_set_where(c => c is 'a'..='z' | 'A'..='Z' | '0'..='9' | '_')
@@ -32,7 +32,7 @@ fn Input.skip_to_token(edit self) {
     @scanner.skip_while(blanks)
     start = @scanner.offset()
     if @scanner.eat("//") {
-      _ = @scanner.eat_until('\n')
+      _ = @scanner.eat_until_one_of(line_ends)
     } else if @scanner.eat("/*") {
       _ = @scanner.eat_until_text("*/")
       if not @scanner.eat("*/") {

@@ -4,7 +4,7 @@
 // are smaller than theirs, so that a macro can be part of a name or a path.
 import scan
 import ./input { blanks, name_chars, word_chars }
-import ./source { FileId, Location, Problem }
+import ./source { FileId, Location, Problem, line_ends }
 
 pub type Kind =
   | blank  // a run of white space, or a comment
@@ -50,8 +50,8 @@ const keywords: List<Text> = [
 
 const long_symbols: List<Text> = ["<<", ">>", "<=", ">=", "==", "!=", "&&", "||", "##", "..."]
 const comment_chars = ascii_set("/*")
-const ordinary_stops = ascii_set("\"'/#&\n")
-const quote_stops = ascii_set("\"'\\\n")
+const ordinary_stops = ascii_set_where(c => line_ends.has(c) or `"'/#&`.has(c))
+const quote_stops = ascii_set_where(c => line_ends.has(c) or `"'\`.has(c))
 
 pub fn Lexer.new(text: Str) -> Lexer { Lexer { scanner: scan.new(text) } }
 
@@ -74,7 +74,7 @@ pub fn Lexer.skip_ordinary(edit self) {
 pub fn Lexer.skip(edit self, quotes_span_lines: Bool) -> Kind? {
   byte = try @scanner.peek_byte()
   if blanks.has(byte) {
-    if @scanner.eat_while(blanks).has('\n') { @is_at_line_start = true }
+    if @scanner.eat_while(blanks).find_in(line_ends) is not none { @is_at_line_start = true }
     if @mode is :in_path(_) { @mode = :plain }
     return :blank
   }
@@ -102,7 +102,7 @@ fn Lexer.skip_comment(edit self) -> Kind? {
   if @scanner.offset() < @keyword_end { return none }
 
   if @scanner.eat("//") {
-    _ = @scanner.eat_until('\n')
+    _ = @scanner.eat_until_one_of(line_ends)
     return :blank
   }
 
@@ -167,7 +167,7 @@ fn Lexer.skip_quoted(edit self, quote: u8, spans_lines: Bool) -> Kind {
     _ = @scanner.eat_until_one_of(quote_stops)
     is_escaped = @scanner.eat("\\")
     byte = @scanner.peek_byte() else return :unclosed_quote
-    if byte == '\n' and not spans_lines { return :unclosed_quote }
+    if line_ends.has(byte) and not spans_lines { return :unclosed_quote }
 
     _ = @scanner.next()
     if byte == quote and not is_escaped { return :quoted }

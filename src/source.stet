@@ -1,4 +1,5 @@
 // The source files of one run, places in them, and messages about those places.
+import scan { Scanner }
 
 pub type FileId = index of Sources.files
 pub data Location { file: FileId, offset: Size }
@@ -21,11 +22,20 @@ pub fn Sources.new() -> Sources { Sources { files: [] } }
 // Returns the text to read. It has no byte order mark, and a Location is an offset into it.
 pub fn without_mark(text: Str) -> Str { text.trim_prefix("\u{feff}") }
 
+// A line ends at LF, CRLF or a lone CR.
+pub const line_ends = ascii_set("\r\n")
+
+pub fn eat_line_end(edit scanner: Scanner) -> Bool {
+  scanner.eat("\r\n") or scanner.eat("\n") or scanner.eat("\r")
+}
+
 pub fn Sources.add(edit self, name: Str, text: Str) -> FileId {
   body = without_mark(text)
-  var line_starts: List<Size> = [0]
-  for offset, byte in body.bytes {
-    if byte == '\n' { line_starts.push(offset + 1) }
+  var scanner = scan.new(body), line_starts = List<Size>()
+  loop {
+    line_starts.push(scanner.offset())
+    _ = scanner.eat_until_one_of(line_ends)
+    if not eat_line_end(edit scanner) { break }
   }
 
   @files.push(SourceFile { name, text: body, line_starts })
