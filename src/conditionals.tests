@@ -1,5 +1,5 @@
-import server/scenarios { write_file }
-import ./runs { error_in, root_of, run_on, with_tool }
+import server/scenarios { CommandResult, run_command, write_file }
+import ./runs { error_in, root_of, run_on, tree_of, with_tool }
 
 test "a branch is chosen by whether a macro is defined, even within a value" with scenarios {
   value = "p = <1\n#ifdef A\n2\n#ifndef B\n3\n#else\n4\n#endif\n#else\n5\n#endif\n>;"
@@ -124,5 +124,73 @@ test "a mistake in a condition is at its own place, or at its macro's" with scen
       == "p.dts:1:5: error: expected NAME or (NAME) after 'defined'"
     expect error_in("#define F(x) x\n#if F(1\n)\n#endif").lines()[0]
       == "p.dts:2:5: error: the arguments of 'F' are never closed"
+  })
+}
+
+test "#elifdef chooses the variant, and its overlap is shown" with scenarios {
+  stdout = """
+    Overlaps: 1
+
+    Overlap at 0x00000000-0x00000003 of the processor
+      0x00000000-0x00000003  /a  board.dts:4
+      0x00000000-0x00000003  /b  p.dts:5
+
+    """
+  with_tool(() => {
+    write_file(
+      "board.dts",
+      "/ \{\n\t#address-cells = <1>;\n\t#size-cells = <1>;\n\ta \{ reg = <0 4>; };\n};\n",
+    )
+    write_file(
+      "p.dts",
+      """
+        / \{
+        #ifdef A
+        \tb \{ reg = <0x10 4>; };
+        #elifdef B
+        \tb \{ reg = <0 4>; };
+        #else
+        \tb \{ reg = <0x20 4>; };
+        #endif
+        };
+
+        """,
+    )
+    expect run_command("-D B --only overlaps board.dts p.dts")
+      == CommandResult { exit_code: 1, stdout }
+  })
+}
+
+test "#elifndef is taken if its macro isn't defined, and no earlier branch was" with scenarios {
+  source = """
+    / \{
+    #ifdef A
+    \tfirst;
+    #elifndef B
+    \tsecond;
+    #endif
+    #ifdef B
+    \tthird;
+    #elifndef A
+    \tfourth;
+    #elifndef B
+    \tfifth;
+    #else
+    \tsixth;
+    #endif
+    };
+
+    """
+  with_tool(() => expect tree_of(source, "-D A") == `/ { first; fifth; };`)
+}
+
+test "a skipped line that only cpp takes for #elif or #else is an error" with scenarios {
+  (line, word) = each(("#else, then", "#else"), ("#elif-1", "#elif"), ("#elifdef.A", "#elifdef"))
+  error =
+    "p.dts:4:1: error: cpp takes this for {word}, so write that plainly, with a blank after it"
+  with_tool(() => {
+    expect error_in("/ \{\n#ifdef A\n\tfirst;\n{line}\n\tsecond;\n#endif\n};\n") == error
+    expect error_in("#if 1\n/ \{};\n#elif 1\n{line}\n#endif") == error
+    expect error_in("/ \{};\n#if 0\n#if 0\n{line}\n#endif\n#endif") == error
   })
 }
