@@ -1,5 +1,5 @@
 #!/usr/bin/env python3
-"""Compares the built program with cpp, on random macros and conditions.
+"""Compares the built program with cpp, on random macros, conditions and skipped lines.
 
 Usage: slow/compare_with_cpp.py tmp/main [RUNS]
 """
@@ -8,6 +8,7 @@ import subprocess
 import sys
 import tempfile
 
+CPP = "cpp -P -undef -x assembler-with-cpp".split()
 MACROS = ["A", "B", "F", "G", "H"]
 NUMBERS = ["0", "1", "2", "3", "63", "64", "1u", "0U", "0x7fffffffffffffff", "0x8000000000000000",
            "0xffffffffffffffff", "'\\xff'", "UNKNOWN", "defined A", "defined(B)", "A"]
@@ -62,6 +63,21 @@ def condition_source(rng):
     return "#define A -1\n/ {\n" + "".join(lines) + "};\n"
 
 
+def branch_source(rng):
+    """A skipped line that may begin a branch, though it's seldom written plainly."""
+    gaps = [" ", "\t", "\f", "\v", "\0", "/* c */", "/*\n*/", "/\\\n**/", "/**\\\n/", "\\\n"]
+    before, after = ("".join(rng.choices(gaps, k=rng.choice([0, 0, 1, 2]))) for _ in range(2))
+    word = rng.choice(["else", "elif", "elifdef", "elifndef", "elsewhere", "elifx", "el"])
+    cut = rng.randrange(len(word))
+    join = rng.choice(["", "", "", "\\\n", "\\ \r\n", "\\\r", "\\\v\n", "\\\0\n"])
+    rest = rng.choice(["", " ", " ", " "] + list(",.+-*#?@_1(!$")) + rng.choice(["", "1", "A", "B"])
+    line = f"{before}#{after}{word[:cut]}{join}{word[cut:]}{rest}"
+    previous = rng.choice(["first;", "it's", "&{", "#include <", "// c", "#unknown"])
+    end = rng.choice(["\n", "\r\n", "\r"])
+    lines = ["#define B 1", "/ {", "#ifdef A", previous, line, "second; /**/", "#endif", "};", ""]
+    return end.join(lines)
+
+
 def run(command, text):
     with tempfile.NamedTemporaryFile("w") as file:
         file.write(text)
@@ -83,14 +99,23 @@ def main():
     for seed in range(runs):
         rng = random.Random(seed)
         text = condition_source(rng) if seed % 3 == 2 else macro_source(rng, seed % 3 == 0)
-        cpp = run("cpp -P -undef -x assembler-with-cpp".split(), text)
+        cpp = run(CPP, text)
         is_refused = cpp.returncode != 0 or "integer overflow" in cpp.stderr
         expected = [] if is_refused else tree(cpp.stdout)
         accepted += expected != []
         if tree(text) != expected:
             different += 1
             print(f"Seed {seed} differs:\n{text}cpp gives:\n{cpp.stdout}{cpp.stderr}")
-    print(f"{runs} sources, {accepted} accepted, {different} different")
+    for seed in range(runs // 3):
+        text = branch_source(random.Random(seed))
+        cpp = run(CPP, text)
+        found = tree(text)
+        accepted += found != []
+        # It may be refused, but mustn't be built as another variant.
+        if found != [] and cpp.returncode == 0 and found != tree(cpp.stdout):
+            different += 1
+            print(f"Branch {seed} differs: {text!r}")
+    print(f"{runs + runs // 3} sources, {accepted} accepted, {different} different")
     sys.exit(different > 0)
 
 

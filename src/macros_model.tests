@@ -13,7 +13,7 @@ type Step =
   | define(Name, Value, Layout)
   | undefine(Name)
   | begin_if(Condition, Layout)
-  | else_if(Condition, Layout)
+  | else_if(Condition, Layout, is_short: Bool)  // as #elifdef or #elifndef, where it can be
   | otherwise
   | begin_include
   | end  // of the innermost conditional or include
@@ -74,9 +74,11 @@ fn Condition.text(self) -> Text {
   }
 }
 
-fn Model.next_branch(edit self, condition: Condition?, layout: Layout) {
+fn Model.next_branch(edit self, condition: Condition?, layout: Layout, is_short: Bool) {
   some(:conditional(_, was_taken, false)) = @scopes.last() else return
   match condition {
+    some(:is_defined(name)) if is_short => @write_directive("elifdef", name.name, layout)
+    some(:is_undefined(name)) if is_short => @write_directive("elifndef", name.name, layout)
     some(each) => @write_directive("elif", each.text(), layout)
     none => @write("#else")
   }
@@ -112,8 +114,8 @@ fn Model.apply(edit self, step: Step) {
 
       @scopes.push(:conditional(@holds(condition), @holds(condition), false))
     }
-    :else_if(condition, layout) => @next_branch(condition, layout)
-    :otherwise => @next_branch(none, :one_line)
+    :else_if(condition, layout, is_short) => @next_branch(condition, layout, is_short)
+    :otherwise => @next_branch(none, :one_line, false)
     :begin_include => {
       @write("{if n % 2 == 0 { "# include" } else { "/include/" }} \"f{n}\"", "/include/ \"f{n}\"")
       @files["f{n}"] = []
