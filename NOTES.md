@@ -30,7 +30,8 @@
 14. That option never drops an enabled device from a tree or map that's printed, moves its address,
     or hides an overlap.
 15. Without that option, every answer is as it was before there was one.
-16. No line of mine is dropped without an error because of how a line ends.
+16. No line of mine is dropped, and no branch passed over, without an error, because of how a line
+    ends or how its `#elif` or `#else` is spelled.
 
 ## Other rules
 Source:
@@ -69,6 +70,10 @@ Directives:
   error, but only in a part that's used.
 - Skipped lines needn't be valid source. They define, include, delete and open nothing. A string in
   them ends with its line, so that a stray quote can't hide an `#endif`.
+- A skipped line that cpp takes for `#elif`, `#elifdef`, `#elifndef` or `#else`, but that isn't a
+  directive here, such as `#elif-1` or `#else, then`, is an error there, at any depth.
+- `#elifdef NAME` and `#elifndef NAME` mean `#elif defined NAME` and `#elif !defined NAME`. As with
+  `#ifdef`, what follows the name is left over.
 - A conditional must end in the file where it began, or it's an error at its start. A stray `#elif`,
   `#else` or `#endif` is an error too. `#error` is an error that shows its text.
 - A mistake in a directive or a macro's use is found before any other in that layer.

@@ -77,9 +77,9 @@ To mend that, enable the node, or delete the property in your product. `--only m
 - Nodes, labels, and reopening by `&label`, `&{/path}` or nesting.
 - `/delete-node/`, `/delete-property/`, `/memreserve/`, `/include/` and `#include`.
 - Strings, bytes, references, and cells with `/bits/` and C's integer expressions.
-- `#define`, `#undef`, `#if`, `#ifdef`, `#ifndef`, `#elif`, `#else`, `#endif`, `#error` and
-  `#pragma once`, as `cpp -undef -x assembler-with-cpp` reads them. A macro may have parameters,
-  `...`, `#` and `##`.
+- `#define`, `#undef`, `#if`, `#ifdef`, `#ifndef`, `#elif`, `#elifdef`, `#elifndef`, `#else`,
+  `#endif`, `#error` and `#pragma once`, as `cpp -undef -x assembler-with-cpp` reads them. A macro
+  may have parameters, `...`, `#` and `##`.
 
 It refuses overlays (`/plugin/`), `/incbin/`, `/omit-if-no-ref/`, and labels on anything but nodes.
 NOTES.md has the finer rules.
@@ -87,9 +87,8 @@ NOTES.md has the finer rules.
 ### What's left out of cpp
 
 - Predefined macros, even `__FILE__`, `__LINE__` and `__ASSEMBLER__`, and `-U`.
-- Other directives, such as `#warning`, `#line`, `#include_next`, `#elifdef` and a lone `#`. Those
-  are names, so they're usually errors, but in skipped lines they do nothing. Other pragmas are
-  errors.
+- Other directives, such as `#warning`, `#line`, `#include_next` and a lone `#`. Those are names, so
+  they're usually errors, but in skipped lines they do nothing. Other pragmas are errors.
 - `__VA_OPT__`, `_Pragma`, `__has_include`, and a macro as an include's name.
 - An include in the middle of a statement, and a backslash that continues anything but a directive.
 - In `#if`, binary numbers, and characters that are wide or have several bytes.
@@ -156,6 +155,7 @@ Proved:
 Only tested, against plain models on generated sources:
 - That macros and conditionals give the tree, map and overlaps of the source written out in full,
   and that rows and errors have their true places after macros, skipped lines and continued lines.
+- That a branch is taken, or its line is an error, however its `#elif` or `#else` is spelled.
 - That LF, CRLF and a lone CR, in any mix, give the same answers and places.
 - That each statement makes the right change to the tree, in the right order, with the right line.
 - That a name that's written twice is refused just if no deletion of it comes between, across
@@ -171,7 +171,8 @@ Only tested, against plain models on generated sources:
 Only tested, by examples:
 - Parsing, the precedence of operators, refusing an overflow, includes and the limits on nesting.
 - The finer points of macros and `#if`, guards, `#pragma once`, `-D` and the limits on a macro's
-  use. Outside the gate, slow/compare_with_cpp.py compares random macros and conditions with cpp.
+  use. Outside the gate, slow/compare_with_cpp.py compares random macros, conditions and skipped
+  lines with cpp.
 - Which strings count as paths, which are a console's and what alias they begin with, and following
   a console's path through its alias.
 - The places in `--omit-disabled`'s refusal of a path in a string or a console, and printing the

@@ -46,7 +46,7 @@ test "a conditional must end in the file where it began" with scenarios {
 }
 
 test "a stray #elif, #else or #endif is an error" with scenarios {
-  word = each("#elif", "#else", "#endif")
+  word = each("#elif", "#elifdef", "#elifndef", "#else", "#endif")
   with_tool(() => {
     write_file("a", " {word}")
     expect error_in("#ifndef NO\n#include \"a\"\n#endif")
@@ -182,6 +182,16 @@ test "#elifndef is taken if its macro isn't defined, and no earlier branch was" 
 
     """
   with_tool(() => expect tree_of(source, "-D A") == `/ { first; fifth; };`)
+}
+
+test "#elifdef and #elifndef need one name, unless an earlier branch was taken" with scenarios {
+  word = each("#elifdef", "#elifndef")
+  with_tool(() => {
+    expect error_in("#if 0\n{word}\n#endif") == "p.dts:2:1: error: expected a macro's name"
+    expect run_on("/ \{};\n#if 0\n{word} A B\n#endif").stderr
+      == "p.dts:3:{word.size + 4}: warning: the rest of this {word} is ignored\n"
+    expect root_of("#if 1\n{word}\n#error\n{word} A B\n#endif", "p;") == "p;"
+  })
 }
 
 test "a skipped line that only cpp takes for #elif or #else is an error" with scenarios {

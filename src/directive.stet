@@ -5,18 +5,20 @@ import ./lexer { Lexer, Token }
 import ./source { FileId, Location, Problem, line_ends }
 import ./traced { Traced }
 
-pub table Word | text: Str {
-  define       | "#define"
-  undefine     | "#undef"
-  begin_if     | "#if"
-  if_defined   | "#ifdef"
-  if_undefined | "#ifndef"
-  else_if      | "#elif"
-  otherwise    | "#else"
-  end_if       | "#endif"
-  error        | "#error"
-  pragma       | "#pragma"
-  include      | "#include"
+pub table Word      | text: Str {
+  define            | "#define"
+  undefine          | "#undef"
+  begin_if          | "#if"
+  if_defined        | "#ifdef"
+  if_undefined      | "#ifndef"
+  else_if           | "#elif"
+  else_if_defined   | "#elifdef"
+  else_if_undefined | "#elifndef"
+  otherwise         | "#else"
+  end_if            | "#endif"
+  error             | "#error"
+  pragma            | "#pragma"
+  include           | "#include"
 }
 
 // Its place is that of its '#'. The tokens are those after its word, with no blank at either end.

@@ -3,6 +3,7 @@
 import ./condition
 import ./conditionals { Conditionals }
 import ./context { Context }
+import ./cpp_branch { Branch }
 import ./directive { Directive }
 import ./expansion { Expander }
 import ./files { Identity }
@@ -26,6 +27,7 @@ pub fn Reader.location(self, offset: Size) -> Location { Location { file: @file,
 
 // Returns none at the end of the file.
 pub fn Reader.next(edit self, edit context: Context) -> Token? {
+  var due: Branch? = none  // what cpp finds on a skipped line, which has to be read as a directive
   loop {
     if @queued.pop_front() is some(token) { return token }
 
@@ -33,13 +35,22 @@ pub fn Reader.next(edit self, edit context: Context) -> Token? {
       context.has_directives = true
       @lexer.start_afresh()
       @obey(edit context, found)
+      due = none
       continue
     }
 
     // Skipped lines may be prose, in which a stray quote mustn't hide the lines after it.
     is_skipping = @conditionals.is_skipping()
+    if is_skipping and @lexer.is_at_line_start and due is none {
+      due = cpp_branch.find(@file, @lexer.scanner)
+    }
+
     token = @lexer.next(quotes_span_lines: not is_skipping) else break
     if not is_skipping { return token }
+    if due is some(branch) and @lexer.scanner.offset() > branch.at.offset {
+      fail branch.passed_over()
+    }
+
     if token.kind == :unclosed_comment { fail token.unclosed(@file) }
   }
 
@@ -89,7 +100,7 @@ fn Reader.obey(edit self, edit context: Context, found: Directive) {
       @conditionals.begin(at)
       @try_branch(edit context, found)
     }
-    :else_if | :otherwise => {
+    :else_if | :else_if_defined | :else_if_undefined | :otherwise => {
       @conditionals.next_branch(found)
       @try_branch(edit context, found)
     }
@@ -119,9 +130,9 @@ fn Reader.try_branch(edit self, edit context: Context, found: Directive) {
   if not @conditionals.is_waiting() { return }
 
   holds = match found.word {
-    :if_defined | :if_undefined => {
+    :if_defined | :else_if_defined | :if_undefined | :else_if_undefined => {
       name = @only_name(edit context, found)
-      context.macros.has(name) == (found.word == :if_defined)
+      context.macros.has(name) == (found.word is :if_defined | :else_if_defined)
     }
     :otherwise => {
       @ignore_rest(edit context, found, 0)

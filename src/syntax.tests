@@ -75,6 +75,8 @@ test "a directive's word isn't a name" {
     "#ifdef",
     "#ifndef",
     "#elif",
+    "#elifdef",
+    "#elifndef",
     "#else",
     "#endif",
     "#error",
