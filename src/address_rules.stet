@@ -5,7 +5,7 @@ import ./value
 
 pub spec fn is_okay(node: Node) -> Bool {
   status = node.properties.get("status") else return true
-  status.parts is [:string(word)] and (word == "okay".bytes or word == "ok".bytes)
+  value.spells(status.parts, "okay") or value.spells(status.parts, "ok")
 }
 
 // Whether the node is in the tree, and neither it nor any node above it has been turned off.

@@ -2,6 +2,7 @@
 import ./address_map { Region }
 import ./span { Address, Span, covers }
 import ./tree { NodeId, Tree }
+import ./value
 
 // Whether `reservation` is a child of /reserved-memory, and `memory` is a memory node that isn't.
 pub spec fn sets_aside(tree: Tree, reservation: NodeId, memory: NodeId) -> Bool {
@@ -13,8 +14,7 @@ pub spec fn sets_aside(tree: Tree, reservation: NodeId, memory: NodeId) -> Bool 
     and tree.node(parent).parent == tree.root()
     and tree.node(memory).parent != parent
     and tree.node(memory).properties.get("device_type") is some(device_type)
-    and device_type.parts is [:string(word)]
-    and word == "memory".bytes
+    and value.spells(device_type.parts, "memory")
 }
 
 // Whether `inner` belongs to a node below `outer`, and `outer`'s regions have all of its addresses.

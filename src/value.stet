@@ -96,11 +96,11 @@ fn parse_bytes(edit input: Input) -> Part {
   :bytes(bytes)
 }
 
-spec fn is_numeric(part: Part) -> Bool {
+spec fn is_literal(part: Part) -> Bool {
   match part {
-    :bytes(_) => true
+    :string(_) | :bytes(_) => true
     :array(_, cells) => every cell in cells { cell is :number(_) }
-    :string(_) | :path_of(_) => false
+    :path_of(_) => false
   }
 }
 
@@ -110,9 +110,10 @@ spec fn cell_bytes(cell: Cell, width: Width) -> [u8] {
 
 spec fn part_bytes(part: Part) -> [u8] {
   match part {
+    :string(bytes) => bytes + [0]
     :bytes(bytes) => bytes
     :array(width, cells) => cells.flat_map(cell => cell_bytes(cell, width))
-    :string(_) | :path_of(_) => []
+    :path_of(_) => []
   }
 }
 
@@ -123,10 +124,23 @@ spec fn by_fours(bytes: [u8]) -> List<u32>? {
   range_list(0, bytes.size / 4).map(at => u32(big_endian(bytes[4 * at..4 * at + 4])))
 }
 
+// The rules for addresses and overlaps only see a value through this. It's none for one that has a
+// reference, since those are never turned into bytes.
+spec fn spelled_bytes(parts: [Part]) -> List<u8>? {
+  opaque
+
+  if every part in parts { is_literal(part) } { value_bytes(parts) } else { none }
+}
+
 pub spec fn spelled_cells(parts: [Part]) -> List<u32>? {
   opaque
 
-  if every part in parts { is_numeric(part) } { by_fours(value_bytes(parts)) } else { none }
+  by_fours(try spelled_bytes(parts))
+}
+
+// Whether the value has the same bytes as this one string.
+pub spec fn spells(parts: [Part], word: Str) -> Bool {
+  spelled_bytes(parts) is some(bytes) and bytes == word.bytes + [0]
 }
 
 // Returns the cells that the value's bytes make, however its numbers were written. Returns none if
@@ -151,7 +165,7 @@ pub fn to_cells(parts: [Part]) -> List<u32>? {
     }
   }
 
-  prove bytes == value_bytes(parts) and every part in parts { is_numeric(part) }
+  prove bytes == value_bytes(parts) and every part in parts { is_literal(part) }
   whole_cells(bytes)
 }
 
