@@ -1,6 +1,9 @@
 # Notes
 
 ## Open questions
+- **Should a string in `reg`, `ranges` or a cell count be refused?** Rule 17 says not, so its bytes
+  are read as cells. `reg = "0x1000"` is still an error, since 7 bytes aren't whole cells, but
+  `reg = "0x10000"` can be a device at 0x30783130, with no message.
 - **What if a node that stays refers to one that `--omit-disabled` leaves out?** The ticket doesn't
   say. A tree without that node would break rules 4, 6 or 7, and one with it would break rule 13.
   Taken as an error with both places, as if the node had been deleted by hand. So a board whose
@@ -32,6 +35,7 @@
 15. Without that option, every answer is as it was before there was one.
 16. No line of mine is dropped, and no branch passed over, without an error, because of how a line
     ends or how its `#elif` or `#else` is spelled.
+17. Two ways of writing the same bytes give the same map and overlaps.
 
 ## Other rules
 Source:
@@ -118,6 +122,10 @@ Merging:
   reopen or delete.
 
 Addresses:
+- A `status`, `device_type`, `reg`, `ranges` or cell count is judged by its bytes, and printed as
+  it's written. A string's bytes end with a NUL, so `[6f 6b 00]` is `"ok"` and `[6f 6b]` is unknown,
+  as is a `status` of several strings. A reference has no bytes, so one with a reference is unknown
+  or malformed.
 - Cell counts aren't inherited. A missing one is 2 for addresses and 1 for sizes, with a warning at
   each `reg` that relies on it. The root's own `reg` and `ranges` are ignored.
 - With `#size-cells = <0>`, an entry is one address. Otherwise one of size 0 is left out of the map,

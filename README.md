@@ -104,6 +104,7 @@ A run can exit with 0 despite any of these:
 - **Bare phandle numbers** aren't references, so `clocks = <5>` outlives a node with `phandle = <5>`,
   whether that's deleted or left out by `--omit-disabled`.
 - **Paths in strings** are only checked in `/aliases` and `/chosen`. Any other outlives its node.
+- **A string in `reg` or `ranges`** is read as its bytes, if those make whole entries.
 - **PCI's flag bits** aren't understood. A device whose flags differ from its window's stays on its
   bus with a warning, and isn't compared with the processor's devices.
 
@@ -121,6 +122,8 @@ Proved:
   error, the map has every address of every enabled device.
 - **Disabled devices.** A device is marked as enabled just when it and every node above it are. No
   other is ever part of an overlap.
+- **Bytes.** Those rules and the next go by the bytes of a `reg`, `ranges`, cell count, `status` or
+  `device_type`, whether they're written as strings, cells or bytes.
 - **Overlaps.** Each is of two different enabled devices, at just the addresses that their two rows
   share. Any two whose rows share an address, of the processor or of one bus, are listed, but for
   two kinds that never are:
@@ -157,6 +160,7 @@ Only tested, against plain models on generated sources:
   and that rows and errors have their true places after macros, skipped lines and continued lines.
 - That a branch is taken, or its line is an error, however its `#elif` or `#else` is spelled.
 - That LF, CRLF and a lone CR, in any mix, give the same answers and places.
+- That two ways of writing a board's bytes print the same map and warnings.
 - That each statement makes the right change to the tree, in the right order, with the right line.
 - That a name that's written twice is refused just if no deletion of it comes between, across
   includes.

@@ -6,6 +6,7 @@ import ./addressing { CellCounts, Ranges }
 import ./source { Location, Problem }
 import ./span { Address, Span, covers }
 import ./tree { NodeId, Property, Tree }
+import ./value
 import ./window { Window }
 
 // Addresses that a device occupies. `space` is the highest bus that they reach, which is the root
@@ -178,9 +179,9 @@ fn Mapper.has_okay_status(edit self, id: NodeId) -> Bool {
   claim result == address_rules.is_okay(@tree.node(id))
 
   status = addressing.disabling_status(@tree.node(id)) else return true
-  if status.parts is [:string(word)] {
+  if value.to_string(status.parts) is some(word) {
     if word == "disabled".bytes or word == "reserved".bytes { return false }
-    if word == "fail".bytes or word.starts_with("fail-") { return false }
+    if word == "fail".bytes or (word.starts_with("fail-") and not word.has(0)) { return false }
   }
 
   @warn(id, status.at, "its status isn't a known one, so it counts as disabled")

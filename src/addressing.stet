@@ -42,8 +42,8 @@ pub fn disabling_status(node: Node) -> read Property? {
   claim (result is none) == address_rules.is_okay(node)
 
   status = try node.properties.get("status")
-  is_okay = status.parts is [:string(word)] and (word == "okay".bytes or word == "ok".bytes)
-  if is_okay { none } else { status }
+  word = value.to_string(status.parts) else return status
+  if word == "okay".bytes or word == "ok".bytes { none } else { status }
 }
 
 pub fn cell_counts(node: Node) -> CellCounts {

@@ -28,6 +28,7 @@ test "the same cells mean different addresses under different counts" {
 test "only the bytes matter, and not how they're written" {
   cells = each("<1>, <2 3>", "/bits/ 64 <0x100000002>, <3>", "<1 2>, [00 00], /bits/ 16 <3>")
   expect reg_of(cells, 2, 1) == [span_of(0x1_0000_0002, 0x1_0000_0005)]
+  expect reg_of(`"abcdefg"`, 1, 1) == reg_of("<0x61626364 0x65666700>", 1, 1)
 }
 
 test "a reg that doesn't fit the counts is an error" {
@@ -36,7 +37,7 @@ test "a reg that doesn't fit the counts is an error" {
     ..,
   }
 
-  expect reg_of(each("<>", "<1 2 3>", "<&a 1>", `"abcdefg"`, "<1 2>, [00]"), 1, 1) fails Problem {
+  expect reg_of(each("<>", "<1 2 3>", "<&a 1>", `"abcdef"`, "<1 2>, [00]"), 1, 1) fails Problem {
     ..,
   }
 

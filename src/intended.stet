@@ -93,7 +93,7 @@ fn is_reserved_in(tree: Tree, reservation: Region, memory: Region) -> Bool {
 
 fn is_memory(tree: Tree, id: NodeId) -> Bool {
   device_type = tree.node(id).properties.get("device_type") else return false
-  device_type.parts is [:string(word)] and word == "memory".bytes
+  value.to_string(device_type.parts) is some(word) and word == "memory".bytes
 }
 
 // Whether `inner` belongs to a descendant of `outer`'s device, and lies wholly inside that device.

@@ -1,4 +1,4 @@
-// A property's value: reading it, writing it back, and taking it as 32-bit cells.
+// A property's value: reading it, writing it back, and taking it as 32-bit cells or a string.
 import codec
 import ./expression
 import ./input { Input, word_chars }
@@ -143,16 +143,36 @@ pub spec fn spells(parts: [Part], word: Str) -> Bool {
   spelled_bytes(parts) is some(bytes) and bytes == word.bytes + [0]
 }
 
-// Returns the cells that the value's bytes make, however its numbers were written. Returns none if
-// it has a string or a reference, or ends partway through a cell.
+// Returns the cells that the value's bytes make, however they were written. Returns none if it has
+// a reference, or ends partway through a cell.
 pub fn to_cells(parts: [Part]) -> List<u32>? {
   claim result == spelled_cells(parts)
+
+  whole_cells(try to_bytes(parts))
+}
+
+// Returns the string that the value's bytes make, without its final NUL. Returns none if it has a
+// reference, or doesn't end as a string does.
+pub fn to_string(parts: [Part]) -> List<u8>? {
+  claim (result is not none) == (spelled_bytes(parts) is some(bytes) and bytes.last() == 0)
+  claim if result is some(string) { spelled_bytes(parts) == string + [0] }
+
+  var bytes = try to_bytes(parts)
+  if bytes.pop() == 0 { bytes } else { none }
+}
+
+fn to_bytes(parts: [Part]) -> List<u8>? {
+  claim result == spelled_bytes(parts)
 
   var bytes = List<u8>()
   for done, part in parts {
     invariant bytes == value_bytes(parts[..done])
 
     match part {
+      :string(more) => {
+        bytes.extend(more)
+        bytes.push(0)
+      }
       :bytes(more) => bytes.extend(more)
       :array(width, items) => for at, item in items {
         invariant bytes
@@ -161,12 +181,12 @@ pub fn to_cells(parts: [Part]) -> List<u32>? {
         :number(number) = item else return none
         bytes.extend(number.be_bytes().last_items(width.bits / 8))
       }
-      :string(_) | :path_of(_) => return none
+      :path_of(_) => return none
     }
   }
 
   prove bytes == value_bytes(parts) and every part in parts { is_literal(part) }
-  whole_cells(bytes)
+  bytes
 }
 
 fn whole_cells(bytes: [u8]) -> List<u32>? {
