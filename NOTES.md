@@ -36,6 +36,7 @@
 16. No line of mine is dropped, and no branch passed over, without an error, because of how a line
     ends or how its `#elif` or `#else` is spelled.
 17. Two ways of writing the same bytes give the same map and overlaps.
+18. Whenever a default cell count places a device, I'm warned.
 
 ## Other rules
 Source:
@@ -128,6 +129,9 @@ Addresses:
   or malformed.
 - Cell counts aren't inherited. A missing one is 2 for addresses and 1 for sizes, with a warning at
   each `reg` that relies on it. The root's own `reg` and `ranges` are ignored.
+- A `ranges` with cells gets a warning for each missing count that it's read with: its own node's
+  two, and its parent's `#address-cells`. It names the count and the node that lacks it. Both kinds
+  of warning are given in disabled nodes too.
 - With `#size-cells = <0>`, an entry is one address. Otherwise one of size 0 is left out of the map,
   with a warning.
 - An address is one plain number. PCI's flag bits get no special meaning, so a device whose flags

@@ -161,6 +161,8 @@ Only tested, against plain models on generated sources:
 - That a branch is taken, or its line is an error, however its `#elif` or `#else` is spelled.
 - That LF, CRLF and a lone CR, in any mix, give the same answers and places.
 - That two ways of writing a board's bytes print the same map and warnings.
+- That there's a warning for each missing cell count that could change the map, and just which ones
+  a `ranges` gets.
 - That each statement makes the right change to the tree, in the right order, with the right line.
 - That a name that's written twice is refused just if no deletion of it comes between, across
   includes.
@@ -181,7 +183,7 @@ Only tested, by examples:
   a console's path through its alias.
 - The places in `--omit-disabled`'s refusal of a path in a string or a console, and printing the
   overlaps after a refusal.
-- Warnings, the wording and columns of errors, and printing them.
+- Other warnings, the wording and columns of errors, and printing them.
 - Which parts are printed, with or without `--only`.
 - That a damaged source is explained, and doesn't crash the program.
 

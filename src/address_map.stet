@@ -162,8 +162,21 @@ fn Mapper.add_bus(edit self, id: NodeId, parent: NodeId, is_enabled: Bool) {
 
   node = @tree.node(id)
   counts = addressing.cell_counts(node)
+  @warn_if_ranges_use_defaults(id, parent)
   ranges = addressing.ranges(node, counts, @buses[parent].counts)
   @buses[id] = Bus { counts, ranges, is_enabled }
+}
+
+fn Mapper.warn_if_ranges_use_defaults(edit self, id: NodeId, parent: NodeId) {
+  ranges = @tree.node(id).properties.get("ranges") else return
+  if value.to_cells(ranges.parts) is none | some([]) { return }
+
+  for (owner, name) in [(id, "#address-cells"), (id, "#size-cells"), (parent, "#address-cells")] {
+    if not @tree.node(owner).properties.has(name) {
+      message = "{@tree.path(owner)} has no '{name}', so 'ranges' is read with the default"
+      @warn(id, ranges.at, message)
+    }
+  }
 }
 
 fn Mapper.visit_root(edit self, root: NodeId) {

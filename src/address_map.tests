@@ -89,6 +89,8 @@ test "a malformed address is an error, unless its node is disabled" {
     one_cell + `a { reg = <1>; }; b { status = "disabled"; ranges = <1>; c { reg; }; };`
   )
     == [
+      "warning: /b: /b has no '#address-cells', so 'ranges' is read with the default",
+      "warning: /b: /b has no '#size-cells', so 'ranges' is read with the default",
       "warning: /b: 'ranges' has 1 cell, but each entry takes 2 + 1 + 1",
       "error: /a: 'reg' has 1 cell, but each entry takes 1 + 1",
     ]
