@@ -28,3 +28,61 @@ test "a name with no '>' on its line is an error, and not what comes after it" w
       == "p.dts:2:11: error: this '<' has no '>' on its line"
   })
 }
+
+// These are the things that mean something elsewhere in a source. M is a macro.
+table Piece  | text: Str {
+  letter     | "a"
+  accented   | "ü"
+  wide_space | "\u{a0}"
+  space      | " "
+  tab        | "\t"
+  number     | "1"
+  macro      | " M "
+  comment    | "/*"
+  ended      | "*/"
+  slashes    | "//"
+  quote      | "\""
+  apostrophe | "'"
+  backslash  | "\\"
+  less       | "<"
+  equals     | "="
+  ampersand  | "&"
+  brace      | "\{"
+  include    | "/include/"
+}
+
+// The name goes between the two texts.
+table Way     | before: Str                     | after: Str {
+  hash        | "#include <"                    | ">"
+  slashes     | "/include/<"                    | "> // >"
+  next_line   | "/include/ // c\n<"             | ">"
+  spaced      | "#  include /* c */ <"          | ">"
+  continued   | "#include \\\n<"                | "\\\n>"
+  commented   | "# /*\n*/ include /*\n*/ <"     | ">"
+  in_body     | "#define ALL /include/ <"       | ">\nALL"
+  in_argument | "#define F(x) x\nF(/include/ <" | ">)"
+}
+
+type Pieces = List<Piece> where it.size <= 8
+
+test "any name that works in quotes works in brackets, however the include is written" (
+  pieces: Pieces,
+  first: Piece,
+  is_padded: Bool,
+) with scenarios {
+  start = if first.text.trim().is_empty() or first.text.has('/') { "a" } else { first.text.trim() }
+  name = "{start}{pieces.map(piece => piece.text).join("")}z"
+  padding = if is_padded { " \t" } else { "" }
+  with_tool(() => {
+    write_file("inc/{name.split('/').filter(part => part != "").join("/")}", "/ \{ found; };")
+    escaped = name.replace(`\`, `\\`).replace(`"`, `\"`)
+    expect tree_of("#include \"{escaped}\"", "-I inc") == `/ { found; };`
+
+    // What follows shows that the name has ended, and has left no comment or quote open.
+    for way in Way.all {
+      include = "{way.before}{padding}{name}{padding}{way.after}"
+      expect tree_of("#define M m\n{include}\n/ \{ M = <1>; };", "-I inc")
+        == `/ { found; m = <1>; };`
+    }
+  })
+}
