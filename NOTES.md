@@ -50,6 +50,8 @@ Source:
   only in those folders. It may name any regular file, which holds whole statements. A file that's
   included twice is applied twice, unless its guard or `#pragma once` stops that. A cycle is an
   error unless they end it.
+- In both kinds of include, a `<name>` is all that stands before the first `>` on its line, less any
+  blanks at its ends. Nothing in it is a comment. An empty name, or no `>`, is an error.
 - Expressions give dtc's answers, but a step whose answer doesn't fit in 64 bits, signed or
   unsigned, is an error. That doesn't count in a part that `?:`, `&&` or `||` leaves unused, though
   a division by 0 does.

@@ -163,6 +163,7 @@ Only tested, against plain models on generated sources:
 - That two ways of writing a board's bytes print the same map and warnings.
 - That there's a warning for each missing cell count that could change the map, and just which ones
   a `ranges` gets.
+- That an include's name works in `<…>` as in quotes, whatever blanks, quotes or comments are in it.
 - That each statement makes the right change to the tree, in the right order, with the right line.
 - That a name that's written twice is refused just if no deletion of it comes between, across
   includes.

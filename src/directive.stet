@@ -70,10 +70,10 @@ fn leading_word(tokens: [Token]) -> (Word, Size)? {
 
 // A comment in a directive may take several lines, and the directive goes on after it.
 fn read_line(file: FileId, edit scanner: Scanner) -> List<Token> {
-  var tokens = List<Token>()
+  var tokens = List<Token>(), mode = lexer.Mode.plain
   loop {
     line = joined_lines(edit scanner)
-    for token in lexer.tokens_in(line.text) {
+    for token in lexer.tokens_after(edit mode, line.text) {
       tokens.push(Token { ..token, offset: traced.origin_of(line.pieces, token.offset) })
     }
 

@@ -29,6 +29,16 @@ test "a name with no '>' on its line is an error, and not what comes after it" w
   })
 }
 
+test "a macro's arguments may make up a name, but can't hide the end of its line" with scenarios {
+  with_tool(() => {
+    write_file("my board2.dtsi", `/ { found; };`)
+    expect tree_of("#define I(a, n) /include/ <a board ## n.dtsi>\nI(my, 2)", "-I .")
+      == `/ { found; };`
+    expect error_in("#define F(x) x\nF(/include/ <my\nboard2.dtsi>)", "-I .").lines()[0]
+      == "p.dts:2:1: error: this '<' has no '>' on its line"
+  })
+}
+
 // These are the things that mean something elsewhere in a source. M is a macro.
 table Piece  | text: Str {
   letter     | "a"

@@ -6,6 +6,7 @@ import ./traced { Piece }
 pub const word_chars = ascii_set_where(c => c is 'a'..='z' | 'A'..='Z' | '0'..='9' | '_')
 pub const name_chars = ascii_set_where(c => word_chars.has(c) or ",.+*#?@-".has(c))
 pub const blanks = ascii_set(" \t\r\n\u{b}\u{c}")
+const bracket_stops = ascii_set_where(c => c == '>' or line_ends.has(c))
 
 pub type Input { file: FileId, pieces: [Piece], scanner: scan.Scanner }
 
@@ -71,6 +72,18 @@ pub fn Input.word(edit self, chars: AsciiSet) -> Text {
 pub fn Input.path(edit self, chars: AsciiSet) -> Text {
   @scanner.skip_while(blanks)
   @scanner.eat_while(chars)
+}
+
+// Reads a <name>, and returns it without the blanks at its ends.
+pub fn Input.bracketed(edit self) -> Text {
+  at = @next_token()
+  @demand("<")
+  name = @scanner.eat_until_one_of(bracket_stops).trim_chars(blanks)
+  if not @scanner.eat(">") {
+    fail Problem { at, message: "this '<' has no '>' on its line" }
+  }
+
+  name
 }
 
 pub fn Input.demand(edit self, token: Str) {

@@ -19,7 +19,13 @@ pub type Kind =
   | unclosed_comment
 
 // The offset is its place in the file. If it's copied, the file has this very text there.
-pub data Token { kind: Kind, text: Text, offset: Size, is_copied: Bool = false }
+pub data Token {
+  kind: Kind,
+  text: Text,
+  offset: Size,
+  is_copied: Bool = false,
+  is_in_name: Bool = false,  // of an include, whose blanks and symbols must stay as they're written
+}
 
 pub fn Token.is_symbol(self, symbol: Str) -> Bool { @kind == :symbol and @text == symbol }
 
@@ -28,14 +34,15 @@ pub fn Token.unclosed(self, file: FileId) -> Problem {
   Problem { at: Location { file, offset: @offset }, message: "this {what} is never closed" }
 }
 
-// Nothing begins a comment or a quote in the path of &{…} or of an include's <…>.
-type Mode =
+// Nothing begins a comment or a quote in the path of &{…} or in an include's <name>.
+pub type Mode =
   | plain
   | after_ampersand
   | after_hash  // at the start of a line
   | after_include
-  | before_path(end: u8)
-  | in_path(end: u8)
+  | before_path
+  | in_path  // which ends at a blank or a '}'
+  | in_name  // which ends at a '>' or with its line
 
 pub type Lexer {
   pub scanner: scan.Scanner,
@@ -57,9 +64,9 @@ pub fn Lexer.new(text: Str) -> Lexer { Lexer { scanner: scan.new(text) } }
 
 // Returns none at the end of the text.
 pub fn Lexer.next(edit self, quotes_span_lines: Bool) -> Token? {
-  offset = @scanner.offset()
+  (offset, is_in_name) = (@scanner.offset(), @mode == :in_name)
   kind = try @skip(quotes_span_lines)
-  Token { kind, text: @scanner.text_since(offset), offset, is_copied: true }
+  Token { kind, text: @scanner.text_since(offset), offset, is_copied: true, is_in_name }
 }
 
 // Forgets what the latest tokens began, since those may have been skipped.
@@ -74,16 +81,16 @@ pub fn Lexer.skip_ordinary(edit self) {
 pub fn Lexer.skip(edit self, quotes_span_lines: Bool) -> Kind? {
   byte = try @scanner.peek_byte()
   if blanks.has(byte) {
-    if @scanner.eat_while(blanks).find_in(line_ends) is not none { @is_at_line_start = true }
-    if @mode is :in_path(_) { @mode = :plain }
+    ends_line = @scanner.eat_while(blanks).find_in(line_ends) is not none
+    if ends_line { @is_at_line_start = true }
+    if @mode == :in_path or (@mode == :in_name and ends_line) { @mode = :plain }
     return :blank
   }
 
-  if @mode is :before_path(end) | :in_path(end) {
-    @mode = if byte == end { :plain } else { :in_path(end) }
-  }
+  if @mode == :before_path { @mode = :in_path }
+  if (@mode == :in_path and byte == '}') or (@mode == :in_name and byte == '>') { @mode = :plain }
 
-  is_in_path = @mode is :in_path(_)
+  is_in_path = @mode is :in_path | :in_name
   if byte == '/' and not is_in_path and @skip_comment() is some(kind) { return kind }
 
   kind: Kind = if not is_in_path {
@@ -95,7 +102,7 @@ pub fn Lexer.skip(edit self, quotes_span_lines: Bool) -> Kind? {
   }
 
   @is_at_line_start = false
-  if kind == :word and @mode == :in_path('>') { :spent_word } else { kind }
+  if kind == :word and @mode == :in_name { :spent_word } else { kind }
 }
 
 fn Lexer.skip_comment(edit self) -> Kind? {
@@ -115,9 +122,9 @@ fn Lexer.skip_outside_path(edit self, byte: u8, quotes_span_lines: Bool) -> Kind
   before = replace(edit @mode, :plain)
   match byte {
     '"' | '\'' => return @skip_quoted(byte, quotes_span_lines)
-    '{' if before == :after_ampersand => @mode = :before_path('}')
+    '{' if before == :after_ampersand => @mode = :before_path
     '<' if before == :after_include => {
-      @mode = :before_path('>')
+      @mode = :in_name
       _ = @scanner.next()
       return :symbol
     }
@@ -187,17 +194,25 @@ pub fn would_join(before: Str, after: Str) -> Bool {
 
 // Returns the tokens of one line, such as a directive's. None of them counts as copied.
 pub fn tokens_in(line: Str) -> List<Token> {
-  var lexer = Lexer.new(line), tokens = List<Token>()
+  var mode = Mode.plain
+  tokens_after(edit mode, line)
+}
+
+// Like `tokens_in`, but it goes on from where an earlier part of the line left off.
+pub fn tokens_after(edit mode: Mode, line: Str) -> List<Token> {
+  var lexer = Lexer { scanner: scan.new(line), mode }, tokens = List<Token>()
   while lexer.next(quotes_span_lines: false) is some(token) {
     tokens.push(Token { ..token, is_copied: false })
   }
 
+  mode = lexer.mode
   tokens
 }
 
-// Adds a token to a list in which each run of blanks and comments is one space.
+// Adds a token to a list in which each run of blanks and comments is one space, unless it's
+// in an include's name.
 pub fn push(edit tokens: List<Token>, take token: Token) {
-  if token.kind != :blank {
+  if token.kind != :blank or token.is_in_name {
     tokens.push(token)
   } else if tokens.last()?.kind != :blank {
     tokens.push(Token { kind: :blank, text: " ", offset: token.offset })

@@ -6,7 +6,7 @@ import ./files { File, Identity }
 import ./input { Input }
 import ./lexer { Lexer, Token }
 import ./reader { Reader }
-import ./source { FileId, Location, Problem }
+import ./source { FileId, Location, Problem, line_ends }
 import ./syntax { Include }
 import ./traced { Traced }
 
@@ -112,7 +112,11 @@ fn Preprocessor.expand_file(edit self, edit context: Context, file: File, includ
 }
 
 fn write(edit output: Traced, token: Token) {
-  add(edit output, token.text, token.offset, token.is_copied)
+  if token.is_in_name {
+    output.add(token.text, token.offset, token.is_copied)
+  } else {
+    add(edit output, token.text, token.offset, token.is_copied)
+  }
 }
 
 // Tokens that only a macro has put side by side stay apart, so that 1 and 2 never make 12.
@@ -136,7 +140,13 @@ fn include_name(
   while expander.next_unexpanded(edit reader, edit context) is some(token) {
     tokens.push(token)
     if token.kind == :symbol and token.text.starts_with("<") { is_in_brackets = true }
-    if token.text.starts_with(">") or (token.kind != :blank and not is_in_brackets) { break }
+    is_last = if is_in_brackets {
+      token.text.starts_with(">") or token.text.find_in(line_ends) is not none
+    } else {
+      token.kind != :blank
+    }
+
+    if is_last { break }
   }
 
   tokens

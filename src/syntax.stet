@@ -25,7 +25,6 @@ pub data Name { text: Text, at: Location }
 pub data Include { name: Text, is_in_angle_brackets: Bool, at: Location }
 pub data Reservation { address: u64, size: u64 }
 
-const bracketed_chars = ascii_set_where(c => c > ' ' and c < 127 and c != '>')
 const unsupported: List<Text> = ["/plugin/", "/omit-if-no-ref/"]
 
 pub fn parse_statements(edit input: Input) -> List<Statement> {
@@ -127,9 +126,9 @@ pub fn parse_include(edit input: Input) -> Include? {
     input.demand("#include")
   }
 
-  if input.eat("<") {
-    name = input.path(bracketed_chars)
-    input.demand(">")
+  if input.peek() is some('<') {
+    name = input.bracketed()
+    if name.is_empty() { fail Problem { at, message: "this include's name is empty" } }
     return Include { name, is_in_angle_brackets: true, at }
   }
 
