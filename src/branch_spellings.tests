@@ -16,12 +16,12 @@ table Gap       | text: Str       | is_plain: Bool {
 }
 
 // What may stand within the word.
-table Join     | text: Str     | is_plain: Bool {
-  nothing      | ""            | true
-  continued    | "\\\n"        | true
-  twice        | "\\ \r\\\r\n" | true
-  vertical_tab | "\\\u{b}\n"   | false
-  nul          | "\\\0\n"      | false
+table Join     | text: Str {
+  nothing      | ""
+  continued    | "\\\n"
+  twice        | "\\ \r\\\r\n"
+  vertical_tab | "\\\u{b}\n"
+  nul          | "\\\0\n"
 }
 
 // The skipped line that comes before it.
@@ -45,7 +45,7 @@ type Gaps = List<Gap> where it.size <= 2
 data Line { previous: Previous, before: Gaps, after: Gaps, keyword: Keyword, join: Join, cut: u8 }
 
 fn Line.is_plain(self) -> Bool {
-  @previous.is_plain and @join.is_plain and (@before + @after).all(gap => gap.is_plain)
+  @previous.is_plain and (@before + @after).all(gap => gap.is_plain)
 }
 
 fn Line.up_to_hash(self) -> Text {

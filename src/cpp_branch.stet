@@ -1,11 +1,9 @@
 // Finds the lines that cpp takes for #elif or #else. It's looser than directive.stet, to which
 // `#else,` is a name. Passing over such a line among skipped ones would build the wrong variant.
 import scan { Scanner }
-import ./directive { Word }
+import ./directive { Word, spaces }
 import ./input { word_chars }
 import ./source { FileId, Location, Problem }
-
-const spaces = ascii_set(" \t\u{b}\u{c}\0")
 
 // Its place is that of its '#'.
 pub data Branch { word: Word, at: Location }

@@ -5,6 +5,9 @@ import ./lexer { Lexer, Token }
 import ./source { FileId, Location, Problem, line_ends }
 import ./traced { Traced }
 
+// What cpp takes for blanks within a line.
+pub const spaces = ascii_set(" \t\u{b}\u{c}\0")
+
 pub table Word      | text: Str {
   define            | "#define"
   undefine          | "#undef"
@@ -98,4 +101,4 @@ fn joined_lines(edit scanner: Scanner) -> Traced {
 }
 
 // Returns what's before the backslash, if the line ends with one. Like cpp, it allows blanks there.
-fn continued_part(line: Str) -> Str? { line.trim_end().strip_suffix("\\") }
+fn continued_part(line: Str) -> Str? { line.trim_end_chars(spaces).strip_suffix("\\") }

@@ -23,7 +23,7 @@ test "other names aren't directives" {
 }
 
 test "a backslash at a line's end continues a directive, even within a token" {
-  join = each("\\\n", "\\\r\n", "\\ \t\n", "\\\n\\\n")
+  join = each("\\\n", "\\\r\n", "\\ \t\n", "\\\u{b}\u{c}\0\n", "\\\n\\\n")
   expect reread("#def{join}ine A{join}B \"a{join}b\" {join} c // d{join}e\nf")
     == `#define AB "ab" c`
   expect reread("#include {join}<a>") == "#include <a>"
