@@ -34,6 +34,8 @@ type Model {
   errors: List<Text> = [],
 }
 
+const max_open_files = 490  // Includes only nest about 500 deep.
+
 const header = """
   #define DEVICE(n, at) \\
     dev##n@at \{ reg = <(at * 16) 24>; label = #n; };
@@ -117,6 +119,8 @@ fn Model.apply(edit self, step: Step) {
     :else_if(condition, layout, is_short) => @next_branch(condition, layout, is_short)
     :otherwise => @next_branch(none, :one_line, false)
     :begin_include => {
+      if @open_files.size == max_open_files { return }
+
       @write("{if n % 2 == 0 { "# include" } else { "/include/" }} \"f{n}\"", "/include/ \"f{n}\"")
       @files["f{n}"] = []
       @open_files.push("f{n}")

@@ -29,6 +29,12 @@ echo "/include/ \"$PWD/common/board.dtsi\"" > products/absolute.dts
 expect_exit 0 "$PROGRAM" products/absolute.dts
 expect_text out 'led: led {'
 
+# A name in brackets keeps its blanks, and may have any letter.
+echo '/ { kitchen; };' > 'common/die  küche.dtsi'
+echo '# include < die  küche.dtsi >' > products/kitchen.dts
+expect_exit 0 "$PROGRAM" -I common products/kitchen.dts
+expect_text out 'kitchen;'
+
 # A link doesn't hide a cycle, and an included pipe doesn't hang the program.
 echo '/include/ "link.dts"' > loop.dts
 ln -s loop.dts link.dts
@@ -109,6 +115,12 @@ expect_exit 1 "$PROGRAM" -D STEP=16 -D WIDE=99998 macros.dts --only overlaps
 expect_text out 'Overlaps: 1'
 expect_text out '/d@99998  macros.dts:499995'
 expect_text out '/d@99999  macros.dts:500002'
+
+# The same with a lone CR at the end of each line, and #elifndef for #else.
+sed 's/^#else$/#elifndef NO/' macros.dts | tr '\n' '\r' > returns.dts
+expect_exit 1 "$PROGRAM" -D STEP=16 -D WIDE=99998 returns.dts --only overlaps
+expect_text out 'Overlaps: 1'
+expect_text out '/d@99999  returns.dts:500002'
 
 # A use may give a million tokens. One that keeps doubling a single token, or keeps a copy of a long
 # argument at each level, is stopped too.
