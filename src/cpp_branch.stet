@@ -6,23 +6,38 @@ import ./input { word_chars }
 import ./source { FileId, Location, Problem }
 
 // Its place is that of its '#'.
-pub data Branch { word: Word, at: Location }
+data Branch { word: Word, at: Location }
 
-pub fn Branch.passed_over(self) -> Problem {
-  message = "cpp takes this for {@word.text}, so write that plainly, with a blank after it"
-  Problem { at: @at, message }
+// Watches the skipped lines between two directives.
+pub type Lookout { due: Branch? = none, looked_to: Size = 0 }
+
+pub fn Lookout.new() -> Lookout { Lookout {} }
+
+// Looks at the line that begins here, unless that's part of one that it has looked at.
+pub fn Lookout.look(edit self, file: FileId, scanner: Scanner) {
+  if @due is not none or scanner.offset() < @looked_to { return }
+
+  var ahead = copy scanner
+  @due = read_branch(file, edit ahead)
+  @looked_to = ahead.offset()
 }
 
-// Looks at the line that begins here, without reading it.
-pub fn find(file: FileId, scanner: Scanner) -> Branch? {
-  var ahead = copy scanner
-  skip_gap(edit ahead)
-  at = Location { file, offset: ahead.offset() }
-  if not ahead.eat("#") { return none }
+// Fails if skipping up to this offset passes over a branch's '#'.
+pub fn Lookout.check(self, offset: Size) {
+  if @due is some(Branch { word, at }) and offset > at.offset {
+    message = "cpp takes this for {word.text}, so write that plainly, with a blank after it"
+    fail Problem { at, message }
+  }
+}
 
-  skip_gap(edit ahead)
-  var text = "#{ahead.eat_while(word_chars)}"
-  while eat_continuation(edit ahead) { text.add(ahead.eat_while(word_chars)) }
+fn read_branch(file: FileId, edit scanner: Scanner) -> Branch? {
+  skip_gap(edit scanner)
+  at = Location { file, offset: scanner.offset() }
+  if not scanner.eat("#") { return none }
+
+  skip_gap(edit scanner)
+  var text = "#{scanner.eat_while(word_chars)}"
+  while eat_continuation(edit scanner) { text.add(scanner.eat_while(word_chars)) }
   word = try directive.word_for(text)
   if word is not (:else_if | :else_if_defined | :else_if_undefined | :otherwise) { return none }
   Branch { word, at }

@@ -3,7 +3,7 @@
 import ./condition
 import ./conditionals { Conditionals }
 import ./context { Context }
-import ./cpp_branch { Branch }
+import ./cpp_branch { Lookout }
 import ./directive { Directive }
 import ./expansion { Expander }
 import ./files { Identity }
@@ -27,7 +27,7 @@ pub fn Reader.location(self, offset: Size) -> Location { Location { file: @file,
 
 // Returns none at the end of the file.
 pub fn Reader.next(edit self, edit context: Context) -> Token? {
-  var due: Branch? = none  // what cpp finds on a skipped line, which has to be read as a directive
+  var lookout = Lookout.new()
   loop {
     if @queued.pop_front() is some(token) { return token }
 
@@ -35,22 +35,16 @@ pub fn Reader.next(edit self, edit context: Context) -> Token? {
       context.has_directives = true
       @lexer.start_afresh()
       @obey(edit context, found)
-      due = none
+      lookout = Lookout.new()
       continue
     }
 
     // Skipped lines may be prose, in which a stray quote mustn't hide the lines after it.
     is_skipping = @conditionals.is_skipping()
-    if is_skipping and @lexer.is_at_line_start and due is none {
-      due = cpp_branch.find(@file, @lexer.scanner)
-    }
-
+    if is_skipping and @lexer.is_at_line_start { lookout.look(@file, @lexer.scanner) }
     token = @lexer.next(quotes_span_lines: not is_skipping) else break
     if not is_skipping { return token }
-    if due is some(branch) and @lexer.scanner.offset() > branch.at.offset {
-      fail branch.passed_over()
-    }
-
+    lookout.check(@lexer.scanner.offset())
     if token.kind == :unclosed_comment { fail token.unclosed(@file) }
   }
 

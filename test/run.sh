@@ -122,6 +122,15 @@ expect_exit 1 "$PROGRAM" -D STEP=16 -D WIDE=99998 returns.dts --only overlaps
 expect_text out 'Overlaps: 1'
 expect_text out '/d@99999  returns.dts:500002'
 
+# A skipped line is only looked at once, however many comments and continued lines begin it.
+awk 'BEGIN {
+  print "/ {};\n#if 0"
+  for (at = 0; at < 200000; at++) print "/* c */ \\"
+  print "x\n#else, then\n#endif"
+}' > skipped.dts
+expect_exit 2 "$PROGRAM" skipped.dts
+expect_text err 'skipped.dts:200004:1: error: cpp takes this for #else'
+
 # A use may give a million tokens. One that keeps doubling a single token, or keeps a copy of a long
 # argument at each level, is stopped too.
 awk 'function repeat(text, count,    all) { while (count-- > 0) all = all text; return all }
