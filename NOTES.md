@@ -4,16 +4,12 @@
 - **Should a string in `reg`, `ranges` or a cell count be refused?** Rule 17 says not, so its bytes
   are read as cells. `reg = "0x1000"` is still an error, since 7 bytes aren't whole cells, but
   `reg = "0x10000"` can be a device at 0x30783130, with no message.
-- **What if a node that stays refers to one that `--omit-disabled` leaves out?** The ticket doesn't
-  say. A tree without that node would break rules 4, 6 or 7, and one with it would break rule 13.
-  Taken as an error with both places, as if the node had been deleted by hand. So a board whose
-  `/aliases` names a disabled UART needs that alias deleted too. `--only map` and `--only overlaps`
-  print no tree, so they aren't refused.
 
 ## Rules that must always hold
 1. A device's address is read with its parent's cell counts and translated through every bus above
    it, exactly. Nothing wraps, and no part of a device goes missing on the way.
-2. If two enabled devices share an address, I'm told. If I'm told so, they really do.
+2. If two enabled devices share an address, of the processor or of one bus, I'm told. If I'm told
+   so, they really do.
 3. A disabled device, or anything below one, never causes an overlap.
 4. A reference to a deleted node never gets through, and the error shows me both the reference and
    the deletion.
@@ -23,7 +19,7 @@
 7. A console never outlives its deleted alias, and the error shows me the reference and the
    deletion.
 8. Exit code 0 means that a tree was really read and checked.
-9. An include never hides a name that I wrote twice.
+9. An include never hides a name that I wrote twice in one block.
 10. Every place that I'm shown is the true one in my own files, whatever macros, skipped lines or
     continued lines come before it.
 11. Macros and conditionals give just the tree, addresses and overlaps that I'd get by writing the
@@ -38,6 +34,9 @@
 17. Two ways of writing the same bytes give the same map and overlaps.
 18. Whenever a default cell count places a device, I'm warned.
 
+Rules 12 and 15 give way to 16, 17 and 18, and to the rules below for line ends, `#elifdef`, the
+warnings at a `ranges` and an include's `<name>`.
+
 ## Other rules
 Source:
 - Files must be UTF-8, and may begin with a byte order mark. `/dts-v1/;` is optional.
@@ -49,7 +48,8 @@ Source:
 - A quoted include is looked for beside its includer and then in the `-I` folders, and a `<name>`
   only in those folders. It may name any regular file, which holds whole statements. A file that's
   included twice is applied twice, unless its guard or `#pragma once` stops that. A cycle is an
-  error unless they end it.
+  error unless they end it. A file is the same one through any link, so reaching it again from
+  another folder counts as a cycle, even if its own includes would differ there.
 - In both kinds of include, a `<name>` is all that stands before the first `>` on its line, less any
   blanks at its ends. Nothing in it is a comment. An empty name, or no `>`, is an error.
 - Expressions give dtc's answers, but a step whose answer doesn't fit in 64 bits, signed or
@@ -63,10 +63,11 @@ Source:
 - A name that's once in a block and once in a file that it includes merges, as a layer does.
 
 Directives:
-- They mean what they do to `cpp -undef -x assembler-with-cpp`. Each comes first on its line, even
-  within a value or a macro's arguments, but not within a string or comment. Blanks may follow the
-  `#`, and a backslash at the line's end continues it. An `#include` may also stand wherever
-  `/include/` may, and a backslash in a `//` comment after it doesn't continue it (rule 12).
+- They mean what they do to `cpp -undef -x assembler-with-cpp`, but for the differences that
+  README.md lists. Each comes first on its line, even within a value or a macro's arguments, but not
+  within a string or comment. Blanks may follow the `#`, and a backslash at the line's end continues
+  it, even in a `//` comment. An `#include` may also stand wherever `/include/` may, and a backslash
+  in a `//` comment after it doesn't continue it (rule 12).
 - A directive's word can't name a property or node, but a name may begin with one, as `#error-cells`
   does. So `#if-1` needs a blank.
 - Text that's left over after a directive is ignored with a warning, but after an include it's
@@ -116,11 +117,13 @@ Merging:
   references, so they outlive their nodes with no message.
 - `stdout-path`, `stdin-path` and `linux,stdout-path` in `/chosen` may begin with an alias. It's an
   error, listed with the other bad references, if that alias was once defined and is gone after the
-  last layer, by itself or along with `/aliases`. One that was never defined is a warning. That goes
-  for any of a console's strings.
+  last layer, by itself or along with `/aliases`. That goes for any of a console's strings. One
+  that was never defined is a warning, but only if the console is a single string. No other property
+  is checked for a deleted alias, and nor is an alias that names another.
 - That error gives the console's property and the alias's last deletion. If the alias's last value
   would now be refused for meaning a deleted node, it gives that node's deletion too.
-- A deleted node that's defined again starts empty and unlabeled, in its old position.
+- A deleted node that's defined again, even by nesting that was meant to reopen it, starts empty and
+  unlabeled, in its old position. A path that meant the deleted one then means it, with no message.
 - A label may move to another node. It's an error if it's on two at the end, or when it's used to
   reopen or delete.
 
@@ -139,13 +142,15 @@ Addresses:
 - An address is one plain number. PCI's flag bits get no special meaning, so a device whose flags
   differ from its window's is outside that window.
 - Devices on a bus with no `ranges`, such as I2C, can overlap, but only with others on that bus.
+  That goes for a `simple-bus` too, with no message.
 - A device that's in two windows appears at both. A part that's in none is listed on that bus, with
   a warning, and can overlap other such parts there.
 - An address that's too high for its bus's cells is kept as it is, with a warning.
 - A malformed `reg`, `ranges` or cell count is an error in an enabled node. In a disabled one it's a
   warning, and the addresses that depend on it are left out of the map.
 - Only `"okay"`, `"ok"` or no `status` at all is enabled, so `"reserved"` isn't. An unknown one,
-  such as `"okey"`, disables with a warning. Disabled devices are in the map, and marked.
+  such as `"okey"`, disables with a warning, though there's none below a node that's disabled.
+  Disabled devices are in the map, and marked.
 - A device that lies inside its own parent's `reg` overlaps it, unless `--allow-nested` is given.
 - `--allow-nested` excuses each row of the map that lies wholly inside a device above it, however
   many entries of that device's `reg` it takes. The inner device's other rows may be elsewhere.
@@ -169,4 +174,5 @@ With `--omit-disabled`:
 - The overlaps, warnings and errors are those of the whole source, even in nodes that are left out.
 - If there's no such error and the tree is to be printed, its references are checked again, paths in
   strings and consoles included. A node that's left out counts as deleted at the highest `status`
-  that disables it. If that refuses the run, any overlaps follow the errors on standard error.
+  that disables it, so a reference to one refuses the tree, with both places. Any overlaps then
+  follow the errors on standard error.

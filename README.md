@@ -52,8 +52,9 @@ The fourth has a variant, which `-D` chooses. What a macro gives has the line of
 ### Leaving out disabled nodes
 
 `--omit-disabled` leaves each disabled node, and all that's below it, out of the tree and the map.
-Any `status` but `"okay"` or `"ok"` disables, judged after the last layer. The root always stays.
-The overlaps, warnings and errors are still those of the whole source. Here the radio is left out:
+Any `status` but the bytes of `"okay"` or `"ok"` disables, judged after the last layer. The root
+always stays. The overlaps, warnings and errors are still those of the whole source. Here the radio
+is left out:
 
     $ tmp/main --omit-disabled --only map examples/switch.dts
     Address map of the processor
@@ -94,7 +95,8 @@ NOTES.md has the finer rules.
 - In `#if`, binary numbers, and characters that are wide or have several bytes.
 
 Unlike with cpp, a signed overflow in `#if` is an error, `#error-cells` is a name, the `N` of
-`0xe+N` is expanded, and a number from a macro may begin a name, as in `N-pins`.
+`0xe+N` or `1.N` is expanded, and a number from a macro may begin a name, as in `N-pins`. A skipped
+line such as `#elif-1` or `#else, then` is an error.
 
 ## Limits
 
@@ -103,10 +105,22 @@ A run can exit with 0 despite any of these:
   `(0x1000 - 0xc0000000)` is the address 0x40001000, and there's no message.
 - **Bare phandle numbers** aren't references, so `clocks = <5>` outlives a node with `phandle = <5>`,
   whether that's deleted or left out by `--omit-disabled`.
-- **Paths in strings** are only checked in `/aliases` and `/chosen`. Any other outlives its node.
+- **Paths in strings** are only checked in `/aliases` and `/chosen`, and only if they're written in
+  quotes. Any other outlives its node.
 - **A string in `reg` or `ranges`** is read as its bytes, if those make whole entries.
 - **PCI's flag bits** aren't understood. A device whose flags differ from its window's stays on its
   bus with a warning, and isn't compared with the processor's devices.
+- **A bus whose `ranges` was forgotten** is a space of its own, as I2C is. Its devices aren't
+  compared with the processor's, and only the map's heading shows that.
+- **`/memreserve/`** entries aren't compared with the processor's devices either.
+- **Reopening a deleted node by nesting** makes an empty one, with no `reg`. A path that meant the
+  deleted node then means that.
+- **`--omit-disabled`** drops all of `/aliases` if an alias is called `status`, and only warns
+  of an unknown status. It can also change which node a short path such as `"/serial"` means, by
+  leaving out one of those that match.
+
+A file that's linked into two folders can be refused as an include cycle when there's none. Use a
+copy in the link's place.
 
 ## What's proved and what's tested
 
@@ -122,13 +136,13 @@ Proved:
   error, the map has every address of every enabled device.
 - **Disabled devices.** A device is marked as enabled just when it and every node above it are. No
   other is ever part of an overlap.
-- **Bytes.** Those rules and the next go by the bytes of a `reg`, `ranges`, cell count, `status` or
-  `device_type`, whether they're written as strings, cells or bytes.
 - **Overlaps.** Each is of two different enabled devices, at just the addresses that their two rows
   share. Any two whose rows share an address, of the processor or of one bus, are listed, but for
   two kinds that never are:
   - a child of `/reserved-memory` and a memory node, unless that's another of its children
   - with `--allow-nested`, a row that lies wholly inside a device above it.
+- **Bytes.** Those three rules go by the bytes of a `reg`, `ranges`, cell count, `status` or
+  `device_type`, whether they're written as strings, cells or bytes.
 - **References.** Nothing is printed unless every label, and every `&label` or `&{/path}` in a value,
   means exactly one node that hasn't been deleted. Each of these gets an error that shows both it
   and the deletion:
@@ -163,7 +177,7 @@ Only tested, against plain models on generated sources:
 - That two ways of writing a board's bytes print the same map and warnings.
 - That there's a warning for each missing cell count that could change the map, and just which ones
   a `ranges` gets.
-- That an include's name works in `<…>` as in quotes, whatever blanks, quotes or comments are in it.
+- That an include's name works in `<…>` as in quotes, with any blanks, quotes or comments in it.
 - That each statement makes the right change to the tree, in the right order, with the right line.
 - That a name that's written twice is refused just if no deletion of it comes between, across
   includes.
