@@ -29,7 +29,7 @@ table Previous | text: Str     | is_plain: Bool {
   property     | "first;"      | true
   quote        | "it's"        | true
   path         | "&\{"         | false
-  include      | "/include/ <" | false
+  include      | "/include/ <" | true
 }
 
 // Each condition holds. What follows an #else is left over.
