@@ -107,7 +107,8 @@ A run can exit with 0 despite any of these:
   whether that's deleted or left out by `--omit-disabled`.
 - **Paths in strings** are only checked in `/aliases` and `/chosen`, and only if they're written in
   quotes. Any other outlives its node.
-- **A string in `reg` or `ranges`** is read as its bytes, if those make whole entries.
+- **A string in `reg`, `ranges` or a cell count** is read as its bytes, if those make whole entries.
+  So the typo `reg = "0x10000"` can place a device at 0x30783130, with no message.
 - **PCI's flag bits** aren't understood. A device whose flags differ from its window's stays on its
   bus with a warning, and isn't compared with the processor's devices.
 - **A bus whose `ranges` was forgotten** is a space of its own, as I2C is. Its devices aren't
