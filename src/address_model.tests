@@ -3,8 +3,8 @@ import big { Nat }
 import server/scenarios { run_command, write_file }
 import ./address_map
 import ./helpers { merged }
-import ./main
 import ./overlap
+import ./runs { with_tool }
 import ./span { Span }
 
 // A bus's addresses are a few steps from its base. The wider bases are just below a carry into the
@@ -305,7 +305,7 @@ test "any board's printed report and exit code are the model's" (
   total: Text = if overlaps.is_empty() { "Overlaps: none" } else { "Overlaps: {overlaps.size}" }
   arguments = if allows_nested { "a.dts --allow-nested" } else { "a.dts" }
 
-  scenarios.run(main.main, autostart: false, () => {
+  with_tool(() => {
     write_file("a.dts", source_of(board))
     outcome = run_command("{arguments} --only overlaps")
     expect outcome.exit_code == if overlaps.is_empty() { 0 } else { 1 }
@@ -320,7 +320,7 @@ test "--omit-disabled prints what the board would if its disabled devices weren'
 ) with scenarios {
   board: Board = [simple_bus(:plain, [])] + devices
   arguments = if allows_nested { "a.dts --allow-nested" } else { "a.dts" }
-  scenarios.run(main.main, autostart: false, () => {
+  with_tool(() => {
     write_file("a.dts", source_of(board, only_enabled: true))
     by_hand = run_command(arguments)
     write_file("a.dts", source_of(board))

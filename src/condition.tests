@@ -4,8 +4,7 @@ fn is_true(text: Str) -> Bool {
   holds(lexer.tokens_in(text).filter(token => token.kind != :blank), place(99))
 }
 
-// Returns the offset and the message.
-fn error_in(text: Str) -> Text {
+fn offset_and_message(text: Str) -> Text {
   _ = is_true(text) catch Problem(problem) { return "{problem.at.offset}: {problem.message}" }
   "no error"
 }
@@ -84,7 +83,7 @@ test "a signed overflow or a division by 0 is an error at its operator, if it's 
   )
   bad = "({left}{rest})"
   for before in ["", "1 && ", "0 || ", "0 ? 1 : ", "0 * ", "(0 && 1) + ", "(1 ? 1 : 1) + "] {
-    expect error_in(before + bad) == "{before.size + 1 + left.size}: {message}"
+    expect offset_and_message(before + bad) == "{before.size + 1 + left.size}: {message}"
   }
 
   expect is_true("1 || {bad}") and is_true("!(0 && (1 && {bad}))")
@@ -92,21 +91,22 @@ test "a signed overflow or a division by 0 is an error at its operator, if it's 
 }
 
 test "a malformed condition is an error, even in a part that isn't used" {
-  expect error_in("") == "99: expected a number, but found the end of the condition"
-  expect error_in("1 || (") == "99: expected a number, but found the end of the condition"
-  expect error_in("(1") == "99: expected ')', but found the end of the condition"
-  expect error_in("1 ? 2 3") == "6: expected ':', but found '3'"
-  expect error_in("F(1)") == "1: expected an operator, but found '('"
-  expect error_in("1 = 1") == "2: expected an operator, but found '='"
-  expect error_in(`"a"`) == `0: expected a number, but found '"a"'`
-  expect error_in("1 || 08") == "5: '08' isn't a valid number"
-  expect error_in("0x10000000000000000") == "0: this doesn't fit in 64 bits"
-  expect error_in(" 'ab'") == "1: expected one character"
-  expect error_in(` '\q'`) == "1: this escape isn't valid"
+  expect offset_and_message("") == "99: expected a number, but found the end of the condition"
+  expect offset_and_message("1 || (") == "99: expected a number, but found the end of the condition"
+  expect offset_and_message("(1") == "99: expected ')', but found the end of the condition"
+  expect offset_and_message("1 ? 2 3") == "6: expected ':', but found '3'"
+  expect offset_and_message("F(1)") == "1: expected an operator, but found '('"
+  expect offset_and_message("1 = 1") == "2: expected an operator, but found '='"
+  expect offset_and_message(`"a"`) == `0: expected a number, but found '"a"'`
+  expect offset_and_message("1 || 08") == "5: '08' isn't a valid number"
+  expect offset_and_message("0x10000000000000000") == "0: this doesn't fit in 64 bits"
+  expect offset_and_message(" 'ab'") == "1: expected one character"
+  expect offset_and_message(` '\q'`) == "1: this escape isn't valid"
 }
 
 test "a condition that's too deep doesn't overflow the stack" {
-  expect error_in(each("(", "-", "1?").repeat(10_000)).ends_with("this is nested too deeply")
+  expect offset_and_message(each("(", "-", "1?").repeat(10_000))
+    .ends_with("this is nested too deeply")
 }
 
 test "any operator takes any operands" (operator: Operator, left: Number, right: Number) {

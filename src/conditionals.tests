@@ -1,4 +1,5 @@
 import server/scenarios { CommandResult, run_command, write_file }
+import ./helpers { one_device_board }
 import ./runs { error_in, root_of, run_on, tree_of, with_tool }
 
 test "a branch is chosen by whether a macro is defined, even within a value" with scenarios {
@@ -137,10 +138,7 @@ test "#elifdef chooses the variant, and its overlap is shown" with scenarios {
 
     """
   with_tool(() => {
-    write_file(
-      "board.dts",
-      "/ \{\n\t#address-cells = <1>;\n\t#size-cells = <1>;\n\ta \{ reg = <0 4>; };\n};\n",
-    )
+    write_file("board.dts", one_device_board)
     write_file(
       "p.dts",
       """

@@ -1,5 +1,5 @@
 // Compares the errors about aliases and consoles with a plain model's, after any layers.
-import ./helpers { merged }
+import ./helpers { merged, places_in }
 import ./references
 
 type Uart = a | b
@@ -124,12 +124,7 @@ test "after any layers, a console is refused just if its alias is gone" (steps: 
     model.apply(step, lines.size)
 
     merger = merged(lines.join("\n"))
-    found = references.check(merger.tree).map(error => {
-      places = [error.at] + error.notes.map(note => note.at)
-      places.map(at => merger.context.sources.file_and_line(at)).join(" ")
-    })
-
     expected = model.errors().map(error => error.map(line => "test.dts:{line}").join(" "))
-    expect found.sorted() == expected.sorted()
+    expect places_in(merger, references.check(merger.tree)) == expected.sorted()
   }
 }

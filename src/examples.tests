@@ -1,6 +1,6 @@
 // Runs the products in examples/, as README.md does, and damaged copies of their board.
 import server/scenarios { CommandResult, run_command, write_file }
-import ./main
+import ./runs { with_tool }
 
 const board: [u8] = embed "../examples/board.dtsi"
 const thermostat: [u8] = embed "../examples/thermostat.dts"
@@ -10,7 +10,7 @@ const switch: [u8] = embed "../examples/switch.dts"
 const relays: [u8] = embed "../examples/relays.h"
 
 fn with_examples(scene: fn()) {
-  scenarios.run(main.main, autostart: false, () => {
+  with_tool(() => {
     write_file("board.dtsi", board)
     write_file("thermostat.dts", thermostat)
     write_file("lamp.dts", lamp)

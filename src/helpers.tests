@@ -3,10 +3,14 @@ import big { Nat }
 import ./files { File, Identity }
 import ./input { Input }
 import ./merge { Merger }
-import ./source { Location, Sources }
+import ./source { Location, Problem, Sources }
 import ./span { Span }
 
 pub const one_cell = "#address-cells = <1>; #size-cells = <1>;"
+
+// Its one device, /a, is at 0 to 3, and is on line 4.
+pub const one_device_board =
+  "/ \{\n\t#address-cells = <1>;\n\t#size-cells = <1>;\n\ta \{ reg = <0 4>; };\n};\n"
 
 pub fn input_of(text: Str) -> Input {
   var sources = Sources.new()
@@ -22,6 +26,19 @@ pub fn merged(text: Str) -> Merger {
   var merger = Merger {}
   merger.apply_file(File { name: "test.dts", text, identity: Identity { device: 0, inode: 0 } })
   merger
+}
+
+// Returns a printed tree on one line, without its header.
+pub fn on_one_line(printed: Str) -> Text { printed.words().list()[1..].join(" ") }
+
+// Returns the files and lines that each error gives, in sorted order.
+pub fn places_in(merger: Merger, errors: [Problem]) -> List<Text> {
+  errors
+    .map(error => {
+      places = [error.at] + error.notes.map(note => note.at)
+      places.map(at => merger.context.sources.file_and_line(at)).join(" ")
+    })
+    .sorted()
 }
 
 pub fn span_of(start: u64, end: u64) -> Span {

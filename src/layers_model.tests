@@ -1,5 +1,5 @@
 // Compares merging with a plain model, which keeps a flat map from paths to nodes.
-import ./helpers { merged }
+import ./helpers { merged, places_in }
 import ./merge { Merger }
 import ./omit
 import ./print_tree
@@ -156,18 +156,14 @@ fn dangling_in(merger: Merger) -> List<Text> {
   )
 }
 
-fn places_in(merger: Merger, errors: [Problem]) -> List<Text> {
-  errors
-    .map(error => {
-      places = [error.at] + error.notes.map(note => note.at)
-      places.map(at => merger.context.sources.file_and_line(at)).join(" ")
-    })
-    .sorted()
-}
+// Starting from a board makes most steps valid.
+const board: List<Step> = [
+  :define(:aba, :x),
+  :define(:b, :y),
+  :set(:by_label(:y), :p, :by_label(:x)),
+]
 
 test "any layers merge as the model says, and the printed tree reads back" (steps: List<Step>) {
-  // Starting from a board makes most steps valid.
-  board: List<Step> = [:define(:aba, :x), :define(:b, :y), :set(:by_label(:y), :p, :by_label(:x))]
   var model = Model {}, lines = List<Text>()
   for step in board + steps {
     if model.apply(step, lines.size + 1) {
@@ -188,10 +184,9 @@ test "leaving out disabled nodes is refused just if a reference is lost, or else
   steps: List<Step>,
   disabled: List<Place>,
 ) {
-  board: List<Step> = [:define(:aba, :x), :define(:b, :y), :set(:by_label(:y), :p, :by_label(:x))]
   var model = Model {}, lines = List<Text>()
   for step in board + steps {
-    // Only a source that passes today gets as far as leaving anything out.
+    // Only a source that passes whole gets as far as leaving anything out.
     var next = copy model
     if next.apply(step, lines.size + 1) and next.is_sound() {
       model = next

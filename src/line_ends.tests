@@ -1,5 +1,6 @@
 // A line may end in LF, CRLF or a lone CR.
 import server/scenarios { CommandResult, run_command, write_file }
+import ./helpers { one_device_board }
 import ./runs { root_of, with_tool }
 
 test "a layer whose lines end in a lone CR is read, and its rows have their lines" with scenarios {
@@ -17,10 +18,7 @@ test "a layer whose lines end in a lone CR is read, and its rows have their line
 
     """
   with_tool(() => {
-    write_file(
-      "board.dts",
-      "/ \{\n\t#address-cells = <1>;\n\t#size-cells = <1>;\n\ta \{ reg = <0 4>; };\n};\n",
-    )
+    write_file("board.dts", one_device_board)
     write_file("lamp.dts", layer)
     expect run_command("--only overlaps board.dts lamp.dts")
       == CommandResult { exit_code: 1, stdout }

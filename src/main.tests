@@ -1,10 +1,7 @@
 // These tests run the real main on a simulated machine.
 import server/scenarios { CommandResult, run_command, write_file }
 import ./helpers { one_cell }
-
-fn with_tool(scene: fn()) { scenarios.run(main, autostart: false, scene) }
-
-fn failure(stderr: Str) -> CommandResult { CommandResult { exit_code: 2, stderr: stderr + "\n" } }
+import ./runs { failure, printed_tree, with_tool }
 
 test "files are applied in the order that they're given" with scenarios {
   with_tool(() => {
@@ -216,13 +213,6 @@ test "a run passes just if one of its files opens a node" (pieces: Pieces) with 
   })
 }
 
-// Returns the printed tree on one line, without its header.
-fn flat_tree(arguments: Str) -> Text {
-  outcome = run_command("--only tree {arguments}")
-  expect outcome.stderr == ""
-  outcome.stdout.words().list()[1..].join(" ")
-}
-
 test "an include is found beside its includer, at the top or inside a node" with scenarios {
   with_tool(() => {
     write_file(
@@ -231,7 +221,7 @@ test "an include is found beside its includer, at the top or inside a node" with
     )
     write_file("common/pins.dtsi", `p = <2>; q = <2>; r = <2>;`)
     write_file("products/hub.dts", "#include \"../common/board.dtsi\"\n&a \{ q = <3>; };")
-    expect flat_tree("products/hub.dts") == `/ { a: a { p = <2>; q = <3>; r = <1>; }; };`
+    expect printed_tree("products/hub.dts") == `/ { a: a { p = <2>; q = <3>; r = <1>; }; };`
   })
 }
 
@@ -281,7 +271,7 @@ test "a name that's once in a block and once in a file that it includes merges" 
   with_tool(() => {
     write_file("p.dts", `/ { /include/ "defaults.dtsi" model = "lamp"; };`)
     write_file("defaults.dtsi", `model = "board";`)
-    expect flat_tree("p.dts") == `/ { model = "lamp"; };`
+    expect printed_tree("p.dts") == `/ { model = "lamp"; };`
   })
 }
 
@@ -291,8 +281,8 @@ test "include folders are searched in order, after the includer's own" with scen
     write_file("two/y.dtsi", `/ { y; };`)
     write_file("own/quoted.dts", `/include/ "x.dtsi" /include/ "y.dtsi"`)
     write_file("own/angled.dts", `#include <x.dtsi>`)
-    expect flat_tree("-I one -I two/ own/quoted.dts") == `/ { own; y; };`
-    expect flat_tree("-I one -I two own/angled.dts") == `/ { one; };`
+    expect printed_tree("-I one -I two/ own/quoted.dts") == `/ { own; y; };`
+    expect printed_tree("-I one -I two own/angled.dts") == `/ { one; };`
   })
 }
 
@@ -300,7 +290,7 @@ test "a file may be included twice, but not by itself" with scenarios {
   with_tool(() => {
     write_file("flag.dtsi", "flag;")
     write_file("twice.dts", `/ { a { /include/ "flag.dtsi" }; /include/ "flag.dtsi" };`)
-    expect flat_tree("twice.dts") == `/ { flag; a { flag; }; };`
+    expect printed_tree("twice.dts") == `/ { flag; a { flag; }; };`
 
     write_file("a.dts", `/include/ "sub/b.dtsi"`)
     write_file("sub/b.dtsi", `/include/ "../a.dts"`)
@@ -344,7 +334,7 @@ test "a byte order mark is skipped, and doesn't move the places in messages" wit
   with_tool(() => {
     write_file("top.dts", "\u{feff}/ \{ /include/ \"part.dtsi\" };")
     write_file("part.dtsi", "\u{feff}flag;")
-    expect flat_tree("top.dts") == `/ { flag; };`
+    expect printed_tree("top.dts") == `/ { flag; };`
 
     write_file("part.dtsi", "\u{feff}p = <1>\n};")
     expect run_command("top.dts") == failure("part.dtsi:2:1: error: expected ';', but found '}'")

@@ -1,10 +1,7 @@
-import ./helpers { merged }
+import ./helpers { merged, on_one_line }
 import ./print_tree
 
-// Returns the merged tree's source on one line, without its header.
-fn flat(text: Str) -> Text {
-  print_tree.source_text(merged(text).tree).words().list()[1..].join(" ")
-}
+fn flat(text: Str) -> Text { on_one_line(print_tree.source_text(merged(text).tree)) }
 
 test "the tree is printed as indented source" {
   merger = merged(`/memreserve/ 16 32; / { a { x: y: b { p = <1>, "s"; }; c {}; }; flag; };`)

@@ -1,6 +1,6 @@
 // Compares the check for names that are written twice with a plain model, across any includes.
 import server/scenarios { run_command, write_file }
-import ./main
+import ./runs { with_tool }
 
 type Name = a | b
 
@@ -113,7 +113,7 @@ test "a name that's written twice is refused just if no deletion of it comes bet
   included: Steps,
   after: Steps,
 ) with scenarios {
-  scenarios.run(main.main, autostart: false, () => {
+  with_tool(() => {
     // Any steps soon have a repeat, so each part is also tried between the same two names.
     expect_as_modeled(before + [:begin_include] + included + [:end] + after)
     for twice in [Step.property(:a), :empty_child(:a)] {
@@ -143,7 +143,7 @@ test "each kind of deletion, at each depth, excuses only its own name" with scen
     [:delete_property(:a), :delete_child(:a), :property(:a), :empty_child(:a)],
   ]
 
-  scenarios.run(main.main, autostart: false, () => {
+  with_tool(() => {
     for inside in nestings {
       for between in betweens {
         pair = [twice] + wrapped(inside, between) + [:empty_include, twice]

@@ -1,6 +1,7 @@
 // A value means what its bytes do, however they're written.
 import codec
 import server/scenarios { CommandResult, run_command, write_file }
+import ./helpers { one_device_board }
 import ./runs { with_tool }
 
 test "a status that's written as bytes enables its device, and is printed as written"
@@ -35,10 +36,7 @@ test "a status that's written as bytes enables its device, and is printed as wri
     """
   stderr = "p.dts:3:19: warning: /c: its status isn't a known one, so it counts as disabled\n"
   with_tool(() => {
-    write_file(
-      "board.dts",
-      "/ \{\n\t#address-cells = <1>;\n\t#size-cells = <1>;\n\ta \{ reg = <0 4>; };\n};\n",
-    )
+    write_file("board.dts", one_device_board)
     write_file(
       "p.dts",
       """

@@ -5,7 +5,7 @@ fn parse(text: Str) -> List<Statement> {
   parse_statements(edit input)
 }
 
-fn error_in(text: Str) -> Text {
+fn message_for(text: Str) -> Text {
   _ = parse(text) catch Problem(problem) { return problem.message }
   "no error"
 }
@@ -57,14 +57,14 @@ test "any path of slashes and a name's characters is read as it's written" {
 }
 
 test "mistakes are explained" {
-  expect error_in(`/ { a = <1> };`) == "expected ';', but found '}'"
-  expect error_in(`/ { a {}; `) == "expected '}', but found the end of the file"
-  expect error_in(`/ { &a {}; };`) == "expected a property, a node or '}', but found '&'"
-  expect error_in(`a {};`) == `expected '/ {', '&label {' or a directive, but found 'a'`
-  expect error_in(`/ { my-uart: a {}; };`) == "'my-uart' isn't a valid label"
-  expect error_in(`/ { a: b; };`) == "only a node can have a label"
-  expect error_in(`/ { a: #include {}; };`) == "#include can't name a property or a node"
-  expect error_in(`/plugin/;`) == "/plugin/ isn't supported"
+  expect message_for(`/ { a = <1> };`) == "expected ';', but found '}'"
+  expect message_for(`/ { a {}; `) == "expected '}', but found the end of the file"
+  expect message_for(`/ { &a {}; };`) == "expected a property, a node or '}', but found '&'"
+  expect message_for(`a {};`) == `expected '/ {', '&label {' or a directive, but found 'a'`
+  expect message_for(`/ { my-uart: a {}; };`) == "'my-uart' isn't a valid label"
+  expect message_for(`/ { a: b; };`) == "only a node can have a label"
+  expect message_for(`/ { a: #include {}; };`) == "#include can't name a property or a node"
+  expect message_for(`/plugin/;`) == "/plugin/ isn't supported"
 }
 
 test "a directive's word isn't a name" {
@@ -82,15 +82,16 @@ test "a directive's word isn't a name" {
     "#error",
     "#pragma",
   )
-  expect error_in(each("/ \{}; {word} A", "/ \{ {word}; };", "/ \{ /delete-node/ {word}; };"))
+  expect message_for(each("/ \{}; {word} A", "/ \{ {word}; };", "/ \{ /delete-node/ {word}; };"))
     == "{word} can't name a property or a node, and as a directive it must come first on its line"
 }
 
 test "a name can't be defined twice in one block, unless it's deleted in between" {
-  expect error_in(each(`/ { a {}; a {}; };`, `/ { a; a; };`)) == "'a' is defined twice in one block"
-  expect error_in(`/ { a; /delete-property/ a; a; a {}; /delete-node/ a; a {}; };`) == "no error"
+  expect message_for(each(`/ { a {}; a {}; };`, `/ { a; a; };`))
+    == "'a' is defined twice in one block"
+  expect message_for(`/ { a; /delete-property/ a; a; a {}; /delete-node/ a; a {}; };`) == "no error"
 }
 
 test "nodes that are too deep don't overflow the stack" {
-  expect error_in(`/ {` + `a {`.repeat(100_000)) == "this is nested too deeply"
+  expect message_for(`/ {` + `a {`.repeat(100_000)) == "this is nested too deeply"
 }
