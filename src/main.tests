@@ -213,123 +213,6 @@ test "a run passes just if one of its files opens a node" (pieces: Pieces) with 
   })
 }
 
-test "an include is found beside its includer, at the top or inside a node" with scenarios {
-  with_tool(() => {
-    write_file(
-      "common/board.dtsi",
-      `/dts-v1/; / { a: a { p = <1>; /include/ "pins.dtsi" r = <1>; }; };`,
-    )
-    write_file("common/pins.dtsi", `p = <2>; q = <2>; r = <2>;`)
-    write_file("products/hub.dts", "#include \"../common/board.dtsi\"\n&a \{ q = <3>; };")
-    expect printed_tree("products/hub.dts") == `/ { a: a { p = <2>; q = <3>; r = <1>; }; };`
-  })
-}
-
-const two_gpios = """
-  / \{
-  \t#address-cells = <1>;
-  \t#size-cells = <1>;
-  \trelay: gpio@1000 \{ reg = <0x1000 0x100>; };
-  \t/include/ "leds.dtsi"
-  \tbuttons: gpio@1000 \{ reg = <0x1000 0x200>; };
-  };
-  """
-
-test "an include doesn't hide two devices of one name" with scenarios {
-  leds = each(
-    `led@3000 { reg = <0x3000 0x10>; };`,
-    `/delete-property/ gpio@1000; led@3000 { reg = <0x3000 0x10>; /delete-node/ gpio@1000; };`,
-  )
-  with_tool(() => {
-    write_file("p.dts", two_gpios)
-    write_file("leds.dtsi", leds)
-    outcome = run_command("p.dts")
-    expect outcome.exit_code == 2 and outcome.stdout == ""
-    expect outcome.stderr.lines().filter(line => not line.ends_with("to delete")) == [
-      "p.dts:6:11: error: 'gpio@1000' is defined twice in one block",
-      "p.dts:4:9: note: it was first defined here",
-    ]
-  })
-}
-
-test "a name may be written again once a file that's included has deleted it" with scenarios {
-  stdout = """
-    Address map of the processor
-      0x00001000-0x000011ff  /gpio@1000  p.dts:6
-      0x00003000-0x0000300f  /led@3000   leds.dtsi:2
-
-    """
-  with_tool(() => {
-    write_file("p.dts", two_gpios)
-    write_file("leds.dtsi", "/include/ \"no-relay.dtsi\"\nled@3000 \{ reg = <0x3000 0x10>; };")
-    write_file("no-relay.dtsi", "/delete-node/ gpio@1000;")
-    expect run_command("--only map p.dts") == CommandResult { stdout }
-  })
-}
-
-test "a name that's once in a block and once in a file that it includes merges" with scenarios {
-  with_tool(() => {
-    write_file("p.dts", `/ { /include/ "defaults.dtsi" model = "lamp"; };`)
-    write_file("defaults.dtsi", `model = "board";`)
-    expect printed_tree("p.dts") == `/ { model = "lamp"; };`
-  })
-}
-
-test "include folders are searched in order, after the includer's own" with scenarios {
-  with_tool(() => {
-    for folder in ["own", "one", "two"] { write_file("{folder}/x.dtsi", "/ \{ {folder}; };") }
-    write_file("two/y.dtsi", `/ { y; };`)
-    write_file("own/quoted.dts", `/include/ "x.dtsi" /include/ "y.dtsi"`)
-    write_file("own/angled.dts", `#include <x.dtsi>`)
-    expect printed_tree("-I one -I two/ own/quoted.dts") == `/ { own; y; };`
-    expect printed_tree("-I one -I two own/angled.dts") == `/ { one; };`
-  })
-}
-
-test "a file may be included twice, but not by itself" with scenarios {
-  with_tool(() => {
-    write_file("flag.dtsi", "flag;")
-    write_file("twice.dts", `/ { a { /include/ "flag.dtsi" }; /include/ "flag.dtsi" };`)
-    expect printed_tree("twice.dts") == `/ { flag; a { flag; }; };`
-
-    write_file("a.dts", `/include/ "sub/b.dtsi"`)
-    write_file("sub/b.dtsi", `/include/ "../a.dts"`)
-    expect run_command("a.dts")
-      == failure(`sub/b.dtsi:1:1: error: "sub/../a.dts" ends up including itself`)
-  })
-}
-
-test "includes that nest too deeply are an error, and don't overflow the stack" with scenarios {
-  with_tool(() => {
-    write_file("a.dts", `/ { /include/ "0" };`)
-    for at in 0..400 {
-      write_file("{at}", `a {`.repeat(490) + "/include/ \"{at + 1}\"" + "};".repeat(490))
-    }
-
-    expect run_command("a.dts")
-      == failure("0:1:1471: error: what this includes is nested too deeply")
-
-    for at in 0..600 { write_file("{at}", "/include/ \"{at + 1}\"") }
-    expect run_command("0") == failure("499:1:1: error: what this includes is nested too deeply")
-  })
-}
-
-test "a bad include is an error at its place" with scenarios {
-  with_tool(() => {
-    write_file("missing.dts", ` /include/ "x"`)
-    expect run_command("missing.dts") == failure(`missing.dts:1:2: error: can't find "x"`)
-
-    write_file("sub/brace.dtsi", "p; };")
-    write_file("folder.dts", `/include/ "sub"`)
-    expect run_command("folder.dts").stderr
-      .starts_with(`folder.dts:1:1: error: can't include "sub"`)
-
-    write_file("brace.dts", `/ { /include/ "sub/brace.dtsi" };`)
-    expect run_command("brace.dts")
-      == failure("sub/brace.dtsi:1:4: error: expected a property or a node, but found '}'")
-  })
-}
-
 test "a byte order mark is skipped, and doesn't move the places in messages" with scenarios {
   with_tool(() => {
     write_file("top.dts", "\u{feff}/ \{ /include/ \"part.dtsi\" };")

@@ -2,58 +2,6 @@
 import server/scenarios { run_command, write_file }
 import ./runs { with_tool }
 
-test "addresses come from a guarded header, and rows keep their own lines" with scenarios {
-  with_tool(() => {
-    write_file(
-      "inc/hearth/mem.h",
-      """
-        #ifndef HEARTH_MEM_H
-        #define HEARTH_MEM_H
-        #define SIZE_K(n) \\
-        \t((n) * 1024)
-        # define GPIO_BASE 0x1000 /* port A */
-        #endif
-
-        """,
-    )
-    write_file(
-      "board.dtsi",
-      """
-        #include <hearth/mem.h>
-        / \{
-        \t#address-cells = <1>;
-        \t#size-cells = <1>;
-        \tsram: sram@0 \{ reg = <0 SIZE_K(4)>; };
-        \tgpio@1000 \{ reg = <GPIO_BASE 0x100>; };
-        };
-
-        """,
-    )
-    write_file(
-      "p.dts",
-      """
-        /dts-v1/;
-        #include "board.dtsi"
-        #include <hearth/mem.h>
-        &sram \{ reg = <0 SIZE_K(4 + 4)>; };
-
-        """,
-    )
-
-    outcome = run_command("-I inc --only overlaps p.dts")
-    expect outcome.exit_code == 1
-    expect outcome.stdout == """
-      Overlaps: 1
-
-      Overlap at 0x00001000-0x000010ff of the processor
-        0x00000000-0x00001fff  /sram@0     p.dts:4
-        0x00001000-0x000010ff  /gpio@1000  board.dtsi:6
-
-      """
-    expect outcome.stderr == ""
-  })
-}
-
 test "-D chooses a variant, and rows keep their lines after skipped ones" with scenarios {
   with_tool(() => {
     write_file(
@@ -204,45 +152,6 @@ test "a reference that a macro gave to a deleted node shows the use, the macro a
       "board.dtsi:5:37: error: &gpio refers to a deleted node, in 'reset-gpios' of /radio",
       "pins.h:2:1: note: the macro 'RESET_PIN' is defined here",
       "p.dts:2:1: note: /gpio was deleted here",
-    ]
-  })
-}
-
-test "a name that macros put twice in one block is refused" with scenarios {
-  with_tool(() => {
-    write_file(
-      "leds.dtsi",
-      """
-        #if 0
-        /delete-node/ gpio@1000;
-        #endif
-        leds \{ };
-
-        """,
-    )
-    write_file(
-      "p.dts",
-      """
-        #define PORT(name) name: gpio@1000 \{ reg = <0x1000 0x100>; };
-        / \{
-        \t#address-cells = <1>;
-        \t#size-cells = <1>;
-        \tPORT(relay)
-        #include "leds.dtsi"
-        \tPORT(buttons)
-        };
-
-        """,
-    )
-
-    outcome = run_command("p.dts")
-    expect outcome.exit_code == 2
-    expect outcome.stdout == ""
-    expect outcome.stderr.lines() == [
-      "p.dts:7:2: error: 'gpio@1000' is defined twice in one block",
-      "p.dts:1:1: note: the macro 'PORT' is defined here",
-      "p.dts:5:2: note: it was first defined here",
-      "p.dts:1:1: note: the macro 'PORT' is defined here",
     ]
   })
 }

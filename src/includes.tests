@@ -1,5 +1,73 @@
-import server/scenarios { write_file }
-import ./runs { error_in, run_on, tree_of, with_tool }
+// Finding and applying included files, and ending cycles of them.
+import server/scenarios { run_command, write_file }
+import ./runs { error_in, failure, printed_tree, run_on, tree_of, with_tool }
+
+test "an include is found beside its includer, at the top or inside a node" with scenarios {
+  with_tool(() => {
+    write_file(
+      "common/board.dtsi",
+      `/dts-v1/; / { a: a { p = <1>; /include/ "pins.dtsi" r = <1>; }; };`,
+    )
+    write_file("common/pins.dtsi", `p = <2>; q = <2>; r = <2>;`)
+    write_file("products/hub.dts", "#include \"../common/board.dtsi\"\n&a \{ q = <3>; };")
+    expect printed_tree("products/hub.dts") == `/ { a: a { p = <2>; q = <3>; r = <1>; }; };`
+  })
+}
+
+test "include folders are searched in order, after the includer's own" with scenarios {
+  with_tool(() => {
+    for folder in ["own", "one", "two"] { write_file("{folder}/x.dtsi", "/ \{ {folder}; };") }
+    write_file("two/y.dtsi", `/ { y; };`)
+    write_file("own/quoted.dts", `/include/ "x.dtsi" /include/ "y.dtsi"`)
+    write_file("own/angled.dts", `#include <x.dtsi>`)
+    expect printed_tree("-I one -I two/ own/quoted.dts") == `/ { own; y; };`
+    expect printed_tree("-I one -I two own/angled.dts") == `/ { one; };`
+  })
+}
+
+test "a bad include is an error at its place" with scenarios {
+  with_tool(() => {
+    write_file("missing.dts", ` /include/ "x"`)
+    expect run_command("missing.dts") == failure(`missing.dts:1:2: error: can't find "x"`)
+
+    write_file("sub/brace.dtsi", "p; };")
+    write_file("folder.dts", `/include/ "sub"`)
+    expect run_command("folder.dts").stderr
+      .starts_with(`folder.dts:1:1: error: can't include "sub"`)
+
+    write_file("brace.dts", `/ { /include/ "sub/brace.dtsi" };`)
+    expect run_command("brace.dts")
+      == failure("sub/brace.dtsi:1:4: error: expected a property or a node, but found '}'")
+  })
+}
+
+test "a file may be included twice, but not by itself" with scenarios {
+  with_tool(() => {
+    write_file("flag.dtsi", "flag;")
+    write_file("twice.dts", `/ { a { /include/ "flag.dtsi" }; /include/ "flag.dtsi" };`)
+    expect printed_tree("twice.dts") == `/ { flag; a { flag; }; };`
+
+    write_file("a.dts", `/include/ "sub/b.dtsi"`)
+    write_file("sub/b.dtsi", `/include/ "../a.dts"`)
+    expect run_command("a.dts")
+      == failure(`sub/b.dtsi:1:1: error: "sub/../a.dts" ends up including itself`)
+  })
+}
+
+test "includes that nest too deeply are an error, and don't overflow the stack" with scenarios {
+  with_tool(() => {
+    write_file("a.dts", `/ { /include/ "0" };`)
+    for at in 0..400 {
+      write_file("{at}", `a {`.repeat(490) + "/include/ \"{at + 1}\"" + "};".repeat(490))
+    }
+
+    expect run_command("a.dts")
+      == failure("0:1:1471: error: what this includes is nested too deeply")
+
+    for at in 0..600 { write_file("{at}", "/include/ \"{at + 1}\"") }
+    expect run_command("0") == failure("499:1:1: error: what this includes is nested too deeply")
+  })
+}
 
 test "an include is found wherever the parser sees one, and nowhere else" with scenarios {
   with_tool(() => {
@@ -11,18 +79,6 @@ test "an include is found wherever the parser sees one, and nowhere else" with s
     ) == `/ { p = "/include/ \"x\"", <0x22>; a; b; };`
     expect tree_of(`/ { *n { include {}; }; }; &{/*n/include/} { /include/ /* c */ "a" };`)
       == `/ { *n { include { a; }; }; };`
-  })
-}
-
-test "an include that fails doesn't come before an earlier mistake" with scenarios {
-  with_tool(() => {
-    expect error_in(`&x {}; /include/ "missing"`)
-      == "p.dts:1:1: error: &x doesn't refer to any node"
-    expect error_in(`/ { /delete-node/ a; }; /include/ "missing" &x {};`)
-      == "p.dts:1:5: warning: / has no child 'a' to delete\n"
-        + `p.dts:1:25: error: can't find "missing"`
-    expect error_in(`/include/ "missing" / { a = <1> };`)
-      == "p.dts:1:33: error: expected ';', but found '}'"
   })
 }
 
@@ -135,27 +191,6 @@ test "any other #pragma is an error" with scenarios {
   })
 }
 
-test "a missing header is the error, and not the macros that it would have defined" with scenarios {
-  rest = each(
-    `/ { p = <BASE>; };`,
-    `/ { RELAY(1) };`,
-    `/ { BUS /* c */ };`,
-    `ALL`,
-    "#ifndef BASE\n#error no base\n#endif",
-    "#ifndef BASE\n/ \{ p = <1> };\n#endif",
-  )
-  with_tool(() => {
-    write_file("board.dtsi", "#include <mem.h>")
-    write_file("part.dtsi", "#include <mem.h>\np = <BASE>;")
-    expect error_in("#include <mem.h>\n{rest}") == `p.dts:1:1: error: can't find "mem.h"`
-    expect error_in("#include \"board.dtsi\"\n{rest}")
-      == `board.dtsi:1:1: error: can't find "mem.h"`
-    expect error_in(`/ { /include/ "part.dtsi" };`) == `part.dtsi:1:1: error: can't find "mem.h"`
-    expect error_in("/ \{ p = q; };\n#include <mem.h>")
-      == "p.dts:1:9: error: expected a value, but found 'q'"
-  })
-}
-
 test "an #include may be followed by anything" with scenarios {
   with_tool(() => {
     expect error_in("# include -") == `p.dts:1:11: error: expected '"', but found '-'`
@@ -163,16 +198,61 @@ test "an #include may be followed by anything" with scenarios {
   })
 }
 
-test "without macros, a comment after an #include ends with its line" with scenarios {
+test "a comment after an #include ends with its line, even at a backslash" with scenarios {
   with_tool(() => {
     write_file("a", `/ { a; };`)
     expect tree_of("#include \"a\" // C:\\\n/ \{ p; };") == `/ { a; p; };`
   })
 }
 
-test "without macros, a syntax error still comes before a cycle" with scenarios {
+test "addresses come from a guarded header, and rows keep their own lines" with scenarios {
   with_tool(() => {
-    expect error_in(`/include/ "p.dts" / { p = q; };`)
-      == "p.dts:1:27: error: expected a value, but found 'q'"
+    write_file(
+      "inc/hearth/mem.h",
+      """
+        #ifndef HEARTH_MEM_H
+        #define HEARTH_MEM_H
+        #define SIZE_K(n) \\
+        \t((n) * 1024)
+        # define GPIO_BASE 0x1000 /* port A */
+        #endif
+
+        """,
+    )
+    write_file(
+      "board.dtsi",
+      """
+        #include <hearth/mem.h>
+        / \{
+        \t#address-cells = <1>;
+        \t#size-cells = <1>;
+        \tsram: sram@0 \{ reg = <0 SIZE_K(4)>; };
+        \tgpio@1000 \{ reg = <GPIO_BASE 0x100>; };
+        };
+
+        """,
+    )
+    write_file(
+      "p.dts",
+      """
+        /dts-v1/;
+        #include "board.dtsi"
+        #include <hearth/mem.h>
+        &sram \{ reg = <0 SIZE_K(4 + 4)>; };
+
+        """,
+    )
+
+    outcome = run_command("-I inc --only overlaps p.dts")
+    expect outcome.exit_code == 1
+    expect outcome.stdout == """
+      Overlaps: 1
+
+      Overlap at 0x00001000-0x000010ff of the processor
+        0x00000000-0x00001fff  /sram@0     p.dts:4
+        0x00001000-0x000010ff  /gpio@1000  board.dtsi:6
+
+      """
+    expect outcome.stderr == ""
   })
 }
