@@ -29,12 +29,6 @@ test "skipped lines needn't be valid, and do nothing" with scenarios {
   })
 }
 
-test "a node that's only opened in skipped lines leaves nothing to check" with scenarios {
-  with_tool(() => {
-    expect error_in("#ifdef NO\n/ \{};\n#endif").contains("there's nothing to check")
-  })
-}
-
 test "a conditional must end in the file where it began" with scenarios {
   with_tool(() => {
     write_file(

@@ -3,6 +3,7 @@ import big { Nat }
 import ./files { File, Identity }
 import ./input { Input }
 import ./merge { Merger }
+import ./references
 import ./source { Location, Problem, Sources }
 import ./span { Span }
 
@@ -39,6 +40,14 @@ pub fn places_in(merger: Merger, errors: [Problem]) -> List<Text> {
       places.map(at => merger.context.sources.file_and_line(at)).join(" ")
     })
     .sorted()
+}
+
+// Returns the errors about references, after these layers. Each is on a line of its own, and the
+// first line has a small board.
+pub fn reference_errors(layers: [Str]) -> List<Text> {
+  board = `/ { bus: bus { gpio: gpio {}; }; led: led {}; };`
+  merger = merged(board + "\n" + layers.join("\n"))
+  references.check(merger.tree).map(error => merger.context.sources.describe(:error, error))
 }
 
 pub fn span_of(start: u64, end: u64) -> Span {
