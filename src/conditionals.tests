@@ -186,13 +186,48 @@ test "#elifdef and #elifndef need one name, unless an earlier branch was taken" 
   })
 }
 
-test "a skipped line that only cpp takes for #elif or #else is an error" with scenarios {
-  (line, word) = each(("#else, then", "#else"), ("#elif-1", "#elif"), ("#elifdef.A", "#elifdef"))
-  error =
-    "p.dts:4:1: error: cpp takes this for {word}, so write that plainly, with a blank after it"
+test "-D chooses a variant, and rows keep their lines after skipped ones" with scenarios {
   with_tool(() => {
-    expect error_in("/ \{\n#ifdef A\n\tfirst;\n{line}\n\tsecond;\n#endif\n};\n") == error
-    expect error_in("#if 1\n/ \{};\n#elif 1\n{line}\n#endif") == error
-    expect error_in("/ \{};\n#if 0\n#if 0\n{line}\n#endif\n#endif") == error
+    write_file(
+      "p.dts",
+      """
+        / \{
+        \t#address-cells = <1>;
+        \t#size-cells = <1>;
+        #if REV > 2 || UNKNOWN
+        #include "missing.dtsi"
+        #error this revision isn't made yet
+        \t} } not source
+        #elif REV == 2 && defined(RADIO) && RADIO == 1
+        \tradio@2000 \{
+        \t\treg = <0x2000
+        #if -1 < 0 && (1 || 1 / 0)
+        \t\t\t0x200
+        #else
+        \t\t\t0x400
+        #endif
+        \t\t>;
+        \t};
+        #else
+        \tdimmer@2000 \{ reg = <0x2000 0x100>; };
+        #endif
+        \tgpio@2200 \{ reg = <0x2200 0x100>; };
+        };
+
+        """,
+    )
+
+    outcome = run_command("-D REV=3 -D RADIO -D REV=2 --only map p.dts")
+    expect outcome.exit_code == 0
+    expect outcome.stdout == """
+      Address map of the processor
+        0x00002000-0x000021ff  /radio@2000  p.dts:10
+        0x00002200-0x000022ff  /gpio@2200   p.dts:21
+
+      """
+    expect outcome.stderr.lines() == [
+      "-D REV=2: warning: 'REV' is redefined",
+      "-D REV=3: note: it was defined differently here",
+    ]
   })
 }

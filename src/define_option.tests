@@ -1,3 +1,4 @@
+// Defining macros with -D.
 import server/scenarios
 import ./runs { error_in, run_on, tree_of, with_tool }
 

@@ -1,4 +1,5 @@
-import server/scenarios { write_file }
+// Defining and using macros, through the whole command.
+import server/scenarios { run_command, write_file }
 import ./runs { error_in, root_of, run_on, with_tool }
 
 test "a macro gives values, whole nodes, and parts of names and paths" with scenarios {
@@ -247,5 +248,148 @@ test "## can't be at either end of a macro" with scenarios {
 test "a conditional may choose a macro's argument" with scenarios {
   with_tool(() => {
     expect root_of("#define F(a) a", "p = <F(\n#ifdef F\n1\n#else\n2),\n#endif\n)>;") == "p = <1>;"
+  })
+}
+
+test "a macro gives whole nodes, whose rows are at its use" with scenarios {
+  with_tool(() => {
+    write_file(
+      "p.dts",
+      """
+        #define BUS #address-cells = <1>; #size-cells = <1>;
+        #define HEX(a) 0x##a
+        #define RELAY(n, at, ...) \\
+        \trelay##n: relay@at \{ \\
+        \t\treg = <HEX(at) 0x10>; \\
+        \t\tlabel = #n; \\
+        \t\tpins = <__VA_ARGS__>; \\
+        \t};
+        #define BASE 3000
+        / \{
+        \tBUS
+        \tRELAY(0, 1000, 4)
+        \tRELAY(1,
+        \t\t2000,
+        \t\t5>, <6)
+        \tgpio@BASE \{ reg = <0x3000 0x10>; label = "BASE"; };
+        };
+
+        """,
+    )
+
+    outcome = run_command("p.dts")
+    expect outcome.exit_code == 0
+    expect outcome.stdout == """
+      /dts-v1/;
+
+      / \{
+      \t#address-cells = <1>;
+      \t#size-cells = <1>;
+
+      \trelay0: relay@1000 \{
+      \t\treg = <0x1000 0x10>;
+      \t\tlabel = "0";
+      \t\tpins = <4>;
+      \t};
+
+      \trelay1: relay@2000 \{
+      \t\treg = <0x2000 0x10>;
+      \t\tlabel = "1";
+      \t\tpins = <5>, <6>;
+      \t};
+
+      \tgpio@3000 \{
+      \t\treg = <0x3000 0x10>;
+      \t\tlabel = "BASE";
+      \t};
+      };
+
+      Address map of the processor
+        0x00001000-0x0000100f  /relay@1000  p.dts:12
+        0x00002000-0x0000200f  /relay@2000  p.dts:13
+        0x00003000-0x0000300f  /gpio@3000   p.dts:16
+
+      Overlaps: none
+
+      """
+    expect outcome.stderr == ""
+  })
+}
+
+test "a reference that a macro gave to a deleted node shows the use, the macro and the deletion"
+    with scenarios {
+  with_tool(() => {
+    write_file(
+      "pins.h",
+      """
+        #define PIN(n) &gpio n 0
+        #define RESET_PIN PIN(7)
+
+        """,
+    )
+    write_file(
+      "board.dtsi",
+      """
+        #include "pins.h"
+        #define ONE 1
+        / \{
+        \tgpio: gpio \{ };
+        \tradio \{ id = <ONE>; reset-gpios = <RESET_PIN>; };
+        };
+
+        """,
+    )
+    write_file(
+      "p.dts",
+      """
+        #include "board.dtsi"
+        /delete-node/ &gpio;
+
+        """,
+    )
+
+    outcome = run_command("p.dts")
+    expect outcome.exit_code == 2
+    expect outcome.stdout == ""
+    expect outcome.stderr.lines() == [
+      "board.dtsi:5:37: error: &gpio refers to a deleted node, in 'reset-gpios' of /radio",
+      "pins.h:2:1: note: the macro 'RESET_PIN' is defined here",
+      "p.dts:2:1: note: /gpio was deleted here",
+    ]
+  })
+}
+
+test "a use that would never end is an error" with scenarios {
+  with_tool(() => {
+    write_file(
+      "p.dts",
+      """
+        #define M0
+        #define M1 M0 M0 M0 M0 M0 M0 M0 M0
+        #define M2 M1 M1 M1 M1 M1 M1 M1 M1
+        #define M3 M2 M2 M2 M2 M2 M2 M2 M2
+        #define M4 M3 M3 M3 M3 M3 M3 M3 M3
+        #define M5 M4 M4 M4 M4 M4 M4 M4 M4
+        #define M6 M5 M5 M5 M5 M5 M5 M5 M5
+        #define M7 M6 M6 M6 M6 M6 M6 M6 M6
+        #define M8 M7 M7 M7 M7 M7 M7 M7 M7
+        #define M9 M8 M8 M8 M8 M8 M8 M8 M8
+        #define M10 M9 M9 M9 M9 M9 M9 M9 M9
+        #define M11 M10 M10 M10 M10 M10 M10 M10 M10
+        #define M12 M11 M11 M11 M11 M11 M11 M11 M11
+        #define M13 M12 M12 M12 M12 M12 M12 M12 M12
+        #define M14 M13 M13 M13 M13 M13 M13 M13 M13
+        / \{ a = <1 M14>; };
+
+        """,
+    )
+
+    outcome = run_command("p.dts")
+    expect outcome.exit_code == 2
+    expect outcome.stdout == ""
+    expect outcome.stderr.lines() == [
+      "p.dts:16:12: error: this macro's use produces over a million tokens",
+      "p.dts:15:1: note: the macro 'M14' is defined here",
+    ]
   })
 }

@@ -1,7 +1,18 @@
 // Spells the line that begins a branch in the ways that cpp reads as one, and in some that it
 // doesn't. slow/compare_with_cpp.py asks cpp itself about such lines.
 import server/scenarios
-import ./runs { run_on, with_tool }
+import ./runs { error_in, run_on, with_tool }
+
+test "a skipped line that only cpp takes for #elif or #else is an error" with scenarios {
+  (line, word) = each(("#else, then", "#else"), ("#elif-1", "#elif"), ("#elifdef.A", "#elifdef"))
+  error =
+    "p.dts:4:1: error: cpp takes this for {word}, so write that plainly, with a blank after it"
+  with_tool(() => {
+    expect error_in("/ \{\n#ifdef A\n\tfirst;\n{line}\n\tsecond;\n#endif\n};\n") == error
+    expect error_in("#if 1\n/ \{};\n#elif 1\n{line}\n#endif") == error
+    expect error_in("/ \{};\n#if 0\n#if 0\n{line}\n#endif\n#endif") == error
+  })
+}
 
 // What may stand before or after the '#'. A plain one is sure to be read here too.
 table Gap       | text: Str       | is_plain: Bool {
