@@ -1,4 +1,6 @@
+import server/scenarios { CommandResult, run_command, write_file }
 import ./helpers { merged, one_cell }
+import ./runs { with_tool }
 
 // Maps a root with these contents, and returns a line for each region, warning and error.
 fn mapped(contents: Str) -> List<Text> {
@@ -95,4 +97,35 @@ test "a malformed address is an error, unless its node is disabled" {
       "error: /a: 'reg' has 1 cell, but each entry takes 1 + 1",
     ]
   expect mapped("#size-cells;") == ["error: /: '#size-cells' must be one cell"]
+}
+
+test "a device that's partly outside its window is printed on both buses" with scenarios {
+  text = """
+    / \{
+    \t#address-cells = <2>;
+    \t#size-cells = <1>;
+    \tsoc \{
+    \t\t#address-cells = <1>;
+    \t\t#size-cells = <1>;
+    \t\tranges = <0 8 0 0x1000>;
+    \t\tflash@f00 \{ reg = <0xf00 0x200>; };
+    \t\tspare@0 \{ reg = <0 0x10>; status = "fail-clock"; };
+    \t};
+    };
+    """
+  stdout = """
+    Address map of the processor
+      0x800000000-0x80000000f  /soc/spare@0    p.dts:9  disabled
+      0x800000f00-0x800000fff  /soc/flash@f00  p.dts:8
+
+    Address map of bus /soc
+      0x00001000-0x000010ff  /soc/flash@f00  p.dts:8
+
+    """
+  stderr =
+    "p.dts:8:15: warning: /soc/flash@f00: 0x00001000-0x000010ff is outside the ranges of /soc\n"
+  with_tool(() => {
+    write_file("p.dts", text)
+    expect run_command("--only map p.dts") == CommandResult { stdout, stderr }
+  })
 }

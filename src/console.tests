@@ -124,3 +124,21 @@ test "only a console in /chosen refers to an alias, and by its whole name" {
   )
   expect reference_errors(layers + ["/ \{ {property} };"]).is_empty()
 }
+
+test "a console doesn't outlive a node that's below its alias" with scenarios {
+  board = """
+    / \{
+    \taliases \{ bus = "/soc"; };
+    \tchosen \{ stdout-path = "bus/serial:115200"; };
+    \tsoc \{ uart: serial@1000 \{ }; };
+    };
+    """
+  with_tool(() => {
+    write_file("board.dts", board)
+    write_file("p.dts", "/delete-node/ &uart;\n")
+    expect run_command("board.dts p.dts") == failure(
+      "board.dts:3:11: error: &\{/soc/serial} refers to a deleted node, in 'stdout-path' of /chosen\n"
+        + "p.dts:1:1: note: /soc/serial@1000 was deleted here"
+    )
+  })
+}

@@ -41,3 +41,17 @@ test "without macros, a syntax error comes before a cycle" with scenarios {
       == "p.dts:1:27: error: expected a value, but found 'q'"
   })
 }
+
+test "a syntax error that's not by a word wins, unless the run has a directive or -D"
+    with scenarios {
+  missing = `p.dts:1:1: error: can't find "mem.h"`
+  slip = "#include <mem.h>\n/ \{ base = <1> };\n"
+  with_tool(() => {
+    write_file("first.dts", "#undef A")
+    expect error_in("#include <mem.h>\n/ \{ base = <BASE>; };\n") == missing
+    expect error_in(slip) == "p.dts:2:16: error: expected ';', but found '}'"
+    for options in ["-D A", "first.dts", "-D A first.dts"] {
+      expect error_in(slip, options) == missing
+    }
+  })
+}

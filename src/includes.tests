@@ -205,6 +205,20 @@ test "a comment after an #include ends with its line, even at a backslash" with 
   })
 }
 
+test "the same comment after a #define takes the next line with it" with scenarios {
+  text = """
+    #include "a.dtsi" // from C:\\
+    / \{ second; };
+    #define N 1 // from C:\\
+    / \{ never; };
+    / \{ third = <N>; };
+    """
+  with_tool(() => {
+    write_file("a.dtsi", "/ \{ first; };\n")
+    expect tree_of(text) == `/ { first; second; third = <1>; };`
+  })
+}
+
 test "addresses come from a guarded header, and rows keep their own lines" with scenarios {
   with_tool(() => {
     write_file(

@@ -1,5 +1,5 @@
 // The overlaps that are excused: reserved memory, and nested devices with --allow-nested.
-import server/scenarios { run_command, write_file }
+import server/scenarios { CommandResult, run_command, write_file }
 import ./helpers { one_cell }
 import ./runs { with_tool }
 
@@ -48,5 +48,35 @@ test "reserved memory may lie in memory, but not in a device or another reservat
     expect overlap_count(memory + bus("reserved-memory", `a { reg = <8 8>; }; b { reg = <9 1>; };`))
       == 1
     expect overlap_count(bus("reserved-memory", memory + `log { reg = <8 8>; };`)) == 1
+  })
+}
+
+test "--allow-nested leaves just the overlap of a device that sticks out" with scenarios {
+  text = """
+    / \{
+    \t#address-cells = <1>;
+    \t#size-cells = <1>;
+    \tblock@1000 \{
+    \t\t#address-cells = <1>;
+    \t\t#size-cells = <1>;
+    \t\treg = <0x1000 0x80>, <0x1080 0x80>;
+    \t\tranges = <0 0x1000 0x1000>;
+    \t\tinside@70 \{ reg = <0x70 0x20>; };
+    \t\tedge@f0 \{ reg = <0xf0 0x20>; };
+    \t};
+    };
+    """
+  stdout = """
+    Overlaps: 1
+
+    Overlap at 0x000010f0-0x000010ff of the processor
+      0x00001080-0x000010ff  /block@1000          p.dts:7
+      0x000010f0-0x0000110f  /block@1000/edge@f0  p.dts:10
+
+    """
+  with_tool(() => {
+    write_file("p.dts", text)
+    expect run_command("--allow-nested --only overlaps p.dts")
+      == CommandResult { exit_code: 1, stdout }
   })
 }

@@ -332,6 +332,33 @@ test "a refusal hides no warning or overlap, and only a tree is refused" with sc
   })
 }
 
+test "an alias of a disabled node refuses the tree, and the overlaps follow" with scenarios {
+  text = """
+    / \{
+    \t#address-cells = <1>;
+    \t#size-cells = <1>;
+    \taliases \{ serial0 = &uart; };
+    \tuart: serial \{ status = "disabled"; };
+    \ta \{ reg = <0 4>; };
+    \tb \{ reg = <2 4>; };
+    };
+    """
+  rest = """
+    p.dts:5:17: note: /serial was deleted here
+    Overlaps: 1
+
+    Overlap at 0x00000002-0x00000003 of the processor
+      0x00000000-0x00000003  /a  p.dts:6
+      0x00000002-0x00000005  /b  p.dts:7
+
+    """
+  stderr = refusal("4:22", "&uart refers to a deleted node, in 'serial0' of /aliases") + rest
+  with_tool(() => {
+    write_file("p.dts", text)
+    expect run_command("--omit-disabled p.dts") == CommandResult { exit_code: 2, stderr }
+  })
+}
+
 test "an error in an address comes before a refusal" with scenarios {
   with_tool(() => {
     expect error_in(uart_on_disabled_bus + `/ { p = &uart; #size-cells = <1 1>; };`, option)

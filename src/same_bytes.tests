@@ -75,6 +75,43 @@ test "memory whose device_type is written as bytes may hold a reservation" with 
   })
 }
 
+test "a string in a reg is read as its bytes, and each value is printed in its own form"
+    with scenarios {
+  text = """
+    /memreserve/ 4096 (1 << 8);
+    / \{
+    \t#address-cells = <1>;
+    \t#size-cells = <1>;
+    \tsteps = /bits/ 8 <(-1) 'A'>, [00A1], "a\\tb";
+    \ta \{ reg = "0x10000"; };
+    };
+    """
+  stdout = """
+    /dts-v1/;
+    /memreserve/ 0x1000 0x100;
+
+    / \{
+    \t#address-cells = <1>;
+    \t#size-cells = <1>;
+    \tsteps = /bits/ 8 <0xff 0x41>, [00 a1], "a\\x09b";
+
+    \ta \{
+    \t\treg = "0x10000";
+    \t};
+    };
+
+    Address map of the processor
+      0x30783130-0x60a8612f  /a  p.dts:6
+
+    Overlaps: none
+
+    """
+  with_tool(() => {
+    write_file("p.dts", text)
+    expect run_command("p.dts") == CommandResult { stdout }
+  })
+}
+
 type Form = string | bytes | bits8 | bits16 | bits32 | bits64
 
 // Writes up to `size` of the bytes as one part. A form that can't hold them writes fewer, or none.
