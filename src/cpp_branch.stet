@@ -1,7 +1,10 @@
-// Finds the lines that cpp takes for #elif or #else. It's looser than directive.stet, to which
-// `#else,` is a name. Passing over such a line among skipped ones would build the wrong variant.
+// Finds the skipped lines that cpp takes for #elif or #else, since passing over one of those would
+// build the wrong variant. cpp is looser than directive.stet in two ways:
+// - Its word ends at any symbol, while here `#else,` and `#elif-1` are names.
+// - It takes a NUL for a blank, and joins continued lines before it looks for the '#'.
 import scan { Scanner }
-import ./directive { Word, spaces }
+import ./continuation { spaces }
+import ./directive { Word }
 import ./input { word_chars }
 import ./source { FileId, Location, Problem }
 
@@ -37,16 +40,16 @@ fn read_branch(file: FileId, edit scanner: Scanner) -> Branch? {
 
   skip_gap(edit scanner)
   var text = "#{scanner.eat_while(word_chars)}"
-  while eat_continuation(edit scanner) { text.add(scanner.eat_while(word_chars)) }
+  while continuation.eat(edit scanner) { text.add(scanner.eat_while(word_chars)) }
   word = try directive.word_for(text)
-  if word is not (:else_if | :else_if_defined | :else_if_undefined | :otherwise) { return none }
+  if word.action != :next_branch { return none }
   Branch { word, at }
 }
 
 fn skip_gap(edit scanner: Scanner) {
   loop {
     scanner.skip_while(spaces)
-    if not eat_continuation(edit scanner) and not eat_comment(edit scanner) { return }
+    if not continuation.eat(edit scanner) and not eat_comment(edit scanner) { return }
   }
 }
 
@@ -63,18 +66,8 @@ fn eat_comment(edit scanner: Scanner) -> Bool {
 fn eat_pair(edit scanner: Scanner, first: Str, second: Str) -> Bool {
   var ahead = copy scanner
   if not ahead.eat(first) { return false }
-  while eat_continuation(edit ahead) {}
+  while continuation.eat(edit ahead) {}
   if not ahead.eat(second) { return false }
-
-  scanner = ahead
-  true
-}
-
-fn eat_continuation(edit scanner: Scanner) -> Bool {
-  var ahead = copy scanner
-  if not ahead.eat("\\") { return false }
-  ahead.skip_while(spaces)
-  if not source.eat_line_end(edit ahead) { return false }
 
   scanner = ahead
   true

@@ -1,27 +1,28 @@
 // Reads a directive's line, with any lines that continue it. reader.stet obeys it.
 import scan { Scanner }
+import ./continuation
 import ./input { name_chars }
 import ./lexer { Lexer, Token }
-import ./source { FileId, Location, Problem, line_ends }
-import ./traced { Traced }
+import ./source { FileId, Location, Problem }
+import ./traced
 
-// What cpp takes for blanks within a line.
-pub const spaces = ascii_set(" \t\u{b}\u{c}\0")
+// What a directive does. Several words begin a conditional, and several its next branch.
+pub type Action = define | undefine | begin | next_branch | end | error | pragma | include
 
-pub table Word      | text: Str {
-  define            | "#define"
-  undefine          | "#undef"
-  begin_if          | "#if"
-  if_defined        | "#ifdef"
-  if_undefined      | "#ifndef"
-  else_if           | "#elif"
-  else_if_defined   | "#elifdef"
-  else_if_undefined | "#elifndef"
-  otherwise         | "#else"
-  end_if            | "#endif"
-  error             | "#error"
-  pragma            | "#pragma"
-  include           | "#include"
+pub table Word      | text: Str   | action: Action {
+  define            | "#define"   | :define
+  undefine          | "#undef"    | :undefine
+  begin_if          | "#if"       | :begin
+  if_defined        | "#ifdef"    | :begin
+  if_undefined      | "#ifndef"   | :begin
+  else_if           | "#elif"     | :next_branch
+  else_if_defined   | "#elifdef"  | :next_branch
+  else_if_undefined | "#elifndef" | :next_branch
+  otherwise         | "#else"     | :next_branch
+  end_if            | "#endif"    | :end
+  error             | "#error"    | :error
+  pragma            | "#pragma"   | :pragma
+  include           | "#include"  | :include
 }
 
 // Its place is that of its '#'. The tokens are those after its word, with no blank at either end.
@@ -36,16 +37,18 @@ pub fn may_begin(scanner: Scanner) -> Bool {
 
   var ahead = copy scanner
   name = ahead.eat_while(name_chars)
-  if name == "#include" {
-    return continues_include(name + ahead.eat_until_one_of(line_ends))
-  }
+  if name == "#include" { return is_continued_include(scanner) }
 
   name == "#" or ahead.eat("\\") or word_for(name) is not none
 }
 
-// A backslash in a comment after an #include means nothing, as it did before there were macros.
-fn continues_include(line: Str) -> Bool {
-  continued_part(line) is not none and lexer.tokens_in(line.trim_end()).last()?.kind != :blank
+// A backslash that ends a comment doesn't count. Source may follow an #include, so a comment such
+// as `// from C:\` would otherwise swallow the next line of it, with no message.
+fn is_continued_include(scanner: Scanner) -> Bool {
+  var ahead = copy scanner
+  (_, is_continued) = continuation.eat_part(edit ahead)
+  line = ahead.text_since(scanner.offset()).trim_end()
+  is_continued and lexer.tokens_in(line).last()?.kind != :blank
 }
 
 // Reads up to the directive's last line break. If none begins here, it reads nothing.
@@ -75,7 +78,7 @@ fn leading_word(tokens: [Token]) -> (Word, Size)? {
 fn read_line(file: FileId, edit scanner: Scanner) -> List<Token> {
   var tokens = List<Token>(), mode = lexer.Mode.plain
   loop {
-    line = joined_lines(edit scanner)
+    line = continuation.joined_lines(edit scanner)
     for token in lexer.tokens_after(edit mode, line.text) {
       tokens.push(Token { ..token, offset: traced.origin_of(line.pieces, token.offset) })
     }
@@ -88,17 +91,3 @@ fn read_line(file: FileId, edit scanner: Scanner) -> List<Token> {
     last.kind = :blank
   }
 }
-
-fn joined_lines(edit scanner: Scanner) -> Traced {
-  var joined = Traced.new()
-  loop {
-    offset = scanner.offset()
-    line = scanner.eat_until_one_of(line_ends)
-    part = continued_part(line)
-    joined.add(part else line, offset, is_copied: true)
-    if part is none or not source.eat_line_end(edit scanner) { return joined }
-  }
-}
-
-// Returns what's before the backslash, if the line ends with one. Like cpp, it allows blanks there.
-fn continued_part(line: Str) -> Str? { line.trim_end_chars(spaces).strip_suffix("\\") }

@@ -89,16 +89,16 @@ pub fn Reader.plain_text(edit self, context: Context) -> (Str, Size) {
 
 fn Reader.obey(edit self, edit context: Context, found: Directive) {
   Directive { word, at, tokens } = found
-  match word {
-    :begin_if | :if_defined | :if_undefined => {
+  match word.action {
+    :begin => {
       @conditionals.begin(at)
       @try_branch(edit context, found)
     }
-    :else_if | :else_if_defined | :else_if_undefined | :otherwise => {
+    :next_branch => {
       @conditionals.next_branch(found)
       @try_branch(edit context, found)
     }
-    :end_if => {
+    :end => {
       @conditionals.end(found)
       if not @conditionals.is_skipping() { @ignore_rest(edit context, found, 0) }
     }
