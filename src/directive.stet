@@ -4,6 +4,7 @@ import ./continuation
 import ./input { name_chars }
 import ./lexer { Lexer, Token }
 import ./source { FileId, Location, Problem }
+import ./spacing
 import ./traced
 
 // What a directive does. Several words begin a conditional, and several its next branch.
@@ -60,7 +61,7 @@ pub fn read(file: FileId, edit scanner: Scanner) -> Directive? {
   (word, size) = try leading_word(tokens)
   at = Location { file, offset: scanner.offset() }
   scanner = ahead
-  Directive { word, at, tokens: lexer.trimmed(tokens[size..]) }
+  Directive { word, at, tokens: spacing.trimmed(tokens[size..]) }
 }
 
 // Returns the word, and how many tokens it takes.

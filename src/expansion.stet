@@ -5,6 +5,7 @@ import ./lexer { Lexer, Token }
 import ./macro { Macro, Parameters, Part }
 import ./reader { Reader }
 import ./source { Problem }
+import ./spacing
 
 const max_depth_of_use = 500
 const max_tokens_of_use = 1_000_000
@@ -182,7 +183,7 @@ fn Expander.read_arguments(
     is_inside = open > 0
     if token.is_symbol("(") { open += 1 } else if token.is_symbol(")") { open -= 1 }
     if is_end {
-      arguments.push(lexer.trimmed(replace(edit argument, [])))
+      arguments.push(spacing.trimmed(replace(edit argument, [])))
       if open == 0 { break }
     } else if is_inside {
       argument.push(token)
@@ -220,7 +221,7 @@ fn Expander.expand_argument(
 
   @put_back(reader, tokens, :end_of_argument)
   var expanded = Tokens()
-  while @next(edit reader, edit context) is some(token) { lexer.push(edit expanded, token) }
+  while @next(edit reader, edit context) is some(token) { spacing.push(edit expanded, token) }
   _ = @pending.pop()
   @depth -= 1
   argument.expanded = expanded
@@ -247,7 +248,7 @@ fn Expander.produce(edit self, reader: Reader, edit produced: Tokens, tokens: [T
       fail @problem(reader, "this macro's use produces over a million tokens")
     }
 
-    lexer.push(edit produced, token)
+    spacing.push(edit produced, token)
   }
 }
 

@@ -1,12 +1,12 @@
 // A position in one source file, with the pieces that all of the parsers share.
 import scan
+import ./include_name
 import ./source { FileId, Location, Problem, line_ends }
 import ./traced { Piece }
 
 pub const word_chars = ascii_set_where(c => c is 'a'..='z' | 'A'..='Z' | '0'..='9' | '_')
 pub const name_chars = ascii_set_where(c => word_chars.has(c) or ",.+*#?@-".has(c))
 pub const blanks = ascii_set(" \t\r\n\u{b}\u{c}")
-const bracket_stops = ascii_set_where(c => c == '>' or line_ends.has(c))
 
 pub type Input { file: FileId, pieces: [Piece], scanner: scan.Scanner }
 
@@ -78,7 +78,7 @@ pub fn Input.path(edit self, chars: AsciiSet) -> Text {
 pub fn Input.bracketed(edit self) -> Text {
   at = @next_token()
   @demand("<")
-  name = @scanner.eat_until_one_of(bracket_stops).trim_chars(blanks)
+  name = include_name.eat(edit @scanner).trim_chars(blanks)
   if not @scanner.eat(">") {
     fail Problem { at, message: "this '<' has no '>' on its line" }
   }

@@ -3,6 +3,7 @@
 // It has to agree with the parsers about where the strings, comments and includes are. Its tokens
 // are smaller than theirs, so that a macro can be part of a name or a path.
 import scan
+import ./include_name
 import ./input { blanks, name_chars, word_chars }
 import ./source { FileId, Location, Problem, line_ends }
 
@@ -24,7 +25,7 @@ pub data Token {
   text: Text,
   offset: Size,
   is_copied: Bool = false,
-  is_in_name: Bool = false,  // of an include, whose blanks and symbols must stay as they're written
+  is_verbatim: Bool = false,  // spacing.stet leaves it as it's written
 }
 
 pub fn Token.is_symbol(self, symbol: Str) -> Bool { @kind == :symbol and @text == symbol }
@@ -42,7 +43,7 @@ pub type Mode =
   | after_include
   | before_path
   | in_path  // which ends at a blank or a '}'
-  | in_name  // which ends at a '>' or with its line
+  | in_name
 
 pub type Lexer {
   pub scanner: scan.Scanner,
@@ -64,9 +65,9 @@ pub fn Lexer.new(text: Str) -> Lexer { Lexer { scanner: scan.new(text) } }
 
 // Returns none at the end of the text.
 pub fn Lexer.next(edit self, quotes_span_lines: Bool) -> Token? {
-  (offset, is_in_name) = (@scanner.offset(), @mode == :in_name)
+  (offset, is_verbatim) = (@scanner.offset(), @mode == :in_name)
   kind = try @skip(quotes_span_lines)
-  Token { kind, text: @scanner.text_since(offset), offset, is_copied: true, is_in_name }
+  Token { kind, text: @scanner.text_since(offset), offset, is_copied: true, is_verbatim }
 }
 
 // Forgets what the latest tokens began, since those may have been skipped.
@@ -80,29 +81,39 @@ pub fn Lexer.skip_ordinary(edit self) {
 // Passes one token without copying it.
 pub fn Lexer.skip(edit self, quotes_span_lines: Bool) -> Kind? {
   byte = try @scanner.peek_byte()
+  if @mode == :in_name { return @skip_in_name(byte) }
+
   if blanks.has(byte) {
-    ends_line = @scanner.eat_while(blanks).find_in(line_ends) is not none
-    if ends_line { @is_at_line_start = true }
-    if @mode == :in_path or (@mode == :in_name and ends_line) { @mode = :plain }
-    return :blank
+    if @mode == :in_path { @mode = :plain }
+    return @skip_blanks()
   }
 
   if @mode == :before_path { @mode = :in_path }
-  if (@mode == :in_path and byte == '}') or (@mode == :in_name and byte == '>') { @mode = :plain }
+  if @mode == :in_path and byte == '}' { @mode = :plain }
+  if @mode == :in_path { return @skip_in_path(byte) }
+  if byte == '/' and @skip_comment() is some(kind) { return kind }
 
-  is_in_path = @mode is :in_path | :in_name
-  if byte == '/' and not is_in_path and @skip_comment() is some(kind) { return kind }
-
-  kind: Kind = if not is_in_path {
-    @skip_outside_path(byte, quotes_span_lines)
-  } else if @scanner.eat_while(comment_chars).is_empty() {
-    @skip_word_or_symbol(byte)
-  } else {
-    :symbol
-  }
-
+  kind = @skip_outside_path(byte, quotes_span_lines)
   @is_at_line_start = false
-  if kind == :word and @mode == :in_name { :spent_word } else { kind }
+  kind
+}
+
+fn Lexer.skip_blanks(edit self) -> Kind {
+  if @scanner.eat_while(blanks).find_in(line_ends) is not none { @is_at_line_start = true }
+  :blank
+}
+
+fn Lexer.skip_in_path(edit self, byte: u8) -> Kind {
+  @is_at_line_start = false
+  if @scanner.eat_while(comment_chars).is_empty() { @skip_word_or_symbol(byte) } else { :symbol }
+}
+
+// A name is read as a path is, but it may have blanks, and its words are never macros.
+fn Lexer.skip_in_name(edit self, byte: u8) -> Kind {
+  start = @scanner.offset()
+  kind = if blanks.has(byte) { @skip_blanks() } else { @skip_in_path(byte) }
+  if include_name.is_ended_by(@scanner.text_since(start)) { @mode = :plain }
+  if kind == :word { :spent_word } else { kind }
 }
 
 fn Lexer.skip_comment(edit self) -> Kind? {
@@ -207,27 +218,6 @@ pub fn tokens_after(edit mode: Mode, line: Str) -> List<Token> {
 
   mode = lexer.mode
   tokens
-}
-
-// Adds a token to a list in which each run of blanks and comments is one space, unless it's
-// in an include's name.
-pub fn push(edit tokens: List<Token>, take token: Token) {
-  if token.kind != :blank or token.is_in_name {
-    tokens.push(token)
-  } else if tokens.last()?.kind != :blank {
-    tokens.push(Token { kind: :blank, text: " ", offset: token.offset })
-  }
-}
-
-// Returns the tokens with no blank at either end, and one space for each run of them between.
-pub fn trimmed(take tokens: List<Token>) -> List<Token> {
-  var kept = List<Token>()
-  for token in take tokens {
-    if token.kind != :blank or not kept.is_empty() { push(edit kept, token) }
-  }
-
-  if kept.last()?.kind == :blank { _ = kept.pop() }
-  kept
 }
 
 pub fn spelling(tokens: [Token]) -> Text { tokens.map(token => token.text).join("") }

@@ -1,6 +1,7 @@
 // A macro's definition. expansion.stet uses it.
 import ./lexer { Token }
 import ./source { Location, Problem }
+import ./spacing
 
 pub data Macro {
   name: Text,
@@ -46,7 +47,7 @@ pub fn parse(tokens: [Token], at: Location) -> Macro {
     body_start = end + 1
   }
 
-  written = lexer.trimmed(tokens[body_start..])
+  written = spacing.trimmed(tokens[body_start..])
   body = parse_body(written, parameters else Parameters {}, at)
   Macro { name, at, parameters, body, spelling: lexer.spelling(written) }
 }

@@ -3,10 +3,12 @@
 import ./context { Context }
 import ./expansion { Expander }
 import ./files { File, Identity }
+import ./include_name
 import ./input { Input }
 import ./lexer { Lexer, Token }
 import ./reader { Reader }
-import ./source { FileId, Location, Problem, line_ends }
+import ./source { FileId, Location, Problem }
+import ./spacing
 import ./syntax { Include }
 import ./traced { Traced }
 
@@ -87,19 +89,19 @@ fn Preprocessor.expand_file(edit self, edit context: Context, file: File, includ
   loop {
     if expander.is_idle() {
       (plain, offset) = reader.plain_text(context)
-      add(edit output, plain, offset, is_copied: true)
+      spacing.write_text(edit output, plain, offset, is_copied: true)
     }
 
     token = expander.next(edit reader, edit context) else break
     if token.kind == :include {
-      tokens = [token] + include_name(edit expander, edit reader, edit context)
-      for each in tokens { write(edit output, each) }
+      tokens = [token] + name_tokens(edit expander, edit reader, edit context)
+      for each in tokens { spacing.write(edit output, each) }
       if @failure is none {
         @include(edit context, id, tokens) catch Problem(problem) { @failure = problem }
         if @has_unread_file { @files[slot].doubtful_from = output.text.size }
       }
     } else {
-      write(edit output, token)
+      spacing.write(edit output, token)
       if token.kind is :unclosed_quote | :unclosed_comment and @failure is none {
         @failure = token.unclosed(id)
       }
@@ -111,37 +113,14 @@ fn Preprocessor.expand_file(edit self, edit context: Context, file: File, includ
   _ = @open_files.pop()
 }
 
-fn write(edit output: Traced, token: Token) {
-  if token.is_in_name {
-    output.add(token.text, token.offset, token.is_copied)
-  } else {
-    add(edit output, token.text, token.offset, token.is_copied)
-  }
-}
-
-// Tokens that only a macro has put side by side stay apart, so that 1 and 2 never make 12.
-fn add(edit output: Traced, text: Str, origin: Size, is_copied: Bool) {
-  if text.is_empty() { return }
-
-  if lexer.would_join(output.text, text) and not (is_copied and output.continues(origin, true)) {
-    output.add(" ", origin, is_copied: false)
-  }
-
-  output.add(text, origin, is_copied)
-}
-
 // Reads the tokens of "name" or <name>, or whatever stands in their place.
-fn include_name(
-  edit expander: Expander,
-  edit reader: Reader,
-  edit context: Context,
-) -> List<Token> {
+fn name_tokens(edit expander: Expander, edit reader: Reader, edit context: Context) -> List<Token> {
   var tokens = List<Token>(), is_in_brackets = false
   while expander.next_unexpanded(edit reader, edit context) is some(token) {
     tokens.push(token)
     if token.kind == :symbol and token.text.starts_with("<") { is_in_brackets = true }
     is_last = if is_in_brackets {
-      token.text.starts_with(">") or token.text.find_in(line_ends) is not none
+      include_name.is_ended_by(token.text)
     } else {
       token.kind != :blank
     }
@@ -154,7 +133,7 @@ fn include_name(
 
 fn Preprocessor.include(edit self, edit context: Context, includer: FileId, tokens: [Token]) {
   var written = Traced.new()
-  for token in tokens { write(edit written, token) }
+  for token in tokens { spacing.write(edit written, token) }
   var input = Input.new(includer, written.text, written.pieces)
 
   // It's only the start of a name if a macro put more of one after it.
