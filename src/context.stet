@@ -9,7 +9,7 @@ pub data Context {
   macros: Map<Text, Frozen<Macro>> = Map(),
   read_once: Set<Identity> = Set(),  // the files that have said #pragma once
   changes: Int = 0,                  // to those two, which decide how a file is read
-  has_directives: Bool = false,
+  has_directives: Bool = false,      // a plain #include isn't one
 }
 
 pub fn Context.define(edit self, take defined: Macro) {
@@ -31,7 +31,6 @@ pub fn Context.define(edit self, take defined: Macro) {
 
 // Obeys a -D.
 pub fn Context.define_option(edit self, text: Str) {
-  @has_directives = true
   at = @sources.add_option("-D {text}")
   @define(macro.parse_option(text, at))
 }

@@ -1,7 +1,6 @@
 // Applies source files to a tree, one statement after another.
 import ./context { Context }
 import ./files { File }
-import ./input { Input }
 import ./preprocess { Expanded, Included }
 import ./source { Location, Problem }
 import ./syntax { Block, Include, Item, Name, Statement }
@@ -52,22 +51,12 @@ fn Merger.apply_in(edit self, scope: Scope, expanded: Expanded) {
   claim if succeeds { @has_opened_node == has_opened(old @has_opened_node) }
   max_depth 500
 
-  var input = Input.new(expanded.file, expanded.text.text, expanded.text.pieces)
   match scope {
     :top_level => {
-      statements = syntax.parse_statements(edit input) catch Problem(problem) {
-        fail @included.cause_of_error(expanded, input.offset()) else problem
-      }
-
+      statements = @included.parse(expanded, syntax.parse_statements)
       for statement in statements { @apply_statement(statement) }
     }
-    :inside(node) => {
-      items = syntax.parse_fragment(edit input) catch Problem(problem) {
-        fail @included.cause_of_error(expanded, input.offset()) else problem
-      }
-
-      @apply_items(node, items)
-    }
+    :inside(node) => @apply_items(node, @included.parse(expanded, syntax.parse_fragment))
   }
 }
 

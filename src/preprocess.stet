@@ -3,9 +3,10 @@
 import ./context { Context }
 import ./expansion { Expander }
 import ./files { File, Identity }
+import ./include_failure { HeldFailure }
 import ./include_name
 import ./input { Input }
-import ./lexer { Lexer, Token }
+import ./lexer { Token }
 import ./reader { Reader }
 import ./source { FileId, Location, Problem }
 import ./spacing
@@ -15,37 +16,32 @@ import ./traced { Traced }
 const max_open_files = 500
 
 // One file's text, ready to be parsed. Its includes are still in it.
-pub data Expanded {
-  file: FileId,
-  included_at: Location?,
-  text: Traced = Traced.new(),
-  doubtful_from: Size? = none,  // where macros may begin to be missing, after an unread include
+pub data Expanded { file: FileId, included_at: Location?, text: Traced = Traced.new() }
+
+// The files that a layer includes, in the order that they're applied, up to any that failed.
+pub data Included { files: Deque<Expanded> = Deque(), failure: HeldFailure = HeldFailure.new() }
+
+type OpenFile {
+  id: FileId,
+  identity: Identity,
+  changes: Int,             // the context's count when it was opened
+  expanded_size: Size = 0,  // up to the end of its latest include
 }
-
-// The files that a layer includes, in the order that they're applied. If one couldn't be read, the
-// failure waits behind the others, so that an earlier mistake is found first.
-pub data Included { files: Deque<Expanded> = Deque(), failure: Problem? = none }
-
-// `changes` is the context's count when it was opened.
-type OpenFile { identity: Identity, changes: Int }
 
 type Preprocessor {
   folders: [Text],
   open_files: List<OpenFile> = [],  // the file that's being read, and those that included it
   files: List<Expanded> = [],
-  failure: Problem? = none,
-  has_unread_file: Bool = false,  // whether that's the failure
+  failure: HeldFailure = HeldFailure.new(),
 }
 
 pub fn expand(edit context: Context, folders: [Text], layer: File) -> (Expanded, Included) {
   var preprocessor = Preprocessor { folders }
   preprocessor.expand_file(edit context, layer, none) catch Problem(problem) {
-    fail preprocessor.failure else problem
+    fail preprocessor.failure.in_place_of(problem)
   }
 
-  // Macros may be missing after a failure, so what was made of the rest can't be trusted.
-  if context.has_directives and preprocessor.failure is some(problem) { fail problem }
-
+  preprocessor.failure.fail_if_macros_are_used(context)
   var expanded = Deque.of(take preprocessor.files)
   top = expanded.pop_front() else panic("the layer is the first file")
   (top, Included { files: expanded, failure: preprocessor.failure })
@@ -55,25 +51,19 @@ pub fn expand(edit context: Context, folders: [Text], layer: File) -> (Expanded,
 pub fn Included.next(edit self, include: Include) -> Expanded {
   next = @files.pop_front()
   if next is some(file) and file.included_at == include.at { return file }
-  fail @failure else Problem { at: include.at, message: "an include can't be made of pieces" }
+  fail @failure.in_place_of(Problem {
+    at: include.at,
+    message: "an include can't be made of pieces",
+  })
 }
 
-// Returns the failure, if a syntax error at this offset may only be a macro that it kept from being
-// defined. The usual cause is a missing -I.
-pub fn Included.cause_of_error(self, file: Expanded, offset: Size) -> Problem? {
-  if offset < (try file.doubtful_from) { return none }
-
-  var lexer = Lexer.new(file.text.text), follows_word = false
-  while lexer.next(quotes_span_lines: true) is some(token) {
-    if token.kind == :blank { continue }
-    if token.offset >= offset {
-      return if follows_word or token.kind == :word { @failure } else { none }
-    }
-
-    follows_word = token.kind == :word
+// Runs a parser on one of the layer's files. A syntax error may be blamed on an include.
+pub fn Included.parse<T>(self, expanded: Expanded, parser: fn(edit Input) -> T fails Problem) -> T {
+  var input = Input.new(expanded.file, expanded.text.text, expanded.text.pieces)
+  parser(edit input) catch Problem(problem) {
+    is_explained = @failure.may_explain(expanded.file, expanded.text.text, input.offset())
+    fail if is_explained { @failure.in_place_of(problem) } else { problem }
   }
-
-  if follows_word { @failure } else { none }
 }
 
 fn Preprocessor.expand_file(edit self, edit context: Context, file: File, included_at: Location?) {
@@ -82,7 +72,7 @@ fn Preprocessor.expand_file(edit self, edit context: Context, file: File, includ
   @files.push(Expanded { file: id, included_at })
   if context.read_once.has(file.identity) { return }
 
-  @open_files.push(OpenFile { identity: file.identity, changes: context.changes })
+  @open_files.push(OpenFile { id, identity: file.identity, changes: context.changes })
   text = source.without_mark(file.text)
   var reader = Reader.new(id, file.identity, text)
   var expander = Expander.new(), output = Traced.new()
@@ -93,18 +83,13 @@ fn Preprocessor.expand_file(edit self, edit context: Context, file: File, includ
     }
 
     token = expander.next(edit reader, edit context) else break
+    spacing.write(edit output, token)
     if token.kind == :include {
-      tokens = [token] + name_tokens(edit expander, edit reader, edit context)
-      for each in tokens { spacing.write(edit output, each) }
-      if @failure is none {
-        @include(edit context, id, tokens) catch Problem(problem) { @failure = problem }
-        if @has_unread_file { @files[slot].doubtful_from = output.text.size }
-      }
-    } else {
-      spacing.write(edit output, token)
-      if token.kind is :unclosed_quote | :unclosed_comment and @failure is none {
-        @failure = token.unclosed(id)
-      }
+      name = name_tokens(edit expander, edit reader, edit context)
+      for each in name { spacing.write(edit output, each) }
+      @try_include(edit context, [token] + name, output.text.size)
+    } else if token.kind is :unclosed_quote | :unclosed_comment {
+      @failure.hold_unclosed(token.unclosed(id))
     }
   }
 
@@ -131,6 +116,21 @@ fn name_tokens(edit expander: Expander, edit reader: Reader, edit context: Conte
   tokens
 }
 
+// Holds any failure for later, and does nothing once there has been one.
+fn Preprocessor.try_include(
+  edit self,
+  edit context: Context,
+  tokens: [Token],
+  expanded_size: Size,
+) {
+  if not @failure.is_empty() { return }
+
+  edit includer = @open_files.last() else panic("an include is in an open file")
+  includer.expanded_size = expanded_size
+  id = includer.id
+  @include(edit context, id, tokens) catch Problem(problem) { @failure.hold(problem) }
+}
+
 fn Preprocessor.include(edit self, edit context: Context, includer: FileId, tokens: [Token]) {
   var written = Traced.new()
   for token in tokens { spacing.write(edit written, token) }
@@ -144,8 +144,7 @@ fn Preprocessor.include(edit self, edit context: Context, includer: FileId, toke
     context.sources.name(includer),
     @folders,
   ) catch Problem(problem) {
-    @has_unread_file = true
-    fail problem
+    return @failure.hold_unread(problem, @open_files.map(each => (each.id, each.expanded_size)))
   }
 
   is_too_deep = @open_files.size == max_open_files
