@@ -1,6 +1,7 @@
 // Applies source files to a tree, one statement after another.
 import ./context { Context }
 import ./files { File }
+import ./lookup
 import ./preprocess { Expanded, Included }
 import ./source { Location, Problem }
 import ./syntax { Block, Include, Item, Name, Statement }
@@ -73,8 +74,8 @@ fn Merger.apply_statement(edit self, statement: Statement) {
   claim if succeeds { @has_opened_node == has_opened(old @has_opened_node) }
 
   match statement {
-    :open(reference, block) => @apply_block(@tree.resolve(reference), block)
-    :delete(reference, at) => @tree.delete(@tree.resolve(reference), at)
+    :open(reference, block) => @apply_block(lookup.resolve(@tree, reference), block)
+    :delete(reference, at) => @tree.delete(lookup.resolve(@tree, reference), at)
     :reserve(reservation) => @tree.reservations.push_unique(reservation)
     :include(include) => @include(:top_level, include)
   }

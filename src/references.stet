@@ -1,12 +1,13 @@
 // Checks the references and labels that remain once every layer has been applied.
+import ./lookup { shows_both }
 import ./source { Location, Note, Problem }
 import ./string_path
-import ./tree { Node, NodeId, Property, Tree, shows_both }
+import ./tree { Node, NodeId, Property, Tree }
 import ./value { Part, Reference, Target }
 
 // Whether the target stands for one node of the merged tree, and no more.
 spec fn is_clear(tree: Tree, target: Target) -> Bool {
-  any id: NodeId { tree.is_only_named(id, target) }
+  any id: NodeId { lookup.is_only_named(tree, id, target) }
 }
 
 // Whether this string is a console's, and begins with an alias that was once defined and is gone.
@@ -59,11 +60,12 @@ spec fn dangles_in_part(
   deleted_at: Location,
 ) -> Bool {
   match part {
-    :path_of(reference) => reference.at == at and tree.was_deleted_at(reference.target, deleted_at)
+    :path_of(reference) =>
+      reference.at == at and lookup.was_deleted_at(tree, reference.target, deleted_at)
     :array(_, cells) => any cell in cells {
       cell is :phandle_of(reference)
         and reference.at == at
-        and tree.was_deleted_at(reference.target, deleted_at)
+        and lookup.was_deleted_at(tree, reference.target, deleted_at)
     }
     :string(bytes) => set_at == at
       and (string_path.was_deleted_at(tree, holder, name, bytes, deleted_at)
@@ -87,9 +89,9 @@ spec fn lost_alias_at(tree: Tree, holder: NodeId, name: Str, bytes: [u8], place:
 // Whether this part of a value means a node that was deleted at `place`.
 spec fn means_deleted(tree: Tree, holder: NodeId, name: Str, part: Part, place: Location) -> Bool {
   match part {
-    :path_of(reference) => tree.was_deleted_at(reference.target, place)
+    :path_of(reference) => lookup.was_deleted_at(tree, reference.target, place)
     :array(_, cells) => any cell in cells {
-      cell is :phandle_of(reference) and tree.was_deleted_at(reference.target, place)
+      cell is :phandle_of(reference) and lookup.was_deleted_at(tree, reference.target, place)
     }
     :string(bytes) => string_path.was_deleted_at(tree, holder, name, bytes, place)
     :bytes(_) => false
@@ -240,7 +242,7 @@ fn problems_in(
         invariant every each in cells[..done] {
           if each is :phandle_of(reference) {
             every place: Location {
-              if tree.was_deleted_at(reference.target, place) {
+              if lookup.was_deleted_at(tree, reference.target, place) {
                 reports(problems, reference.at, place)
               }
             }
@@ -269,12 +271,12 @@ fn problems_in(
 fn problem_with(tree: Tree, reference: Reference) -> Problem? {
   claim (result is none) == is_clear(tree, reference.target)
   claim every place: Location {
-    if tree.was_deleted_at(reference.target, place) {
+    if lookup.was_deleted_at(tree, reference.target, place) {
       result is some(problem) and shows_both(problem, reference.at, place)
     }
   }
 
-  _ = tree.resolve(reference) catch problem { return problem }
+  _ = lookup.resolve(tree, reference) catch problem { return problem }
   none
 }
 
@@ -305,10 +307,10 @@ fn deletions_in(tree: Tree, holder: NodeId, name: Str, set_at: Location, part: P
   }
 
   match part {
-    :path_of(reference) => [tree.deletion_of(reference.target) else return []]
+    :path_of(reference) => [lookup.deletion_of(tree, reference.target) else return []]
     :array(_, cells) => cells.filter_map(cell => {
       :phandle_of(reference) = cell else return none
-      tree.deletion_of(reference.target)
+      lookup.deletion_of(tree, reference.target)
     })
     :string(bytes) => string_path.problem_with(tree, holder, name, bytes, set_at)?.notes else []
     :bytes(_) => []

@@ -1,6 +1,7 @@
 // Finds the paths that are written as strings, which the firmware looks up as it boots.
+import ./lookup { shows_both }
 import ./source { Location, Note, Problem }
-import ./tree { NodeId, Property, Tree, shows_both }
+import ./tree { NodeId, Property, Tree }
 import ./value { Reference }
 
 // These properties of /chosen may begin with an alias, as in "serial0:115200".
@@ -26,8 +27,8 @@ spec fn matches(tree: Tree, id: NodeId, names: [List<u8>]) -> Bool {
 // A node's full path stands for just that node. Any other stands for all that it matches.
 spec fn stands_for(tree: Tree, path: Str, id: NodeId) -> Bool {
   names = path.parts('/')
-  if any exact: NodeId { tree.has_path(exact, names) } {
-    tree.has_path(id, names)
+  if any exact: NodeId { lookup.has_path(tree, exact, names) } {
+    lookup.has_path(tree, id, names)
   } else {
     matches(tree, id, names)
   }
@@ -50,9 +51,9 @@ pub spec fn was_deleted_at(
 }
 
 // Returns an error if the string has outlived its node. One that never had a node isn't an error.
-pub fn problem_with(board: Tree, holder: NodeId, name: Str, bytes: [u8], at: Location) -> Problem? {
+pub fn problem_with(tree: Tree, holder: NodeId, name: Str, bytes: [u8], at: Location) -> Problem? {
   claim every place: Location {
-    was_deleted_at(board, holder, name, bytes, place)
+    was_deleted_at(tree, holder, name, bytes, place)
       == (result is some(problem) and shows_both(problem, at, place))
   }
 
@@ -60,10 +61,10 @@ pub fn problem_with(board: Tree, holder: NodeId, name: Str, bytes: [u8], at: Loc
     problem.notes.size > 0 and shows_both(problem, at, problem.notes[0].at)
   }
 
-  path = try path_in(board, holder, name, bytes)
-  nodes = named_by(board, path)
+  path = try path_in(tree, holder, name, bytes)
+  nodes = named_by(tree, path)
   if nodes.is_empty() { return none }
-  tree.deleted(Reference { target: :path(path), at }, try deletions_of(board, nodes))
+  lookup.deleted(Reference { target: :path(path), at }, try deletions_of(tree, nodes))
 }
 
 // Returns none unless all of the nodes have been deleted.
@@ -75,7 +76,7 @@ fn deletions_of(tree: Tree, nodes: [NodeId]) -> List<Note>? {
 
   var notes = List<Note>()
   for id in nodes {
-    notes.push(tree.deletion_note(id, try tree.node(id).deleted_at))
+    notes.push(lookup.deletion_note(tree, id, try tree.node(id).deleted_at))
   }
 
   notes
@@ -113,7 +114,7 @@ fn alias_named(tree: Tree, name: Str) -> read Property? {
 fn alias_path(tree: Tree, name: Str) -> Text? {
   match (try alias_named(tree, name)).parts {
     [:string(bytes)] => bytes.utf8_lossy()
-    [:path_of(reference)] => tree.path(tree.resolve(reference) catch _ { return none })
+    [:path_of(reference)] => tree.path(lookup.resolve(tree, reference) catch _ { return none })
     else => none
   }
 }
@@ -135,7 +136,7 @@ pub fn missing_aliases(tree: Tree) -> List<Problem> {
 fn named_by(tree: Tree, path: Str) -> List<NodeId> {
   claim every id: NodeId { result.has(id) == stands_for(tree, path, id) }
 
-  if tree.ever_at(path) is some(id) { return [id] }
+  if lookup.ever_at(tree, path) is some(id) { return [id] }
 
   var nodes: List<NodeId> = [tree.root()]
   for at, name in path.split('/').list() {

@@ -1,11 +1,12 @@
-// The tree that the layers build up.
+// The tree that the layers build up, and the changes that they make. lookup.stet finds what a
+// reference means in it.
 //
 // A deleted node stays here with the place that deleted it, so that a reference to it can be
 // explained. Defining it again revives it, with no labels, properties or children. A deleted
 // property is remembered too, since a console refers to an alias by its name.
-import ./source { Location, Note, Problem }
+import ./source { Location, Problem }
 import ./syntax { Name, Reservation }
-import ./value { Part, Reference, Target }
+import ./value { Part }
 
 pub type NodeId = index of Tree.nodes
 pub data Property { parts: List<Part>, at: Location }
@@ -25,7 +26,10 @@ pub type Node {
 
 // A label may be on two nodes for a while, since a layer can add a replacement before it deletes
 // the original. `last_deleted` is the last node that was deleted while it had the label.
-type Label { holders: List<NodeId> = [], last_deleted: (NodeId, Location)? = none }
+pub type Label {
+  pub readonly holders: List<NodeId> = [],
+  pub readonly last_deleted: (NodeId, Location)? = none,
+}
 
 pub type Tree {
   nodes: List<Node>,
@@ -86,6 +90,9 @@ pub spec fn Tree.is_within(self, id: NodeId, top: NodeId) -> Bool {
 pub fn Tree.new() -> Tree { Tree { nodes: [Node { name: "/", parent: none }] } }
 pub fn Tree.root(self) -> NodeId { NodeId.at(@nodes, 0) }
 pub fn Tree.node(self, id: NodeId) -> read Node { @nodes[id] }
+
+// Returns none if no node has ever had this label.
+pub fn Tree.label(self, name: Str) -> read Label? { @labels.get(name) }
 
 // Returns the children that haven't been deleted, in the order that they were first defined.
 pub fn Tree.children(self, id: NodeId) -> List<NodeId> {
@@ -431,139 +438,4 @@ fn take_labels(edit labels: Map<Text, Label>, names: [Name], id: NodeId, at: Loc
     label.holders.retain(holder => holder != id)
     label.last_deleted = (id, at)
   }
-}
-
-// Whether these are the names from the root down to the node. An empty name is skipped.
-pub spec fn Tree.has_path(self, id: NodeId, names: [List<u8>]) -> Bool {
-  name = names.last() else return Int(id) == 0
-  above = names[..names.size - 1]
-  if name.is_empty() { return @has_path(id, above) }
-  @has(id)
-    and @nodes[id].name == name
-    and @nodes[id].parent is some(parent)
-    and @has_path(parent, above)
-}
-
-// Whether the target stands for this node of the merged tree.
-pub spec fn Tree.is_named(self, id: NodeId, target: Target) -> Bool {
-  @is_live(id) and match target {
-    :label(name) => @nodes[id].has_label(name)
-    :path(path) => @has_path(id, path.parts('/'))
-  }
-}
-
-// Whether the target stands for no node now, and the last that it stood for was deleted at `place`.
-pub spec fn Tree.was_deleted_at(self, target: Target, place: Location) -> Bool {
-  match target {
-    :label(name) => @label_deleted_at(name) == place
-      and every id: NodeId { not @is_named(id, target) }
-    :path(path) => any id: NodeId, node in @nodes {
-      @has_path(id, path.parts('/')) and node.deleted_at == place
-    }
-  }
-}
-
-pub spec fn Tree.is_only_named(self, id: NodeId, target: Target) -> Bool {
-  @is_named(id, target) and every other: NodeId { other == id or not @is_named(other, target) }
-}
-
-pub spec fn shows_both(problem: Problem, reference_at: Location, deleted_at: Location) -> Bool {
-  problem.at == reference_at and any note in problem.notes { note.at == deleted_at }
-}
-
-// Returns the node that a reference names now, or fails with the reason that there isn't one.
-pub fn Tree.resolve(self, reference: Reference) -> NodeId {
-  claim if succeeds { @is_only_named(result, reference.target) }
-  claim every id: NodeId {
-    if @is_only_named(id, reference.target) { succeeds }
-  }
-
-  claim every place: Location {
-    if @was_deleted_at(reference.target, place) {
-      fails Problem(problem) and shows_both(problem, reference.at, place)
-    }
-  }
-
-  match reference.target {
-    :label(name) => @resolve_label(name, reference)
-    :path(path) => @resolve_path(path, reference)
-  }
-}
-
-fn Tree.resolve_label(self, name: Str, reference: Reference) -> NodeId {
-  label = @labels.get(name) else fail unknown(reference)
-  match label.holders {
-    [id] => id
-    [] => {
-      (id, deleted_at) = label.last_deleted else panic("a label only loses a node by a deletion")
-      fail deleted(reference, [@deletion_note(id, deleted_at)])
-    }
-    else => {
-      prove @is_named(label.holders[0], :label(name)) and @is_named(label.holders[1], :label(name))
-      prove label.holders == [label.holders[0], label.holders[1]] + label.holders[2..]
-      prove label.holders[..2].count_of(label.holders[0]) <= 1
-      prove label.holders[0] != label.holders[1]
-      fail Problem {
-        at: reference.at,
-        message: "{reference.source_text()} refers to more than one node",
-        notes: label.holders.map(id => @label_note(id, name)),
-      }
-    }
-  }
-}
-
-fn Tree.resolve_path(self, path: Str, reference: Reference) -> NodeId {
-  id = @ever_at(path) else fail unknown(reference)
-  if @nodes[id].deleted_at is some(at) { fail deleted(reference, [@deletion_note(id, at)]) }
-  id
-}
-
-// Returns where the target's node was deleted, if that's why it stands for none.
-pub fn Tree.deletion_of(self, target: Target) -> Note? {
-  claim every place: Location { @was_deleted_at(target, place) == (result?.at == place) }
-
-  match target {
-    :label(name) => {
-      label = try @labels.get(name)
-      if not label.holders.is_empty() { return none }
-      (id, at) = try label.last_deleted
-      @deletion_note(id, at)
-    }
-    :path(path) => {
-      id = try @ever_at(path)
-      @deletion_note(id, try @nodes[id].deleted_at)
-    }
-  }
-}
-
-// Returns the node at a path, even if it has been deleted.
-pub fn Tree.ever_at(self, path: Str) -> NodeId? {
-  claim if result is some(id) { @has(id) }
-  claim every id: NodeId { (result == id) == @has_path(id, path.parts('/')) }
-
-  var found: NodeId? = @root()
-  for at, name in path.split('/').list() {
-    invariant every id: NodeId { (found == id) == @has_path(id, path.parts('/')[..at]) }
-
-    if found is some(id) and not name.is_empty() { found = @nodes[id].children.get(name) }
-  }
-
-  found
-}
-
-fn unknown(reference: Reference) -> Problem {
-  Problem { at: reference.at, message: "{reference.source_text()} doesn't refer to any node" }
-}
-
-pub fn deleted(reference: Reference, take notes: List<Note>) -> Problem {
-  Problem { at: reference.at, message: "{reference.source_text()} refers to a deleted node", notes }
-}
-
-pub fn Tree.deletion_note(self, id: NodeId, at: Location) -> Note {
-  Note { at, message: "{@path(id)} was deleted here" }
-}
-
-fn Tree.label_note(self, id: NodeId, name: Str) -> Note {
-  label = @nodes[id].labels.first_where(each => each.text == name) else panic("id holds the label")
-  Note { at: label.at, message: "{@path(id)} was labeled here" }
 }

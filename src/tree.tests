@@ -1,7 +1,12 @@
 import ./helpers { place }
-import ./value { Target }
+import ./lookup
+import ./source { Note }
+import ./value { Reference, Target }
 
-fn Tree.find(self, target: Target) -> NodeId { @resolve(Reference { target, at: place(0) }) }
+fn Tree.find(self, target: Target) -> NodeId {
+  lookup.resolve(self, Reference { target, at: place(0) })
+}
+
 fn Tree.paths(self) -> List<Text> { @subtree(@root()).map(id => @path(id)) }
 
 // Has /bus, /bus/uart with the label "uart", and /led.
