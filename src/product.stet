@@ -1,12 +1,12 @@
 // The two steps that can find an error in a product: merging its files, and reading its addresses.
 import cli
+import ./console
 import ./files
 import ./findings { Findings }
 import ./merge { Merger }
 import ./output { print_problems }
 import ./references
 import ./source { Problem, Sources }
-import ./string_path
 import ./tree { Tree }
 
 // Returns the merged tree, or none after an error. It prints the warnings and errors.
@@ -63,6 +63,6 @@ fn merge_files(edit merger: Merger, definitions: [Text], paths: [cli.File]) -> L
 // Returns the map and the overlaps, or none after an error. It prints the warnings and errors.
 pub fn check(board: Tree, sources: Sources, allows_nested: Bool) -> Findings? {
   found = findings.of(board, allows_nested)
-  print_problems(sources, string_path.missing_aliases(board) + found.map.warnings, found.map.errors)
+  print_problems(sources, console.missing_aliases(board) + found.map.warnings, found.map.errors)
   if found.map.errors.is_empty() { found } else { none }
 }

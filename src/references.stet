@@ -1,6 +1,7 @@
 // Checks the references and labels that remain once every layer has been applied.
+import ./console
 import ./lookup { shows_both }
-import ./source { Location, Note, Problem }
+import ./source { Location, Problem }
 import ./string_path
 import ./tree { Node, NodeId, Property, Tree }
 import ./value { Part, Reference, Target }
@@ -8,14 +9,6 @@ import ./value { Part, Reference, Target }
 // Whether the target stands for one node of the merged tree, and no more.
 spec fn is_clear(tree: Tree, target: Target) -> Bool {
   any id: NodeId { lookup.is_only_named(tree, id, target) }
-}
-
-// Whether this string is a console's, and begins with an alias that was once defined and is gone.
-spec fn has_lost_alias(tree: Tree, holder: NodeId, name: Str, bytes: [u8]) -> Bool {
-  string_path.console_alias(tree, holder, name, bytes) is some(alias)
-    and string_path.aliases_node(tree) is some(aliases)
-    and tree.node(aliases).deleted_properties.has(alias)
-    and not tree.node(aliases).properties.has(alias)
 }
 
 // Whether nothing in this part of a value refers to a node that's missing, deleted or ambiguous.
@@ -26,9 +19,10 @@ spec fn is_sound_part(tree: Tree, holder: NodeId, name: Str, part: Part) -> Bool
     :array(_, cells) => every cell in cells {
       if cell is :phandle_of(reference) { is_clear(tree, reference.target) }
     }
-    :string(bytes) => not has_lost_alias(tree, holder, name, bytes) and every place: Location {
-      not string_path.was_deleted_at(tree, holder, name, bytes, place)
-    }
+    :string(bytes) => not console.has_lost_alias(tree, holder, name, bytes)
+      and every place: Location {
+        not string_path.was_deleted_at(tree, holder, name, bytes, place)
+      }
     :bytes(_) => true
   }
 }
@@ -69,31 +63,7 @@ spec fn dangles_in_part(
     }
     :string(bytes) => set_at == at
       and (string_path.was_deleted_at(tree, holder, name, bytes, deleted_at)
-        or lost_alias_at(tree, holder, name, bytes, deleted_at))
-    :bytes(_) => false
-  }
-}
-
-// Whether the string has lost its alias, and `place` deleted that or a node that its value means.
-spec fn lost_alias_at(tree: Tree, holder: NodeId, name: Str, bytes: [u8], place: Location) -> Bool {
-  opaque
-
-  has_lost_alias(tree, holder, name, bytes)
-    and string_path.console_alias(tree, holder, name, bytes) is some(alias)
-    and string_path.aliases_node(tree) is some(aliases)
-    and tree.node(aliases).deleted_properties.get(alias) is some(deleted)
-    and (deleted.deleted_at == place
-      or any part in deleted.parts { means_deleted(tree, aliases, alias, part, place) })
-}
-
-// Whether this part of a value means a node that was deleted at `place`.
-spec fn means_deleted(tree: Tree, holder: NodeId, name: Str, part: Part, place: Location) -> Bool {
-  match part {
-    :path_of(reference) => lookup.was_deleted_at(tree, reference.target, place)
-    :array(_, cells) => any cell in cells {
-      cell is :phandle_of(reference) and lookup.was_deleted_at(tree, reference.target, place)
-    }
-    :string(bytes) => string_path.was_deleted_at(tree, holder, name, bytes, place)
+        or console.lost_alias_at(tree, holder, name, bytes, deleted_at))
     :bytes(_) => false
   }
 }
@@ -261,7 +231,10 @@ fn problems_in(
         problems.push(problem)
       }
 
-      if lost_alias(tree, holder, name, bytes, set_at) is some(problem) { problems.push(problem) }
+      if console.lost_alias(tree, holder, name, bytes, set_at) is some(problem) {
+        problems.push(problem)
+      }
+
       problems
     }
     :bytes(_) => []
@@ -278,41 +251,4 @@ fn problem_with(tree: Tree, reference: Reference) -> Problem? {
 
   _ = lookup.resolve(tree, reference) catch problem { return problem }
   none
-}
-
-// Returns an error if the string is a console's, and has outlived the alias that it begins with.
-fn lost_alias(tree: Tree, holder: NodeId, name: Str, bytes: [u8], at: Location) -> Problem? {
-  claim (result is not none) == has_lost_alias(tree, holder, name, bytes)
-  claim every place: Location {
-    lost_alias_at(tree, holder, name, bytes, place)
-      == (result is some(problem) and shows_both(problem, at, place))
-  }
-
-  alias = try string_path.console_alias(tree, holder, name, bytes)
-  aliases = try string_path.aliases_node(tree)
-  if tree.node(aliases).properties.has(alias) { return none }
-  deleted = try tree.node(aliases).deleted_properties.get(alias)
-  note = Note { at: deleted.deleted_at, message: "the alias '{alias}' was deleted here" }
-  Problem {
-    at,
-    message: "'{alias}' refers to a deleted alias",
-    notes: [note] + deleted.parts.flat_map(part => deletions_in(tree, aliases, alias, at, part)),
-  }
-}
-
-// Returns a note for each deleted node that this part of a value would be refused for.
-fn deletions_in(tree: Tree, holder: NodeId, name: Str, set_at: Location, part: Part) -> List<Note> {
-  claim every place: Location {
-    means_deleted(tree, holder, name, part, place) == any note in result { note.at == place }
-  }
-
-  match part {
-    :path_of(reference) => [lookup.deletion_of(tree, reference.target) else return []]
-    :array(_, cells) => cells.filter_map(cell => {
-      :phandle_of(reference) = cell else return none
-      lookup.deletion_of(tree, reference.target)
-    })
-    :string(bytes) => string_path.problem_with(tree, holder, name, bytes, set_at)?.notes else []
-    :bytes(_) => []
-  }
 }

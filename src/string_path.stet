@@ -5,7 +5,7 @@ import ./tree { NodeId, Property, Tree }
 import ./value { Reference }
 
 // These properties of /chosen may begin with an alias, as in "serial0:115200".
-const consoles: List<Text> = ["stdout-path", "stdin-path", "linux,stdout-path"]
+pub const consoles: List<Text> = ["stdout-path", "stdin-path", "linux,stdout-path"]
 
 // Whether `name` is the node's name, or else all of it that comes before its unit address.
 spec fn is_short_for(name: [u8], full_name: [u8]) -> Bool {
@@ -97,18 +97,13 @@ fn path_in(tree: Tree, holder: NodeId, name: Str, bytes: [u8]) -> Text? {
   "{try alias_path(tree, alias)}/{try below}"
 }
 
-// Returns /aliases, even if it has been deleted.
+// Returns /aliases, even if it has been deleted, since it then still remembers the aliases that
+// went with it.
 pub fn aliases_node(tree: Tree) -> NodeId? { tree.node(tree.root()).children.get("aliases") }
 
-// Returns the alias that this string begins with, if it's in a console's property.
-pub fn console_alias(tree: Tree, holder: NodeId, name: Str, bytes: [u8]) -> Text? {
-  if not consoles.has(name) or tree.child(tree.root(), "chosen") != holder { return none }
-  alias = bytes.cut(':').0.cut('/').0
-  if alias.is_empty() { none } else { alias.utf8_lossy() }
-}
-
-fn alias_named(tree: Tree, name: Str) -> read Property? {
-  tree.node(try tree.child(tree.root(), "aliases")).properties.get(name)
+// Returns none if there's no such alias now. A deleted /aliases has none.
+pub fn alias_named(tree: Tree, name: Str) -> read Property? {
+  tree.node(try aliases_node(tree)).properties.get(name)
 }
 
 fn alias_path(tree: Tree, name: Str) -> Text? {
@@ -117,19 +112,6 @@ fn alias_path(tree: Tree, name: Str) -> Text? {
     [:path_of(reference)] => tree.path(lookup.resolve(tree, reference) catch _ { return none })
     else => none
   }
-}
-
-// Returns a warning for each console that begins with an alias that isn't there, since a boot
-// loader may add it. One that was deleted has already been refused by `references.check`.
-pub fn missing_aliases(tree: Tree) -> List<Problem> {
-  chosen = tree.child(tree.root(), "chosen") else return []
-  consoles.filter_map(name => {
-    property = try tree.node(chosen).properties.get(name)
-    [:string(bytes)] = property.parts else return none
-    alias = try console_alias(tree, chosen, name, bytes)
-    if alias_named(tree, alias) is not none { return none }
-    Problem { at: property.at, message: "there's no alias '{alias}', for '{name}' of /chosen" }
-  })
 }
 
 // Returns the nodes that the path stands for, which may have been deleted.
