@@ -2,7 +2,7 @@
 part proofs/address_map
 
 import ./address_rules { Place, comes_to, is_well_formed, occupies }
-import ./addressing { CellCounts, Ranges }
+import ./addressing { CellCounts, DisablingStatus, Ranges }
 import ./source { Location, Problem }
 import ./span { Address, Span, covers }
 import ./tree { NodeId, Property, Tree }
@@ -21,6 +21,9 @@ pub data AddressMap {
 
 // A node, as its children see it. It's only enabled if every node above it is too.
 data Bus { counts: CellCounts, ranges: Ranges, is_enabled: Bool }
+
+// The properties that are read with cell counts.
+type Counted = reg | ranges
 
 type Mapper { tree: read Tree, buses: Map<NodeId, Bus> = Map(), map: AddressMap = AddressMap {} }
   claim every id, bus in @buses { is_bus_of(@tree, id, bus) }
@@ -136,7 +139,9 @@ fn Mapper.visit(edit self, id: NodeId) {
 
   parent = @tree.node(id).parent else return @visit_root(id)
   above = @buses.get(parent) else return  // It couldn't be read, which has been reported.
-  is_enabled = above.is_enabled and @has_okay_status(id)
+  status = addressing.disabling_status(@tree.node(id))
+  if above.is_enabled { @warn_if_unknown(id, status) }
+  is_enabled = above.is_enabled and status is none
   prove is_enabled == address_rules.is_enabled(@tree, id)
   @add_device(id, parent, is_enabled) catch problem { @reject(id, problem, is_enabled) }
   @add_bus(id, parent, is_enabled) catch problem { @reject(id, problem, is_enabled) }
@@ -162,43 +167,31 @@ fn Mapper.add_bus(edit self, id: NodeId, parent: NodeId, is_enabled: Bool) {
 
   node = @tree.node(id)
   counts = addressing.cell_counts(node)
-  @warn_if_ranges_use_defaults(id, parent)
+  if node.properties.get("ranges") is some(property)
+      and value.to_cells(property.parts) is some([_, ..]) {
+    used = [(id, "#address-cells"), (id, "#size-cells"), (parent, "#address-cells")]
+    @warn_of_defaults(id, :ranges, property.at, used)
+  }
+
   ranges = addressing.ranges(node, counts, @buses[parent].counts)
   @buses[id] = Bus { counts, ranges, is_enabled }
-}
-
-fn Mapper.warn_if_ranges_use_defaults(edit self, id: NodeId, parent: NodeId) {
-  ranges = @tree.node(id).properties.get("ranges") else return
-  if value.to_cells(ranges.parts) is none | some([]) { return }
-
-  for (owner, name) in [(id, "#address-cells"), (id, "#size-cells"), (parent, "#address-cells")] {
-    if not @tree.node(owner).properties.has(name) {
-      message = "{@tree.path(owner)} has no '{name}', so 'ranges' is read with the default"
-      @warn(id, ranges.at, message)
-    }
-  }
 }
 
 fn Mapper.visit_root(edit self, root: NodeId) {
   proved require root == @tree.root()
 
-  is_enabled = @has_okay_status(root)
   node = @tree.node(root)
+  status = addressing.disabling_status(node)
+  @warn_if_unknown(root, status)
+  is_enabled = status is none
   counts = addressing.cell_counts(node) catch problem { return @reject(root, problem, is_enabled) }
   @buses[root] = Bus { counts, ranges: :closed, is_enabled }
 }
 
-fn Mapper.has_okay_status(edit self, id: NodeId) -> Bool {
-  claim result == address_rules.is_okay(@tree.node(id))
-
-  status = addressing.disabling_status(@tree.node(id)) else return true
-  if value.to_string(status.parts) is some(word) {
-    if word == "disabled".bytes or word == "reserved".bytes { return false }
-    if word == "fail".bytes or (word.starts_with("fail-") and not word.has(0)) { return false }
+fn Mapper.warn_if_unknown(edit self, id: NodeId, status: DisablingStatus?) {
+  if status is some(DisablingStatus { at, is_known: false }) {
+    @warn(id, at, "its status isn't a known one, so it counts as disabled")
   }
-
-  @warn(id, status.at, "its status isn't a known one, so it counts as disabled")
-  false
 }
 
 fn Mapper.regions_of(
@@ -216,12 +209,7 @@ fn Mapper.regions_of(
       and every place: Place { any_has(result, place) == occupies(@tree, device, place) }
   }
 
-  for name in ["#address-cells", "#size-cells"] {
-    if not @tree.node(parent).properties.has(name) {
-      @warn(device, reg.at, "its parent has no '{name}', so the default is used")
-    }
-  }
-
+  @warn_of_defaults(device, :reg, reg.at, [(parent, "#address-cells"), (parent, "#size-cells")])
   var regions = List<Region>()
   entries = addressing.reg(reg, @buses[parent].counts)
   for done, entry in entries {
@@ -307,6 +295,26 @@ fn Region.parts_on(self, space: NodeId, spans: [Span]) -> List<Region> {
   }
 
   spans.map(span => Region { ..self, space, span })
+}
+
+// Warns of each missing cell count that a property is read with. Each is given with its node.
+fn Mapper.warn_of_defaults(
+  edit self,
+  id: NodeId,
+  property: Counted,
+  at: Location,
+  counts: [(NodeId, Str)],
+) {
+  for (owner, name) in counts {
+    if @tree.node(owner).properties.has(name) { continue }
+
+    message = match property {
+      :reg => "its parent has no '{name}', so the default is used"
+      :ranges => "{@tree.path(owner)} has no '{name}', so 'ranges' is read with the default"
+    }
+
+    @warn(id, at, message)
+  }
 }
 
 fn Mapper.warn_if_too_high(edit self, region: Region, bus: NodeId, spans: [Span]) {

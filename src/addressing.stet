@@ -4,7 +4,7 @@ import big { Nat }
 import ./address_rules {
   Mapping, Run, address_cells, cells_in, divides_into, number_at, size_cells,
 }
-import ./source { Problem }
+import ./source { Location, Problem }
 import ./span { Span }
 import ./tree { Node, Property }
 import ./value
@@ -16,6 +16,9 @@ pub data CellCounts { address: u32 = 2, size: u32 = 1 }
 
 // How a bus's addresses appear on its parent: not at all, unchanged, or through windows.
 pub type Ranges = closed | identity | windows(List<Window>)
+
+// A `status` that isn't known, such as a misspelled one, disables too.
+pub data DisablingStatus { at: Location, is_known: Bool }
 
 // Whether these are the run's addresses. None stands for no addresses.
 pub spec fn is_run(span: Span?, run: Run) -> Bool {
@@ -38,12 +41,18 @@ pub spec fn are_mappings(windows: [Window], mappings: [Mapping]) -> Bool {
 }
 
 // Returns the node's own `status`, if that turns it off.
-pub fn disabling_status(node: Node) -> read Property? {
+pub fn disabling_status(node: Node) -> DisablingStatus? {
   claim (result is none) == address_rules.is_okay(node)
 
-  status = try node.properties.get("status")
-  word = value.to_string(status.parts) else return status
-  if word == "okay".bytes or word == "ok".bytes { none } else { status }
+  Property { parts, at } = try node.properties.get("status")
+  word = value.to_string(parts) else return DisablingStatus { at, is_known: false }
+  if word == "okay".bytes or word == "ok".bytes { return none }
+
+  is_failure = word == "fail".bytes or (word.starts_with("fail-") and not word.has(0))
+  DisablingStatus {
+    at,
+    is_known: word == "disabled".bytes or word == "reserved".bytes or is_failure,
+  }
 }
 
 pub fn cell_counts(node: Node) -> CellCounts {
