@@ -2,13 +2,10 @@
 //
 // This is C's arithmetic on 64 bits. It's signed unless an operand is unsigned, where a cell's, in
 // expression.stet, is always unsigned.
-import ./expression { Operator }
+import ./expression { Operator, two_to_63, two_to_64 }
 import ./input { Input }
 import ./lexer { Token }
 import ./source { Location, Problem }
-
-const two_to_63: i128 = 0x8000_0000_0000_0000
-const two_to_64: i128 = 0x1_0000_0000_0000_0000
 
 type Number = signed(Int) | unsigned(u64)
 

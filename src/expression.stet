@@ -5,8 +5,8 @@
 import ./input { Input, word_chars }
 import ./source { Location, Problem }
 
-const two_to_63: i128 = 0x8000_0000_0000_0000
-const two_to_64: i128 = 0x1_0000_0000_0000_0000
+pub const two_to_63: i128 = 0x8000_0000_0000_0000
+pub const two_to_64: i128 = 0x1_0000_0000_0000_0000
 
 // A signed or an unsigned 64-bit number. The sign is kept so that -1, which fits in any cell,
 // differs from 0xffffffffffffffff.
