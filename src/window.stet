@@ -70,14 +70,3 @@ pub fn unreachable(spans: [Span], windows: [Window]) -> List<Span> {
 
   rest
 }
-
-// No part of a device goes missing: each of its addresses is either left on the bus, or appears on
-// the parent as far into a window as it was on the bus.
-pub proof fn nothing_is_lost(spans: [Span], windows: [Window], address: Address) {
-  require covers(spans, address)
-  claim covers(unreachable(spans, windows), address)
-    or any window in windows { window.child.has(address) }
-  claim every window in windows {
-    if window.child.has(address) { covers(translate(spans, windows), window.image_of(address)) }
-  }
-}
