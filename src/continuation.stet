@@ -9,9 +9,11 @@ pub const spaces = ascii_set(" \t\u{b}\u{c}\0")
 const part_stops = ascii_set_where(c => c == '\\' or line_ends.has(c))
 
 // Reads a backslash that continues its line, and that line's end. Otherwise it reads nothing.
-pub fn eat(edit scanner: Scanner) -> Bool {
+pub inline fn eat(edit scanner: Scanner) -> Bool {
+  if scanner.peek_byte() != '\\' { return false }
+
   var ahead = copy scanner
-  if not ahead.eat("\\") { return false }
+  _ = ahead.next()
   ahead.skip_while(spaces)
   if not source.eat_line_end(edit ahead) and not ahead.is_at_end() { return false }
 
@@ -21,11 +23,11 @@ pub fn eat(edit scanner: Scanner) -> Bool {
 
 // Reads up to the line's end, or else past its continuation. Returns how many bytes came before
 // that, and whether the line is continued.
-pub fn eat_part(edit scanner: Scanner) -> (Size, Bool) {
+pub inline fn eat_part(edit scanner: Scanner) -> (Size, Bool) {
   start = scanner.offset()
   loop {
     _ = scanner.eat_until_one_of(part_stops)
-    size = scanner.text_since(start).size
+    size = scanner.offset() - start
     if eat(edit scanner) { return (size, true) }
     if not scanner.eat("\\") { return (size, false) }
   }
