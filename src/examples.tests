@@ -2,23 +2,58 @@
 import server/scenarios { CommandResult, run_command, write_file }
 import ./runs { with_tool }
 
+const mini: [u8] = embed "../examples/mini.dtsi"
+const plug: [u8] = embed "../examples/plug.dts"
 const board: [u8] = embed "../examples/board.dtsi"
 const thermostat: [u8] = embed "../examples/thermostat.dts"
 const lamp: [u8] = embed "../examples/lamp.dts"
 const doorbell: [u8] = embed "../examples/doorbell.dts"
 const switch: [u8] = embed "../examples/switch.dts"
+const siren: [u8] = embed "../examples/siren.dts"
 const relays: [u8] = embed "../examples/relays.h"
 
 fn with_examples(scene: fn()) {
   with_tool(() => {
+    write_file("mini.dtsi", mini)
+    write_file("plug.dts", plug)
     write_file("board.dtsi", board)
     write_file("thermostat.dts", thermostat)
     write_file("lamp.dts", lamp)
     write_file("doorbell.dts", doorbell)
     write_file("switch.dts", switch)
+    write_file("siren.dts", siren)
     write_file("relays.h", relays)
     scene()
   })
+}
+
+test "the plug's tree has its relay and not its buzzer" with scenarios {
+  stdout = """
+    /dts-v1/;
+
+    / \{
+    \t#address-cells = <1>;
+    \t#size-cells = <1>;
+
+    \tsoc \{
+    \t\t#address-cells = <1>;
+    \t\t#size-cells = <1>;
+    \t\tranges = <0 0x40000000 0x10000>;
+
+    \t\trelay: relay@1000 \{
+    \t\t\treg = <0x1000 0x100>;
+    \t\t\tstatus = "okay";
+    \t\t};
+    \t};
+    };
+
+    Address map of the processor
+      0x40001000-0x400010ff  /soc/relay@1000  mini.dtsi:10
+
+    Overlaps: none
+
+    """
+  with_examples(() => expect run_command("plug.dts") == CommandResult { stdout })
 }
 
 test "the thermostat has no overlap" with scenarios {
@@ -76,6 +111,18 @@ test "only the switch's variant with two relays has an overlap" with scenarios {
     expect run_command("--only overlaps switch.dts") == CommandResult { stdout: "Overlaps: none\n" }
     expect run_command("--only overlaps -D GANGS=2 switch.dts")
       == CommandResult { exit_code: 1, stdout }
+  })
+}
+
+test "the siren is only refused without its disabled radio" with scenarios {
+  stderr = """
+    siren.dts:4:24: error: --omit-disabled deletes the disabled nodes, so &radio refers to a deleted node, in 'radio0' of /aliases
+    board.dtsi:42:5: note: /soc/expansion/radio@1,0 was deleted here
+
+    """
+  with_examples(() => {
+    expect run_command("siren.dts").exit_code == 0
+    expect run_command("--omit-disabled siren.dts") == CommandResult { exit_code: 2, stderr }
   })
 }
 

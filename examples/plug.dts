@@ -1,0 +1,4 @@
+/include/ "mini.dtsi"
+
+&relay { status = "okay"; };
+/delete-node/ &buzzer;
