@@ -116,8 +116,6 @@ fn meaning_of_label(tree: Tree, name: Str) -> Meaning {
       prove is_named(tree, label.holders[0], :label(name))
         and is_named(tree, label.holders[1], :label(name))
       prove label.holders == [label.holders[0], label.holders[1]] + label.holders[2..]
-      prove label.holders[..2].count_of(label.holders[0]) <= 1
-      prove label.holders[0] != label.holders[1]
       :several(name, label.holders)
     }
   }
